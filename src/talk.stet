@@ -1,0 +1,61 @@
+// Listens, and handles each connection: it reads each frame, decodes it, and sends any reply.
+import net
+import tasks
+import server/listener
+import ./protocol { Problem, Reply }
+import ./state { Shared }
+
+const options: listener.Options = listener.Options {
+  shutdown_timeout: 4s,
+  files_per_connection: 0,
+  memory_per_connection: 4 * protocol.max_request_size,
+  limits: tasks.Limits { cpu: :per_slice(10s), memory: 8 << 20 },
+}
+
+// However a connection ends, its client leaves.
+unique type Client { number: Int } cleanup Shared.leave(number)
+
+// Serves until a shutdown. Returns false if it couldn't listen.
+pub fn serve(address: net.Address) -> Bool {
+  listener.serve(
+    address.host,
+    address.port,
+    options,
+    port => Console.line("listening on {address.line_with_port(port)}"),
+    connection => handle_connection(edit connection),
+    send_goodbye,
+  )
+}
+
+fn handle_connection(edit connection: listener.Connection) {
+  if connection.read_exact(protocol.preamble.size) != protocol.preamble {
+    return connection.send(goodbye(:malformed))
+  }
+
+  _client = Client { number: Shared.join() }
+  loop {
+    connection.mark_idle()  // A shutdown doesn't wait for a connection that is between requests.
+    frame = read_frame(edit connection)
+
+    // After a bad frame, the rest of the stream can't be trusted.
+    request = protocol.decode_request(frame) else return connection.send(goodbye(:malformed))
+    connection.send(Shared.answer(request).encode())
+  }
+}
+
+fn read_frame(edit connection: listener.Connection) -> List<u8> {
+  length = connection.read_exact(4).be32(0) else panic("four bytes were read")
+  if length > protocol.max_request_size { fail listener.EndReason.too_long }
+  connection.read_exact(length)
+}
+
+// The listener calls this whenever a connection ends, unless handle_connection returned normally.
+fn send_goodbye(socket: net.Conn, reason: listener.EndReason) {
+  match reason {
+    :full => _ = Net.write(socket, goodbye(:busy))
+    :too_long => _ = Net.write(socket, goodbye(:too_long))
+    :draining | :idle | :stopped(_) | :closed | :aborted => {}
+  }
+}
+
+fn goodbye(problem: Problem) -> List<u8> { Reply.goodbye(problem).encode() }
