@@ -1,0 +1,128 @@
+// The interning table, which stores each distinct attribute set once and counts its references.
+import idmap { Id, IdMap }
+import siphash
+import ./attributes { Attributes }
+
+pub type SetId = Id<StoredSet>
+
+pub type StoredSet { attributes: Attributes, hash: u64, count: Int }
+
+// Tests clear bits of `mask`, to make hashes collide.
+pub data Hasher { secret: [u8; 16], mask: u64 = 0xffff_ffff_ffff_ffff }
+
+fn Hasher.hash(self, attributes: Attributes) -> u64 {
+  siphash.siphash(@secret, attributes.encode()) & @mask
+}
+
+pub type SetTable {
+  hasher: Hasher,
+  stored: IdMap<StoredSet> = IdMap.new(),
+  buckets: Map<u64, List<SetId>> = Map(),  // the sets that have each hash
+}
+  // A set is only stored while something refers to it.
+  claim every id: SetId {
+    if @stored.get(id) is some(set) { set.count > 0 }
+  }
+  // No set is stored twice.
+  claim every a: SetId {
+    every b: SetId {
+      if @stored.get(a) is some(first) and @stored.get(b) is some(second) {
+        a == b or first.attributes != second.attributes
+      }
+    }
+  }
+  // Each set is in the bucket for its hash under the secret, and the buckets hold nothing else.
+  claim every id: SetId {
+    if @stored.get(id) is some(set) {
+      set.hash == @hasher.hash(set.attributes)
+        and @buckets.has(set.hash)
+        and @buckets[set.hash].has(id)
+    }
+  }
+  claim every hash, bucket in @buckets {
+    every id in bucket { @stored.get(id) is some(set) and set.hash == hash }
+  }
+
+pub fn SetTable.new(hasher: Hasher) -> SetTable {
+  claim every id: SetId { result.count_of(id) == 0 }
+
+  SetTable { hasher }
+}
+
+pub fn SetTable.size(self) -> Size { @stored.size() }
+
+// Returns 0 for a set that isn't stored.
+pub fn SetTable.count_of(self, id: SetId) -> Int { @stored.get(id)?.count else 0 }
+
+pub fn SetTable.attributes_of(self, id: SetId) -> read Attributes? {
+  claim (result is not none) == (@count_of(id) > 0)
+
+  (try @stored.get(id)).attributes
+}
+
+pub fn SetTable.find(self, attributes: Attributes) -> SetId? {
+  claim if result is some(id) { @attributes_of(id) == attributes }
+  claim if result is none {
+    every id: SetId { @attributes_of(id) != attributes }
+  }
+
+  // Different sets can have the same hash, so it's the attributes that decide.
+  for id in try @buckets.get(@hasher.hash(attributes)) {
+    if @stored.at(id).attributes == attributes { return id }
+  }
+
+  none
+}
+
+// Adds a reference to the set with these attributes, which is stored if it's new.
+pub fn SetTable.acquire(edit self, attributes: Attributes) -> SetId {
+  claim @attributes_of(result) == attributes
+  claim every id: SetId { @count_of(id) == (old self).count_of(id) + Int(id == result) }
+  claim every id: SetId {
+    if (old self).count_of(id) > 0 { @attributes_of(id) == (old self).attributes_of(id) }
+  }
+
+  if @find(attributes) is some(id) {
+    @retain(id)
+    return id
+  }
+
+  hash = @hasher.hash(attributes)
+  id = @stored.add(StoredSet { attributes, hash, count: 1 })
+  @buckets.get_or_insert(hash, []).push(id)
+  id
+}
+
+// Adds a reference to a set that already has one.
+pub fn SetTable.retain(edit self, id: SetId) {
+  proved require @count_of(id) > 0
+  claim every other: SetId {
+    @count_of(other) == (old self).count_of(other) + Int(other == id)
+  }
+
+  claim every other: SetId { @attributes_of(other) == (old self).attributes_of(other) }
+
+  @stored.at(id).count += 1
+}
+
+// Gives up a reference, and frees the set if that was its last. Nothing else frees one.
+pub fn SetTable.release(edit self, id: SetId) {
+  proved require @count_of(id) > 0
+  claim every other: SetId {
+    @count_of(other) == (old self).count_of(other) - Int(other == id)
+  }
+
+  claim every other: SetId {
+    if @count_of(other) > 0 { @attributes_of(other) == (old self).attributes_of(other) }
+  }
+
+  edit set = @stored.at(id)
+  set.count -= 1
+  if set.count > 0 { return }
+
+  hash = set.hash
+  edit bucket = @buckets[hash]
+  bucket.retain(other => other != id)
+  if bucket.is_empty() { @buckets.swap_remove(hash) }
+  _ = @stored.remove(id)
+}

@@ -1,0 +1,68 @@
+import ./samples { colliding_hasher, real_hasher, tagged }
+
+test "the order of communities and their duplicates don't matter" {
+  var table = SetTable(real_hasher)
+  id = table.acquire(tagged([1, 2, 3]))
+  expect table.acquire(tagged([3, 1, 2, 1, 3])) == id
+  expect table.size() == 1 and table.count_of(id) == 2
+}
+
+test "sets that differ in any other way get different entries, even if their hashes collide" {
+  base = tagged([1, 2])
+  different: List<Attributes> = [
+    base,
+    tagged([1]),
+    tagged([1, 3]),
+    Attributes { ..base, origin: :egp },
+    Attributes { ..base, next_hop: :v4([192, 0, 2, 2]) },
+    Attributes { ..base, next_hop: :v6([0; 16]) },
+    Attributes { ..base, med: 0 },
+    Attributes { ..base, local_pref: 0 },
+    Attributes { ..base, as_path: [65_001, 65_000] },
+    Attributes { ..base, as_path: [65_000, 65_000, 65_001] },
+    Attributes { ..base, other: [0] },
+  ]
+
+  var table = SetTable(each(real_hasher, colliding_hasher))
+  ids = different.map(attributes => table.acquire(attributes))
+  expect table.size() == different.size
+
+  // Freeing one leaves the others in its bucket.
+  freed = each(0..different.size)
+  table.release(ids[freed])
+  for index, attributes in different {
+    expect table.find(attributes) == if index == freed { none } else { ids[index] }
+  }
+}
+
+test "a set is freed with its last reference, and its id isn't used again" {
+  var table = SetTable(real_hasher)
+  id = table.acquire(tagged([1]))
+  table.retain(id)
+  table.release(id)
+  expect table.attributes_of(id) == tagged([1])
+
+  table.release(id)
+  expect table.size() == 0 and table.buckets.is_empty()
+  expect table.acquire(tagged([1])) != id
+  expect table.attributes_of(id) is none
+}
+
+fn largest_bucket(hasher: Hasher, sets: [Attributes]) -> Int {
+  var table = SetTable(hasher)
+  for attributes in sets { _ = table.acquire(attributes) }
+  table.buckets.values().map(bucket => bucket.size).max() else 0
+}
+
+// The hash is cut to eight bits here, so that collisions can be found at all.
+test "sets that were crafted to collide under one secret scatter under another" {
+  guessed = Hasher { secret: [0; 16], mask: 0xff }
+  var crafted = List<Attributes>(), community: u32 = 0
+  while crafted.size < 50 {
+    if guessed.hash(tagged([community])) == 0 { crafted.push(tagged([community])) }
+    community += 1
+  }
+
+  expect largest_bucket(guessed, crafted) == 50
+  expect largest_bucket(Hasher { ..real_hasher, mask: 0xff }, crafted) <= 3
+}
