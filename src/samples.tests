@@ -1,6 +1,8 @@
 // Values that several files' tests use.
+import cursor
 import ./attributes { Attributes }
 import ./communities { Communities }
+import ./prefix { Prefix }
 import ./sets { Hasher }
 
 // Sets from here differ only in their communities.
@@ -14,6 +16,13 @@ pub fn tagged(communities: [u32]) -> Attributes {
     communities: Communities.of(copy communities),
     other: [],
   }
+}
+
+// Returns the prefix `number`.0.0.0/8.
+pub fn network(number: u8) -> Prefix {
+  bytes = [4, 8, number]
+  var input = cursor.new(bytes)
+  prefix.read(edit input) catch _ { panic("that's a valid prefix") }
 }
 
 pub const real_hasher = Hasher { secret: [7; 16] }

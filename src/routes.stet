@@ -1,0 +1,140 @@
+// Every collector's routes, and the sets that they refer to.
+import ./attributes { Attributes }
+import ./prefix { Prefix }
+import ./sets { Hasher, SetId, SetTable }
+
+pub type Collector = Int
+
+// One collector's routes.
+type Routes = Map<Prefix, SetId>
+
+spec fn users(routes: Routes, id: SetId) -> Int { routes.values().count(used => used == id) }
+
+pub type RouteTable { pub readonly sets: SetTable, collectors: Map<Collector, Routes> = Map() }
+  // A set's count is the number of live routes that use it. That's 0 if it isn't stored.
+  claim every id: SetId {
+    @sets.count_of(id) == @collectors.values().sum(routes => users(routes, id))
+  }
+
+pub fn RouteTable.new(hasher: Hasher) -> RouteTable { RouteTable { sets: SetTable(hasher) } }
+
+pub fn RouteTable.size(self) -> Int { @collectors.values().sum(routes => routes.size) }
+
+pub fn RouteTable.size_of(self, collector: Collector) -> Size {
+  @collectors.get(collector)?.size else 0
+}
+
+pub fn RouteTable.set_of(self, collector: Collector, prefix: Prefix) -> SetId? {
+  // A route's reference always finds its set.
+  claim if result is some(id) { @sets.attributes_of(id) is not none }
+
+  (try @collectors.get(collector)).get(prefix)
+}
+
+// No set that a route uses has been freed.
+proof fn used_sets_are_stored(table: RouteTable) {
+  claim every who: Collector {
+    every prefix: Prefix {
+      if table.collectors.get(who) is some(routes) and routes.get(prefix) is some(id) {
+        table.sets.count_of(id) > 0
+      }
+    }
+  }
+}
+
+// The attributes of a route, or none if it isn't live.
+pub spec fn RouteTable.route(self, collector: Collector, prefix: Prefix) -> Attributes? {
+  if @collectors.get(collector) is some(routes) { route_in(routes, @sets, prefix) } else { none }
+}
+
+spec fn route_in(routes: Routes, sets: SetTable, prefix: Prefix) -> Attributes? {
+  if routes.get(prefix) is some(id) { sets.attributes_of(id) } else { none }
+}
+
+// Gives the collector a route to each prefix, in place of any that it had.
+pub fn RouteTable.announce(
+  edit self,
+  collector: Collector,
+  attributes: Attributes,
+  prefixes: [Prefix],
+) {
+  claim every who: Collector {
+    every prefix: Prefix {
+      @route(who, prefix)
+        == if who == collector and prefixes.has(prefix) {
+          some(attributes)
+        } else {
+          (old self).route(who, prefix)
+        }
+    }
+  }
+
+  // This reference keeps the set while the routes are moved to it, so it's hashed only once.
+  proof used_sets_are_stored(self)
+  id = @sets.acquire(attributes)
+  edit routes = @collectors.get_or_insert(collector, Map())
+  link(edit routes, edit @sets, id, prefixes)
+  @sets.release(id)
+  proof used_sets_are_stored(self)
+}
+
+// Removes the collector's route to each prefix, if it has one.
+pub fn RouteTable.withdraw(edit self, collector: Collector, prefixes: [Prefix]) {
+  claim every who: Collector {
+    every prefix: Prefix {
+      @route(who, prefix)
+        == if who == collector and prefixes.has(prefix) {
+          none
+        } else {
+          (old self).route(who, prefix)
+        }
+    }
+  }
+
+  edit routes = @collectors.get(collector) else return
+  unlink(edit routes, edit @sets, prefixes)
+  proof used_sets_are_stored(self)
+}
+
+// The references to each set that aren't from these routes are as they were, and so is every set
+// that's still stored.
+spec fn leaves_the_rest(
+  routes: Routes,
+  sets: SetTable,
+  old_routes: Routes,
+  old_sets: SetTable,
+) -> Bool {
+  every id: SetId {
+    sets.count_of(id) - users(routes, id) == old_sets.count_of(id) - users(old_routes, id)
+      and (sets.count_of(id) == 0 or sets.attributes_of(id) == old_sets.attributes_of(id))
+  }
+}
+
+fn link(edit routes: Routes, edit sets: SetTable, id: SetId, prefixes: [Prefix]) {
+  proved require every other: SetId {
+    sets.count_of(other) >= users(routes, other) + Int(other == id)
+  }
+
+  claim leaves_the_rest(routes, sets, old routes, old sets)
+  claim every prefix: Prefix {
+    routes.get(prefix) == if prefixes.has(prefix) { some(id) } else { (old routes).get(prefix) }
+  }
+
+  for prefix in prefixes {
+    sets.retain(id)
+    if routes.put(prefix, id) is some(earlier) { sets.release(earlier) }
+  }
+}
+
+fn unlink(edit routes: Routes, edit sets: SetTable, prefixes: [Prefix]) {
+  proved require every id: SetId { sets.count_of(id) >= users(routes, id) }
+  claim leaves_the_rest(routes, sets, old routes, old sets)
+  claim every prefix: Prefix {
+    routes.get(prefix) == if prefixes.has(prefix) { none } else { (old routes).get(prefix) }
+  }
+
+  for prefix in prefixes {
+    // The route is gone before its reference is given up, which is a withdrawal's last step.
+    if routes.swap_remove(prefix) is some(id) { sets.release(id) }
+  }
+}
