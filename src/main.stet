@@ -4,9 +4,11 @@
 // describes the protocol.
 must only panic explicitly
 
+import arrays
 import cli
 import net
 import tasks
+import ./sets { Hasher }
 import ./state { Shared, State }
 import ./talk
 
@@ -14,10 +16,17 @@ data Options is cli.Cli {
   listen: net.Address,  // where collectors and analysts connect
 }
 
+fn random_secret() -> [u8; 16] {
+  bytes = Random.bytes(16)
+  arrays.filled_by(index => bytes[index])
+}
+
+fn random_run() -> u64 { Random.bytes(8).be64(0) else panic("eight bytes were drawn") }
+
 // The exit code is 2 for a bad option, and 1 for any other failure.
 fn main() {
   options = cli.read<Options>("interner")
-  with Shared = State() {
+  with Shared = State(Hasher { secret: random_secret() }, run: random_run()) {
     if not talk.serve(options.listen) { tasks.quit(1) }
   }
 }

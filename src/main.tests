@@ -1,5 +1,5 @@
 // These tests run the real main on a simulated network and clock.
-import server/scenarios { checkpoint, close, send_sigterm, wait, write_bytes }
+import server/scenarios { checkpoint, close, kill, send_sigterm, start, wait, write_bytes }
 import ./wire { hex }
 
 with scenarios
@@ -17,11 +17,52 @@ test "a status counts the clients that are connected" {
   with_server(() => {
     connect("a")
     connect("b")
-    expect send("a", wire.status()) == wire.status_reply(2)
+    expect send("a", wire.status()) == wire.status_reply(clients: 2)
 
     close("b")
     wait(1s)
-    expect send("a", wire.status()) == wire.status_reply(1)
+    expect send("a", wire.status()) == wire.status_reply(clients: 1)
+  })
+}
+
+// Sends an update, which has no reply.
+fn update(client: Str, bytes: [u8]) { expect send(client, bytes).is_empty() }
+
+test "an analyst sees how many routes share a set" {
+  with_server(() => {
+    for client in ["a", "b", "analyst"] { connect(client) }
+    update("a", wire.announce([3, 1, 3], [10, 11]))
+    update("b", wire.announce([1, 3], [10]) + wire.announce([1], [11]))
+    expect send("a", wire.status()) == wire.status_reply(own: 2, routes: 4, sets: 2, clients: 3)
+
+    found = send("analyst", wire.find_set([3, 3, 1]))
+    id = wire.id_in(found)
+    expect found == wire.set_reply(id, 3, [1, 3])
+    expect send("analyst", wire.get_set(id)) == found
+    expect send("b", wire.get_route(10)) == found
+    expect send("analyst", wire.get_route(10)) == wire.not_found()
+
+    // A client can only withdraw its own routes.
+    update("analyst", wire.withdraw([10, 11]))
+    update("a", wire.withdraw([10, 11]))
+    expect send("analyst", wire.get_set(id)) == wire.set_reply(id, 1, [1, 3])
+
+    // The set's last route moves to another.
+    update("b", wire.announce([1], [10]))
+    expect send("analyst", wire.get_set(id)) == wire.not_found()
+    expect send("analyst", wire.find_set([1, 3])) == wire.not_found()
+  })
+}
+
+test "an id from before a restart doesn't find another set" {
+  with_server(() => {
+    connect("before")
+    id = wire.id_in(send("before", wire.announce([1], [10]) + wire.get_route(10)))
+    kill()
+    start([])
+
+    connect("after")
+    expect send("after", wire.announce([2], [10]) + wire.get_set(id)) == wire.not_found()
   })
 }
 
@@ -30,7 +71,7 @@ test "a frame may arrive in pieces, or together with others" {
     stream = concat([wire.preamble(), wire.status(), wire.status()])
     cut = each(1..stream.size)
     replies = send("a", stream[..cut]) + send("a", stream[cut..])
-    expect replies == wire.status_reply(1) + wire.status_reply(1)
+    expect replies == wire.status_reply() + wire.status_reply()
   })
 }
 
@@ -47,6 +88,9 @@ test "a bad frame ends the connection, and what follows it isn't run" {
       ("00000000", 1),
       ("00000001 77", 1),
       ("00000002 03 00", 1),
+      ("00000001 02", 1),
+      ("00000006 02 04080a 0408", 1),
+      ("0000000f 01 00 0400000000 00 00 0000 0000 0000", 1),
       ("00010001", 2),
       ("ffffffff", 2),
     )

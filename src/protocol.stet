@@ -1,5 +1,7 @@
 // The requests and replies, and their bytes. README.md describes them for a client's author.
-import cursor
+import cursor { Cursor }
+import ./attributes { Attributes, Malformed }
+import ./prefix { Prefix }
 
 // A client begins with these bytes, which no text protocol does. The last is the version.
 pub const preamble: [u8; 4] = [0xa5, 'S', 'I', 1]
@@ -7,7 +9,13 @@ pub const preamble: [u8; 4] = [0xa5, 'S', 'I', 1]
 // The most that a request's length may say.
 pub const max_request_size = 65_536
 
-pub type Request = status
+pub type Request =
+  | announce(Attributes, List<Prefix>)
+  | withdraw(List<Prefix>)
+  | status
+  | get_set(id: u64)
+  | find_set(Attributes)
+  | get_route(Prefix)
 
 pub table Problem | code: u8 {
   malformed       | 1
@@ -15,23 +23,60 @@ pub table Problem | code: u8 {
   busy            | 3
 }
 
-pub type Reply = status(clients: Size) | goodbye(Problem)
+pub data Status { own_routes: u64, routes: u64, sets: u64, clients: u64 }
+
+pub type Reply =
+  | status(Status)
+  | set(id: u64, count: u64, attributes: Attributes)
+  | not_found
+  | goodbye(Problem)
 
 // Reads a frame that has had its length removed. Returns none unless it's exactly one request.
 pub fn decode_request(frame: [u8]) -> Request? {
   var input = cursor.new(frame)
-  kind = input.u8() catch _ { return none }
-  if kind == 0x03 and input.is_at_end() { :status } else { none }
+  request = read_request(edit input) catch _ { return none }
+  if input.is_at_end() { request } else { none }
+}
+
+fn read_request(edit input: Cursor) -> Request {
+  match input.u8() {
+    0x01 => {
+      announced = attributes.read(edit input)
+      :announce(announced, read_prefixes(edit input))
+    }
+    0x02 => :withdraw(read_prefixes(edit input))
+    0x03 => :status
+    0x04 => :get_set(input.be64())
+    0x05 => :find_set(attributes.read(edit input))
+    0x06 => :get_route(prefix.read(edit input))
+    else => fail Malformed {}
+  }
+}
+
+// Reads one or more prefixes, up to the end of the frame.
+fn read_prefixes(edit input: Cursor) -> List<Prefix> {
+  var prefixes: List<Prefix> = [prefix.read(edit input)]
+  while not input.is_at_end() { prefixes.push(prefix.read(edit input)) }
+  prefixes
 }
 
 // Returns the reply's whole frame.
 pub fn Reply.encode(self) -> List<u8> {
   var body = List<u8>()
   match self {
-    :status(clients) => {
+    :status(status) => {
       body.push(0x83)
-      body.put_be64(u64(clients))
+      for number in [status.own_routes, status.routes, status.sets, status.clients] {
+        body.put_be64(number)
+      }
     }
+    :set(id, count, stored) => {
+      body.push(0x84)
+      body.put_be64(id)
+      body.put_be64(count)
+      body.extend(stored.encode())
+    }
+    :not_found => body.push(0x85)
     :goodbye(problem) => body.extend([0xff, problem.code])
   }
 

@@ -18,7 +18,14 @@ pub type RouteTable { pub readonly sets: SetTable, collectors: Map<Collector, Ro
 
 pub fn RouteTable.new(hasher: Hasher) -> RouteTable { RouteTable { sets: SetTable(hasher) } }
 
-pub fn RouteTable.size(self) -> Int { @collectors.values().sum(routes => routes.size) }
+pub fn RouteTable.size(self) -> Size {
+  var total: Size = 0
+  for _, routes in @collectors {
+    total = Size.of(total + routes.size) else panic("every route is in memory")
+  }
+
+  total
+}
 
 pub fn RouteTable.size_of(self, collector: Collector) -> Size {
   @collectors.get(collector)?.size else 0

@@ -1,23 +1,63 @@
 // The state that all connections share. Each operation runs whole, with no other task in between.
-import ./protocol { Reply, Request }
+import idmap { Id }
+import ./protocol { Reply, Request, Status }
+import ./routes { Collector, RouteTable }
+import ./sets { Hasher, SetId }
 
 pub shared port Shared = State { join, leave, answer }
 
-pub type State { clients: Set<Int> = Set(), last_client: Int = 0 }
+pub type State {
+  table: RouteTable,
+  run: u64,  // random, so that what a client kept from an earlier run isn't taken for this one's
+  clients: Set<Collector> = Set(),
+  last_client: Collector = 0,
+}
 
-pub fn State.new() -> State { State {} }
+pub fn State.new(hasher: Hasher, run: u64) -> State { State { table: RouteTable(hasher), run } }
 
-// Returns a number that no other client has had.
-fn State.join(edit self) -> Int {
+// Returns a number that no other client has had. Any client may act as a collector.
+fn State.join(edit self) -> Collector {
   @last_client += 1
   @clients.add(@last_client)
   @last_client
 }
 
-fn State.leave(edit self, client: Int) { @clients.swap_remove(client) }
+fn State.leave(edit self, client: Collector) { @clients.swap_remove(client) }
 
-fn State.answer(self, request: Request) -> Reply {
+// Returns none for an update, which has no reply.
+fn State.answer(edit self, client: Collector, request: Request) -> Reply? {
   match request {
-    :status => :status(@clients.size)
+    :announce(attributes, prefixes) => {
+      @table.announce(client, attributes, prefixes)
+      none
+    }
+    :withdraw(prefixes) => {
+      @table.withdraw(client, prefixes)
+      none
+    }
+    :status => :status(@status(client))
+    :get_set(number) => @describe(@id_from(number))
+    :find_set(attributes) => @describe(@table.sets.find(attributes))
+    :get_route(prefix) => @describe(@table.set_of(client, prefix))
   }
 }
+
+fn State.status(self, client: Collector) -> Status {
+  Status {
+    own_routes: u64(@table.size_of(client)),
+    routes: u64(@table.size()),
+    sets: u64(@table.sets.size()),
+    clients: u64(@clients.size),
+  }
+}
+
+fn State.describe(self, found: SetId?) -> Reply {
+  id = found else return :not_found
+  attributes = @table.sets.attributes_of(id) else return :not_found
+  :set(@number_of(id), u64(@table.sets.count_of(id)), attributes)
+}
+
+// A table gives out the same ids in every run, so clients see them mixed with the run's number.
+fn State.number_of(self, id: SetId) -> u64 { id.number() ^ @run }
+
+fn State.id_from(self, number: u64) -> SetId { Id.from_number(number ^ @run) }

@@ -32,14 +32,14 @@ fn handle_connection(edit connection: listener.Connection) {
     return connection.send(goodbye(:malformed))
   }
 
-  _client = Client { number: Shared.join() }
+  client = Client { number: Shared.join() }
   loop {
     connection.mark_idle()  // A shutdown doesn't wait for a connection that is between requests.
     frame = read_frame(edit connection)
 
     // After a bad frame, the rest of the stream can't be trusted.
     request = protocol.decode_request(frame) else return connection.send(goodbye(:malformed))
-    connection.send(Shared.answer(request).encode())
+    if Shared.answer(client.number, request) is some(reply) { connection.send(reply.encode()) }
   }
 }
 

@@ -13,8 +13,41 @@ pub fn frame(kind: u8, body: [u8]) -> List<u8> {
   concat([u32(body.size + 1).be_bytes(), [kind], body])
 }
 
+// Sets from here differ only in their communities, which stay as they're given.
+pub fn tagged(communities: [u32]) -> List<u8> {
+  var bytes = hex("00 04c0000201 00 00 0002 0000fde8 0000fde9")
+  bytes.put_be16(u16(communities.size))
+  for community in communities { bytes.put_be32(community) }
+  bytes + hex("0000")
+}
+
+// Each number stands for the prefix `number`.0.0.0/8.
+fn prefixes(networks: [u8]) -> List<u8> { networks.flat_map(number => [4, 8, number]) }
+
+pub fn announce(communities: [u32], networks: [u8]) -> List<u8> {
+  frame(0x01, tagged(communities) + prefixes(networks))
+}
+
+pub fn withdraw(networks: [u8]) -> List<u8> { frame(0x02, prefixes(networks)) }
+
 pub fn status() -> List<u8> { frame(0x03, []) }
 
-pub fn status_reply(clients: u64) -> List<u8> { frame(0x83, clients.be_bytes()) }
+pub fn get_set(id: u64) -> List<u8> { frame(0x04, id.be_bytes()) }
+
+pub fn find_set(communities: [u32]) -> List<u8> { frame(0x05, tagged(communities)) }
+
+pub fn get_route(network: u8) -> List<u8> { frame(0x06, prefixes([network])) }
+
+pub fn status_reply(own: u64 = 0, routes: u64 = 0, sets: u64 = 0, clients: u64 = 1) -> List<u8> {
+  frame(0x83, concat([own.be_bytes(), routes.be_bytes(), sets.be_bytes(), clients.be_bytes()]))
+}
+
+pub fn set_reply(id: u64, count: u64, communities: [u32]) -> List<u8> {
+  frame(0x84, concat([id.be_bytes(), count.be_bytes(), tagged(communities)]))
+}
+
+pub fn id_in(reply: [u8]) -> u64 { reply.be64(5) else panic("that reply has no set") }
+
+pub fn not_found() -> List<u8> { frame(0x85, []) }
 
 pub fn goodbye(code: u8) -> List<u8> { frame(0xff, [code]) }
