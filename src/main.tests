@@ -54,6 +54,32 @@ test "an analyst sees how many routes share a set" {
   })
 }
 
+test "a collector's routes are withdrawn when its connection ends" {
+  with_server(() => {
+    for client in ["a", "b"] { connect(client) }
+    update("a", wire.announce([1], [10, 11]) + wire.announce([2], [12]))
+    id = wire.id_in(send("b", wire.announce([1], [10]) + wire.get_route(10)))
+
+    match each("closes", "is cut off", "sends nonsense", "goes silent") {
+      "closes" => close("a")
+      "is cut off" => {
+        update("a", wire.announce([3], [13])[..9])
+        close("a")
+      }
+      "sends nonsense" => expect send("a", hex("00000001 77")) == wire.goodbye(1)
+      else => {
+        wait(40s)
+        _ = send("b", wire.status())
+        wait(30s)
+      }
+    }
+
+    wait(1s)
+    expect send("b", wire.get_set(id)) == wire.set_reply(id, 1, [1])
+    expect send("b", wire.status()) == wire.status_reply(own: 1, routes: 1, sets: 1)
+  })
+}
+
 test "an id from before a restart doesn't find another set" {
   with_server(() => {
     connect("before")

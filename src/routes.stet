@@ -103,6 +103,31 @@ pub fn RouteTable.withdraw(edit self, collector: Collector, prefixes: [Prefix]) 
   proof used_sets_are_stored(self)
 }
 
+// Withdraws up to `limit` of the collector's routes, and returns true once it has none left. Those
+// that are still waiting stay live, and so keep their sets.
+pub fn RouteTable.withdraw_some(edit self, collector: Collector, limit: Size) -> Bool {
+  claim if result {
+    every prefix: Prefix { @route(collector, prefix) is none }
+  }
+
+  claim every who: Collector {
+    every prefix: Prefix {
+      @route(who, prefix) == (old self).route(who, prefix)
+        or (who == collector and @route(who, prefix) is none)
+    }
+  }
+
+  routes = @collectors.get(collector) else return true
+
+  // A Map gives up its last entries most cheaply.
+  batch =
+    List.filled_by(min(limit, routes.size), index => copy routes.key_at(routes.size - 1 - index))
+  @withdraw(collector, batch)
+  if @size_of(collector) > 0 { return false }
+  @collectors.swap_remove(collector)
+  true
+}
+
 // The references to each set that aren't from these routes are as they were, and so is every set
 // that's still stored.
 spec fn leaves_the_rest(

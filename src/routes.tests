@@ -21,6 +21,17 @@ test "a set's only route can be announced again without freeing it" {
   expect table.set_of(1, network(10)) == id and table.size() == 1
 }
 
+test "a set stays while its collector's withdrawal is under way" {
+  var table = RouteTable(real_hasher)
+  table.announce(1, tagged([]), [network(10), network(11), network(12)])
+  id = table.set_of(1, network(10)) else panic("it was announced")
+
+  expect not table.withdraw_some(1, 2)
+  expect table.sets.count_of(id) == 1
+  expect table.withdraw_some(1, 2)
+  expect table.sets.size() == 0 and table.collectors.is_empty()
+}
+
 // With so few values, steps often meet at the same route or set.
 type Few = u8 where it < 3
 

@@ -1,16 +1,20 @@
 // The state that all connections share. Each operation runs whole, with no other task in between.
 import idmap { Id }
+import tasks
 import ./protocol { Reply, Request, Status }
 import ./routes { Collector, RouteTable }
 import ./sets { Hasher, SetId }
 
-pub shared port Shared = State { join, leave, answer }
+pub shared port Shared = State { join, leave, answer, has_departed, sweep }
+
+const departure = tasks.Notify.new()
 
 pub type State {
   table: RouteTable,
   run: u64,  // random, so that what a client kept from an earlier run isn't taken for this one's
   clients: Set<Collector> = Set(),
   last_client: Collector = 0,
+  departed: Deque<Collector> = Deque(),  // clients whose routes are still being withdrawn
 }
 
 pub fn State.new(hasher: Hasher, run: u64) -> State { State { table: RouteTable(hasher), run } }
@@ -22,7 +26,26 @@ fn State.join(edit self) -> Collector {
   @last_client
 }
 
-fn State.leave(edit self, client: Collector) { @clients.swap_remove(client) }
+fn State.leave(edit self, client: Collector) {
+  if not @clients.swap_remove(client) { return }  // A cleanup can run twice.
+  @departed.push_back(client)
+  departure.wake_all()
+}
+
+fn State.has_departed(self) -> Bool { not @departed.is_empty() }
+
+fn State.sweep(edit self, batch_size: Size) {
+  client = @departed.pop_front() else return
+  if not @table.withdraw_some(client, batch_size) { @departed.push_back(client) }
+}
+
+// Withdraws the routes of clients that have left, until it's canceled. One may have had millions,
+// so this goes in batches, and the other clients are served in between.
+pub fn sweep_departed(batch_size: Size) {
+  while departure.wait_until(forever, () => Shared.has_departed()) and tasks.yield_now() {
+    Shared.sweep(batch_size)
+  }
+}
 
 // Returns none for an update, which has no reply.
 fn State.answer(edit self, client: Collector, request: Request) -> Reply? {

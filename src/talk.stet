@@ -12,11 +12,11 @@ const options: listener.Options = listener.Options {
   limits: tasks.Limits { cpu: :per_slice(10s), memory: 8 << 20 },
 }
 
-// However a connection ends, its client leaves.
+// However a connection ends, its client leaves, and its routes are then withdrawn.
 unique type Client { number: Int } cleanup Shared.leave(number)
 
 // Serves until a shutdown. Returns false if it couldn't listen.
-pub fn serve(address: net.Address) -> Bool {
+pub fn serve(address: net.Address, sweep_batch_size: Size = 1000) -> Bool {
   listener.serve(
     address.host,
     address.port,
@@ -24,6 +24,7 @@ pub fn serve(address: net.Address) -> Bool {
     port => Console.line("listening on {address.line_with_port(port)}"),
     connection => handle_connection(edit connection),
     send_goodbye,
+    background: () => state.sweep_departed(sweep_batch_size),
   )
 }
 

@@ -1,0 +1,64 @@
+// These run the server on a state that the test provides, so that it can be watched at every step.
+import cli
+import net
+import sim
+import server/scenarios { close, wait, write_bytes }
+import ./samples { colliding_hasher, network, real_hasher }
+import ./talk
+import ./wire
+
+const networks: List<u8> = [10, 11, 12]
+
+// Counts the routes afresh, and compares that with each set's count. A freed set's count is 0, so
+// this is also false if a route has lost its set.
+fn counts_match_routes(table: RouteTable, last_client: Collector) -> Bool {
+  var users = Map<SetId, Int>()
+  for client in 1..=last_client {
+    for number in networks {
+      if table.set_of(client, network(number)) is some(id) { users.increment(id) }
+    }
+  }
+
+  users.size == table.sets.size() and users.all((id, count) => table.sets.count_of(id) == count)
+}
+
+data Options is cli.Cli { listen: net.Address }
+
+fn serve() -> u8 {
+  options = cli.read<Options>("interner") catch _ { return 2 }
+  if talk.serve(options.listen, sweep_batch_size: 1) { 0 } else { 1 }
+}
+
+fn send(client: Str, bytes: [u8]) -> List<u8> { copy write_bytes(client, bytes, 1s).bytes() }
+
+test "counts match the live routes at every step, while collectors come and go"
+    with scenarios, Shared = State(each(real_hasher, colliding_hasher), run: 5) {
+  scenarios.run(serve, settings: ["--listen", "127.0.0.1:8090"], () => {
+    always(
+      () => counts_match_routes(Shared.table, Shared.last_client),
+      () => {
+        simulate(only: [], () => {
+          tasks.all(
+            () => {
+              _ = send("leaves", wire.preamble() + wire.announce([1, 2], networks))
+              close("leaves")
+            },
+            () => {
+              _ = send("moves", wire.preamble() + wire.announce([2, 1], [10, 11]))
+              _ = send("moves", wire.announce([3], [11, 12]) + wire.withdraw([10]))
+            },
+            () => {
+              _ = send("flaps", wire.preamble() + wire.announce([3, 3], [10]) + wire.withdraw([10]))
+              _ = send("flaps", wire.announce([1, 2, 1], [10]))
+            },
+          )
+          wait(1s)
+        })
+      },
+    )
+
+    expect send("moves", wire.status()) == wire.status_reply(own: 2, routes: 3, sets: 2, clients: 2)
+    found = send("flaps", wire.get_route(10))
+    expect found == wire.set_reply(wire.id_in(found), 1, [1, 2])
+  })
+}
