@@ -1,5 +1,6 @@
 // Every collector's routes, and the sets that they refer to.
 import ./attributes { Attributes }
+import ./changes { Change, ChangeLog }
 import ./prefix { Prefix }
 import ./sets { Hasher, SetId, SetTable }
 
@@ -10,13 +11,20 @@ type Routes = Map<Prefix, SetId>
 
 spec fn users(routes: Routes, id: SetId) -> Int { routes.values().count(used => used == id) }
 
-pub type RouteTable { pub readonly sets: SetTable, collectors: Map<Collector, Routes> = Map() }
+pub type RouteTable {
+  pub readonly sets: SetTable,
+  pub readonly log: ChangeLog,
+  collectors: Map<Collector, Routes> = Map(),
+}
   // A set's count is the number of live routes that use it. That's 0 if it isn't stored.
   claim every id: SetId {
     @sets.count_of(id) == @collectors.values().sum(routes => users(routes, id))
   }
 
-pub fn RouteTable.new(hasher: Hasher) -> RouteTable { RouteTable { sets: SetTable(hasher) } }
+// The log remembers the last `max_freed` sets that were freed.
+pub fn RouteTable.new(hasher: Hasher, max_freed: Size = 100_000) -> RouteTable {
+  RouteTable { sets: SetTable(hasher), log: ChangeLog(max_freed) }
+}
 
 pub fn RouteTable.size(self) -> Size {
   var total: Size = 0
@@ -80,8 +88,9 @@ pub fn RouteTable.announce(
   proof used_sets_are_stored(self)
   id = @sets.acquire(attributes)
   edit routes = @collectors.get_or_insert(collector, Map())
-  link(edit routes, edit @sets, id, prefixes)
+  changed = link(edit routes, edit @sets, id, prefixes)
   @sets.release(id)
+  record_changes(edit @log, @sets, changed)
   proof used_sets_are_stored(self)
 }
 
@@ -99,7 +108,8 @@ pub fn RouteTable.withdraw(edit self, collector: Collector, prefixes: [Prefix]) 
   }
 
   edit routes = @collectors.get(collector) else return
-  unlink(edit routes, edit @sets, prefixes)
+  changed = unlink(edit routes, edit @sets, prefixes)
+  record_changes(edit @log, @sets, changed)
   proof used_sets_are_stored(self)
 }
 
@@ -142,7 +152,8 @@ spec fn leaves_the_rest(
   }
 }
 
-fn link(edit routes: Routes, edit sets: SetTable, id: SetId, prefixes: [Prefix]) {
+// Returns the sets that gained or lost a route.
+fn link(edit routes: Routes, edit sets: SetTable, id: SetId, prefixes: [Prefix]) -> Set<SetId> {
   proved require every other: SetId {
     sets.count_of(other) >= users(routes, other) + Int(other == id)
   }
@@ -152,21 +163,40 @@ fn link(edit routes: Routes, edit sets: SetTable, id: SetId, prefixes: [Prefix])
     routes.get(prefix) == if prefixes.has(prefix) { some(id) } else { (old routes).get(prefix) }
   }
 
+  var changed = Set<SetId>()
   for prefix in prefixes {
+    replaced = routes.put(prefix, id)
+    if replaced == id { continue }
     sets.retain(id)
-    if routes.put(prefix, id) is some(earlier) { sets.release(earlier) }
+    changed.add(id)
+    if replaced is some(earlier) {
+      sets.release(earlier)
+      changed.add(earlier)
+    }
   }
+
+  changed
 }
 
-fn unlink(edit routes: Routes, edit sets: SetTable, prefixes: [Prefix]) {
+// Returns the sets that lost a route.
+fn unlink(edit routes: Routes, edit sets: SetTable, prefixes: [Prefix]) -> Set<SetId> {
   proved require every id: SetId { sets.count_of(id) >= users(routes, id) }
   claim leaves_the_rest(routes, sets, old routes, old sets)
   claim every prefix: Prefix {
     routes.get(prefix) == if prefixes.has(prefix) { none } else { (old routes).get(prefix) }
   }
 
+  var changed = Set<SetId>()
   for prefix in prefixes {
-    // The route is gone before its reference is given up, which is a withdrawal's last step.
-    if routes.swap_remove(prefix) is some(id) { sets.release(id) }
+    // The route is gone before its reference is given up, so it never names a freed set.
+    id = routes.swap_remove(prefix) else continue
+    sets.release(id)
+    changed.add(id)
   }
+
+  changed
+}
+
+fn record_changes(edit log: ChangeLog, sets: SetTable, changed: Set<SetId>) {
+  for id in changed { log.record(Change { id, count: sets.count_of(id) }) }
 }

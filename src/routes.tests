@@ -1,3 +1,4 @@
+import ./changes { Position }
 import ./samples { colliding_hasher, network, real_hasher, tagged }
 
 test "collectors share a set, which is freed when its last route is withdrawn" {
@@ -13,11 +14,13 @@ test "collectors share a set, which is freed when its last route is withdrawn" {
   expect table.sets.size() == 0 and table.size() == 0
 }
 
-test "a set's only route can be announced again without freeing it" {
+test "a set's only route can be announced again, which changes nothing" {
   var table = RouteTable(real_hasher)
   table.announce(1, tagged([]), [network(10)])
   id = table.set_of(1, network(10))
+  caught_up = table.log.read(table.log.start(), 9)?.next else panic("a start is never refused")
   table.announce(1, tagged([]), [network(10), network(10)])
+  expect table.log.read(caught_up, 9) is some(page) and page.changes.is_empty()
   expect table.set_of(1, network(10)) == id and table.size() == 1
 }
 
@@ -39,6 +42,15 @@ type Step =
   | announce(who: Few, tags: List<Few>, networks: List<Few>)
   | withdraw(who: Few, networks: List<Few>)
 
+fn RouteTable.apply(edit self, step: Step) {
+  match step {
+    :announce(who, tags, networks) => {
+      @announce(who, tagged(tags.map(tag => u32(tag))), networks.map(number => network(number)))
+    }
+    :withdraw(who, networks) => @withdraw(who, networks.map(number => network(number)))
+  }
+}
+
 // The model gives each route its own copy of its set, as a flag for each community.
 type Model = Map<(u8, u8), (Bool, Bool, Bool)>
 
@@ -58,23 +70,66 @@ test "the table agrees with a model that shares nothing" (steps: List<Step>, col
   var table = RouteTable(if collides { colliding_hasher } else { real_hasher })
   var model: Model = Map()
   for step in steps {
+    table.apply(step)
     match step {
       :announce(who, tags, networks) => {
-        table.announce(
-          who,
-          tagged(tags.map(tag => u32(tag))),
-          networks.map(number => network(number)),
-        )
         for number in networks {
           model[(who, number)] = (tags.has(0), tags.has(1), tags.has(2))
         }
       }
       :withdraw(who, networks) => {
-        table.withdraw(who, networks.map(number => network(number)))
         for number in networks { model.swap_remove((who, number)) }
       }
     }
 
     expect_same(table, model)
   }
+}
+
+// What an analyst knows from the log alone.
+type Mirror { counts: Map<SetId, Int> = Map(), position: Position? = none }
+
+// Reads one page, and returns true if that was the last. It starts over if it's refused.
+fn Mirror.follow(edit self, log: ChangeLog, limit: Size) -> Bool {
+  page = log.read(@position else log.start(), limit) else {
+    expect @position is not none
+    self = Mirror {}
+    return false
+  }
+
+  for change in page.changes {
+    if change.count == 0 {
+      @counts.swap_remove(change.id)
+    } else {
+      @counts[change.id] = change.count
+    }
+  }
+
+  @position = page.next
+  not page.has_more
+}
+
+test "an analyst who reads to the end of the changes knows every count" (
+  steps: List<(Step, Few)>,
+  max_freed: Few,
+) {
+  var table = RouteTable(real_hasher, max_freed), mirror = Mirror {}
+  for (step, page_size) in steps {
+    table.apply(step)
+    if page_size > 0 and mirror.follow(table.log, page_size) {
+      expect mirror.counts == table.counts()
+    }
+  }
+
+  while not mirror.follow(table.log, 1) {}
+  expect mirror.counts == table.counts()
+}
+
+fn RouteTable.counts(self) -> Map<SetId, Int> {
+  var counts = Map<SetId, Int>()
+  for _, routes in @collectors {
+    for _, id in routes { counts.increment(id) }
+  }
+
+  counts
 }
