@@ -4,10 +4,10 @@ import sorted { SortedMap }
 import ./sets { SetId }
 
 // Each change has the next version, starting from 1.
-pub type Version = Int
+pub type Version = Size
 
 // A count of 0 means that the set was freed.
-pub data Change { id: SetId, count: Int }
+pub data Change { id: SetId, count: Size }
 
 // A reader has seen the changes up to `seen`. It began when the log was at `began`, so it never
 // knew the sets that had been freed by then.

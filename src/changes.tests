@@ -1,6 +1,6 @@
 import idmap { Id }
 
-fn change(number: u64, count: Int) -> Change { Change { id: Id.from_number(number), count } }
+fn change(number: u64, count: Size) -> Change { Change { id: Id.from_number(number), count } }
 
 fn log_of(max_freed: Size, changes: [Change]) -> ChangeLog {
   var log = ChangeLog(max_freed)

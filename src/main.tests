@@ -54,6 +54,42 @@ test "an analyst sees how many routes share a set" {
   })
 }
 
+fn changes_since(bookmark: [u8]) -> wire.Page {
+  wire.page_in(send("analyst", wire.get_changes(bookmark)))
+}
+
+test "an analyst sees which sets changed, even after reconnecting" {
+  with_server(() => {
+    for client in ["a", "analyst"] { connect(client) }
+    one = wire.id_in(send("a", wire.announce([1], [10, 11]) + wire.get_route(10)))
+    two = wire.id_in(send("a", wire.announce([2], [12]) + wire.get_route(12)))
+    three = wire.id_in(send("a", wire.announce([3], [13]) + wire.get_route(13)))
+    first = changes_since([])
+    expect first.changes == [(one, 2), (two, 1), (three, 1)] and not first.has_more
+
+    close("analyst")
+    update("a", wire.withdraw([12]) + wire.announce([1], [14]))
+    connect("analyst")
+    second = changes_since(first.bookmark)
+    expect second.changes == [(two, 0), (one, 3)]
+    expect changes_since(second.bookmark).changes.is_empty()
+  })
+}
+
+test "a bookmark that was made up, or is from before a restart, is refused" {
+  with_server(() => {
+    connect("analyst")
+    bookmark = changes_since([]).bookmark
+    made_up = bookmark[..8] + hex(each("00000000 00000009", "ffffffff ffffffff")) + bookmark[16..]
+    expect send("analyst", wire.get_changes(made_up)) == wire.start_over()
+    kill()
+    start([])
+
+    connect("after")
+    expect send("after", wire.get_changes(bookmark)) == wire.start_over()
+  })
+}
+
 test "a collector's routes are withdrawn when its connection ends" {
   with_server(() => {
     for client in ["a", "b"] { connect(client) }
@@ -117,6 +153,7 @@ test "a bad frame ends the connection, and what follows it isn't run" {
       ("00000001 02", 1),
       ("00000006 02 04080a 0408", 1),
       ("0000000f 01 00 0400000000 00 00 0000 0000 0000", 1),
+      ("00000002 07 00", 1),
       ("00010001", 2),
       ("ffffffff", 2),
     )

@@ -9,6 +9,12 @@ pub const preamble: [u8; 4] = [0xa5, 'S', 'I', 1]
 // The most that a request's length may say.
 pub const max_request_size = 65_536
 
+// The most sets that one reply lists as changed.
+pub const max_page_size = 4000
+
+// Where an analyst has got to in the changes. Clients treat it as 24 opaque bytes.
+pub data Bookmark { run: u64, seen: u64, began: u64 }
+
 pub type Request =
   | announce(Attributes, List<Prefix>)
   | withdraw(List<Prefix>)
@@ -16,6 +22,7 @@ pub type Request =
   | get_set(id: u64)
   | find_set(Attributes)
   | get_route(Prefix)
+  | get_changes(Bookmark?)
 
 pub table Problem | code: u8 {
   malformed       | 1
@@ -25,10 +32,15 @@ pub table Problem | code: u8 {
 
 pub data Status { own_routes: u64, routes: u64, sets: u64, clients: u64 }
 
+pub data SetCount { id: u64, count: u64 }
+pub data ChangePage { next: Bookmark, has_more: Bool, changes: List<SetCount> }
+
 pub type Reply =
   | status(Status)
   | set(id: u64, count: u64, attributes: Attributes)
   | not_found
+  | changes(ChangePage)
+  | start_over
   | goodbye(Problem)
 
 // Reads a frame that has had its length removed. Returns none unless it's exactly one request.
@@ -49,6 +61,8 @@ fn read_request(edit input: Cursor) -> Request {
     0x04 => :get_set(input.be64())
     0x05 => :find_set(attributes.read(edit input))
     0x06 => :get_route(prefix.read(edit input))
+    0x07 if input.is_at_end() => :get_changes(none)
+    0x07 => :get_changes(Bookmark { run: input.be64(), seen: input.be64(), began: input.be64() })
     else => fail Malformed {}
   }
 }
@@ -77,6 +91,16 @@ pub fn Reply.encode(self) -> List<u8> {
       body.extend(stored.encode())
     }
     :not_found => body.push(0x85)
+    :changes(page) => {
+      body.push(0x87)
+      for number in [page.next.run, page.next.seen, page.next.began] { body.put_be64(number) }
+      body.push(u8(Int(page.has_more)))
+      for change in page.changes {
+        body.put_be64(change.id)
+        body.put_be64(change.count)
+      }
+    }
+    :start_over => body.push(0x88)
     :goodbye(problem) => body.extend([0xff, problem.code])
   }
 

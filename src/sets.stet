@@ -5,7 +5,7 @@ import ./attributes { Attributes }
 
 pub type SetId = Id<StoredSet>
 
-pub type StoredSet { attributes: Attributes, hash: u64, count: Int }
+pub type StoredSet { attributes: Attributes, hash: u64, count: Size }
 
 // Tests clear bits of `mask`, to make hashes collide.
 pub data Hasher { secret: [u8; 16], mask: u64 = 0xffff_ffff_ffff_ffff }
@@ -52,7 +52,7 @@ pub fn SetTable.new(hasher: Hasher) -> SetTable {
 pub fn SetTable.size(self) -> Size { @stored.size() }
 
 // Returns 0 for a set that isn't stored.
-pub fn SetTable.count_of(self, id: SetId) -> Int { @stored.get(id)?.count else 0 }
+pub fn SetTable.count_of(self, id: SetId) -> Size { @stored.get(id)?.count else 0 }
 
 pub fn SetTable.attributes_of(self, id: SetId) -> read Attributes? {
   claim (result is not none) == (@count_of(id) > 0)

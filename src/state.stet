@@ -1,7 +1,8 @@
 // The state that all connections share. Each operation runs whole, with no other task in between.
 import idmap { Id }
 import tasks
-import ./protocol { Reply, Request, Status }
+import ./changes { Position, Version }
+import ./protocol { Bookmark, ChangePage, Reply, Request, SetCount, Status }
 import ./routes { Collector, RouteTable }
 import ./sets { Hasher, SetId }
 
@@ -62,6 +63,7 @@ fn State.answer(edit self, client: Collector, request: Request) -> Reply? {
     :get_set(number) => @describe(@id_from(number))
     :find_set(attributes) => @describe(@table.sets.find(attributes))
     :get_route(prefix) => @describe(@table.set_of(client, prefix))
+    :get_changes(bookmark) => @changes_since(bookmark)
   }
 }
 
@@ -78,6 +80,26 @@ fn State.describe(self, found: SetId?) -> Reply {
   id = found else return :not_found
   attributes = @table.sets.attributes_of(id) else return :not_found
   :set(@number_of(id), u64(@table.sets.count_of(id)), attributes)
+}
+
+fn State.changes_since(self, bookmark: Bookmark?) -> Reply {
+  from = @position_of(bookmark) else return :start_over
+  page = @table.log.read(from, protocol.max_page_size) else return :start_over
+  :changes(ChangePage {
+    next: Bookmark { run: @run, seen: u64(page.next.seen), began: u64(page.next.began) },
+    has_more: page.has_more,
+    changes: page.changes.map(change => SetCount {
+      id: @number_of(change.id),
+      count: u64(change.count),
+    }),
+  })
+}
+
+// Returns none for a bookmark that can't have come from this run.
+fn State.position_of(self, bookmark: Bookmark?) -> Position? {
+  given = bookmark else return @table.log.start()
+  if given.run != @run { return none }
+  Position { seen: try Version.of(given.seen), began: try Version.of(given.began) }
 }
 
 // A table gives out the same ids in every run, so clients see them mixed with the run's number.

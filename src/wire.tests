@@ -38,6 +38,8 @@ pub fn find_set(communities: [u32]) -> List<u8> { frame(0x05, tagged(communities
 
 pub fn get_route(network: u8) -> List<u8> { frame(0x06, prefixes([network])) }
 
+pub fn get_changes(bookmark: [u8]) -> List<u8> { frame(0x07, bookmark) }
+
 pub fn status_reply(own: u64 = 0, routes: u64 = 0, sets: u64 = 0, clients: u64 = 1) -> List<u8> {
   frame(0x83, concat([own.be_bytes(), routes.be_bytes(), sets.be_bytes(), clients.be_bytes()]))
 }
@@ -46,8 +48,24 @@ pub fn set_reply(id: u64, count: u64, communities: [u32]) -> List<u8> {
   frame(0x84, concat([id.be_bytes(), count.be_bytes(), tagged(communities)]))
 }
 
-pub fn id_in(reply: [u8]) -> u64 { reply.be64(5) else panic("that reply has no set") }
+pub fn id_in(reply: [u8]) -> u64 { number_at(reply, 5) }
 
 pub fn not_found() -> List<u8> { frame(0x85, []) }
+
+// Each change is a set's id and its count.
+pub data Page { bookmark: List<u8>, has_more: Bool, changes: List<(u64, u64)> }
+
+pub fn page_in(reply: [u8]) -> Page {
+  if reply != frame(0x87, reply[5..]) { panic("that reply isn't a page") }
+  Page {
+    bookmark: copy reply[5..29],
+    has_more: reply[29] == 1,
+    changes: reply[30..].chunks(16).map(change => (number_at(change, 0), number_at(change, 8))),
+  }
+}
+
+fn number_at(bytes: [u8], at: Int) -> u64 { bytes.be64(at) else panic("the reply is too short") }
+
+pub fn start_over() -> List<u8> { frame(0x88, []) }
 
 pub fn goodbye(code: u8) -> List<u8> { frame(0xff, [code]) }
