@@ -1,4 +1,4 @@
-// interner --listen HOST:PORT
+// interner --listen HOST:PORT [--max-routes N]
 //
 // Takes route updates from collectors, and stores each distinct attribute set once. README.md
 // describes the protocol.
@@ -13,7 +13,8 @@ import ./state { Shared, State }
 import ./talk
 
 data Options is cli.Cli {
-  listen: net.Address,  // where collectors and analysts connect
+  listen: net.Address,            // where collectors and analysts connect
+  max_routes: Size = 10_000_000,  // the most routes that one collector may have
 }
 
 fn random_secret() -> [u8; 16] {
@@ -26,7 +27,7 @@ fn random_run() -> u64 { Random.bytes(8).be64(0) else panic("eight bytes were dr
 // The exit code is 2 for a bad option, and 1 for any other failure.
 fn main() {
   options = cli.read<Options>("interner")
-  with Shared = State(Hasher { secret: random_secret() }, run: random_run()) {
+  with Shared = State(Hasher { secret: random_secret() }, random_run(), options.max_routes) {
     if not talk.serve(options.listen) { tasks.quit(1) }
   }
 }

@@ -5,7 +5,7 @@ import ./wire { hex }
 with scenarios
 
 fn with_server(scene: fn()) {
-  scenarios.run(main, settings: ["--listen", "127.0.0.1:8090"], scene)
+  scenarios.run(main, settings: ["--listen", "127.0.0.1:8090", "--max-routes", "5"], scene)
 }
 
 // Sends bytes on the named connection, which stays open, and returns what arrives within a second.
@@ -113,6 +113,20 @@ test "a collector's routes are withdrawn when its connection ends" {
     wait(1s)
     expect send("b", wire.get_set(id)) == wire.set_reply(id, 1, [1])
     expect send("b", wire.status()) == wire.status_reply(own: 1, routes: 1, sets: 1)
+  })
+}
+
+test "an announcement past a collector's quota is refused whole, and the stream goes on" {
+  with_server(() => {
+    for client in ["a", "b"] { connect(client) }
+    update("a", wire.announce([1], [10, 11, 12, 13]))
+    expect send("a", wire.announce([2], [10, 14, 15])) == wire.refused(1, request_number: 2)
+    expect send("a", wire.status()) == wire.status_reply(own: 4, routes: 4, sets: 1, clients: 2)
+
+    // Routes that are replaced or repeated don't count, and nor do another collector's.
+    update("a", wire.announce([2], [10, 11, 14, 14]))
+    update("b", wire.announce([2], [10]))
+    expect send("a", wire.status()) == wire.status_reply(own: 5, routes: 6, sets: 2, clients: 2)
   })
 }
 

@@ -30,6 +30,12 @@ pub table Problem | code: u8 {
   busy            | 3
 }
 
+// Why an announcement wasn't applied.
+pub table Refusal | code: u8 {
+  too_many_routes | 1
+  out_of_memory   | 2
+}
+
 pub data Status { own_routes: u64, routes: u64, sets: u64, clients: u64 }
 
 pub data SetCount { id: u64, count: u64 }
@@ -41,6 +47,7 @@ pub type Reply =
   | not_found
   | changes(ChangePage)
   | start_over
+  | refused(Refusal, request_number: u64)
   | goodbye(Problem)
 
 // Reads a frame that has had its length removed. Returns none unless it's exactly one request.
@@ -101,6 +108,10 @@ pub fn Reply.encode(self) -> List<u8> {
       }
     }
     :start_over => body.push(0x88)
+    :refused(refusal, number) => {
+      body.extend([0x81, refusal.code])
+      body.put_be64(number)
+    }
     :goodbye(problem) => body.extend([0xff, problem.code])
   }
 

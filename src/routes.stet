@@ -46,6 +46,11 @@ pub fn RouteTable.set_of(self, collector: Collector, prefix: Prefix) -> SetId? {
   (try @collectors.get(collector)).get(prefix)
 }
 
+// How many routes announcing these prefixes would add.
+pub fn RouteTable.count_new(self, collector: Collector, prefixes: [Prefix]) -> Size {
+  Set.of(prefixes.filter(prefix => @set_of(collector, prefix) is none)).size
+}
+
 // No set that a route uses has been freed.
 proof fn used_sets_are_stored(table: RouteTable) {
   claim every who: Collector {

@@ -1,8 +1,10 @@
 // The state that all connections share. Each operation runs whole, with no other task in between.
 import idmap { Id }
 import tasks
+import ./attributes { Attributes }
 import ./changes { Position, Version }
-import ./protocol { Bookmark, ChangePage, Reply, Request, SetCount, Status }
+import ./prefix { Prefix }
+import ./protocol { Bookmark, ChangePage, Refusal, Reply, Request, SetCount, Status }
 import ./routes { Collector, RouteTable }
 import ./sets { Hasher, SetId }
 
@@ -13,12 +15,15 @@ const departure = tasks.Notify.new()
 pub type State {
   table: RouteTable,
   run: u64,  // random, so that what a client kept from an earlier run isn't taken for this one's
+  max_routes: Size,  // for each collector
   clients: Set<Collector> = Set(),
   last_client: Collector = 0,
   departed: Deque<Collector> = Deque(),  // clients whose routes are still being withdrawn
 }
 
-pub fn State.new(hasher: Hasher, run: u64) -> State { State { table: RouteTable(hasher), run } }
+pub fn State.new(hasher: Hasher, run: u64, max_routes: Size) -> State {
+  State { table: RouteTable(hasher), run, max_routes }
+}
 
 // Returns a number that no other client has had. Any client may act as a collector.
 fn State.join(edit self) -> Collector {
@@ -48,10 +53,20 @@ pub fn sweep_departed(batch_size: Size) {
   }
 }
 
-// Returns none for an update, which has no reply.
-fn State.answer(edit self, client: Collector, request: Request) -> Reply? {
+// Returns none for an update that was applied. `number` counts the client's requests from 1.
+fn State.answer(
+  edit self,
+  client: Collector,
+  number: Size,
+  request: Request,
+  has_memory: Bool,
+) -> Reply? {
   match request {
     :announce(attributes, prefixes) => {
+      if @refusal(client, attributes, prefixes, has_memory) is some(refusal) {
+        return :refused(refusal, u64(number))
+      }
+
       @table.announce(client, attributes, prefixes)
       none
     }
@@ -60,11 +75,32 @@ fn State.answer(edit self, client: Collector, request: Request) -> Reply? {
       none
     }
     :status => :status(@status(client))
-    :get_set(number) => @describe(@id_from(number))
+    :get_set(id) => @describe(@id_from(id))
     :find_set(attributes) => @describe(@table.sets.find(attributes))
     :get_route(prefix) => @describe(@table.set_of(client, prefix))
     :get_changes(bookmark) => @changes_since(bookmark)
   }
+}
+
+// Only an announcement that adds something is refused, so a collector that's at a limit can still
+// move its routes between the sets that are stored.
+fn State.refusal(
+  self,
+  client: Collector,
+  attributes: Attributes,
+  prefixes: [Prefix],
+  has_memory: Bool,
+) -> Refusal? {
+  room = @max_routes - @table.size_of(client)
+  if has_memory and prefixes.size <= room { return none }  // This usual case needs no lookups.
+
+  added = @table.count_new(client, prefixes)
+  if added > room { return :too_many_routes }
+  if not has_memory and (added > 0 or @table.sets.find(attributes) is none) {
+    return :out_of_memory
+  }
+
+  none
 }
 
 fn State.status(self, client: Collector) -> Status {

@@ -1,9 +1,8 @@
-// These run the server on a state that the test provides, so that it can be watched at every step.
 import cli
 import net
 import sim
 import server/scenarios { close, wait, write_bytes }
-import ./samples { colliding_hasher, network, real_hasher }
+import ./samples { colliding_hasher, network, real_hasher, tagged }
 import ./talk
 import ./wire
 
@@ -31,8 +30,9 @@ fn serve() -> u8 {
 
 fn send(client: Str, bytes: [u8]) -> List<u8> { copy write_bytes(client, bytes, 1s).bytes() }
 
+// This runs the server on a state that the test provides, so that it can be watched at every step.
 test "counts match the live routes at every step, while collectors come and go"
-    with scenarios, Shared = State(each(real_hasher, colliding_hasher), run: 5) {
+    with scenarios, Shared = State(each(real_hasher, colliding_hasher), run: 5, max_routes: 9) {
   scenarios.run(serve, settings: ["--listen", "127.0.0.1:8090"], () => {
     always(
       () => counts_match_routes(Shared.table, Shared.last_client),
@@ -61,4 +61,20 @@ test "counts match the live routes at every step, while collectors come and go"
     found = send("flaps", wire.get_route(10))
     expect found == wire.set_reply(wire.id_in(found), 1, [1, 2])
   })
+}
+
+test "when memory is short, only what would add a route or a set is refused" {
+  var state = State(real_hasher, run: 5, max_routes: 9)
+  client = state.join()
+  state.table.announce(client, tagged([1]), [network(10)])
+  state.table.announce(client, tagged([2]), [network(11)])
+
+  (request, expected) = each<(Request, Reply?)>(
+    (:announce(tagged([1]), [network(12)]), :refused(:out_of_memory, 7)),
+    (:announce(tagged([3]), [network(10)]), :refused(:out_of_memory, 7)),
+    (:announce(tagged([2]), [network(10)]), none),
+    (:withdraw([network(10)]), none),
+  )
+  expect state.answer(client, 7, request, has_memory: false) == expected
+  expect state.table.sets.size() == if expected is none { 1 } else { 2 }
 }

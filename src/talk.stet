@@ -1,6 +1,7 @@
 // Listens, and handles each connection: it reads each frame, decodes it, and sends any reply.
 import net
 import tasks
+import server/config
 import server/listener
 import ./protocol { Problem, Reply }
 import ./state { Shared }
@@ -34,13 +35,17 @@ fn handle_connection(edit connection: listener.Connection) {
   }
 
   client = Client { number: Shared.join() }
+  var number: Size = 0
   loop {
     connection.mark_idle()  // A shutdown doesn't wait for a connection that is between requests.
     frame = read_frame(edit connection)
 
     // After a bad frame, the rest of the stream can't be trusted.
     request = protocol.decode_request(frame) else return connection.send(goodbye(:malformed))
-    if Shared.answer(client.number, request) is some(reply) { connection.send(reply.encode()) }
+    number += 1
+    reply =
+      Shared.answer(client.number, number, request, config.has_memory_for_growth()) else continue
+    connection.send(reply.encode())
   }
 }
 

@@ -68,4 +68,8 @@ fn number_at(bytes: [u8], at: Int) -> u64 { bytes.be64(at) else panic("the reply
 
 pub fn start_over() -> List<u8> { frame(0x88, []) }
 
+pub fn refused(code: u8, request_number: u64) -> List<u8> {
+  frame(0x81, concat([[code], request_number.be_bytes()]))
+}
+
 pub fn goodbye(code: u8) -> List<u8> { frame(0xff, [code]) }
