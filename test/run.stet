@@ -1,0 +1,138 @@
+// Tries the built server at its real size: millions of updates from several collectors at once, and
+// the largest frames. It runs with the program's path in PROGRAM and a free port in PORT.
+import exec
+import net
+import settings
+import tasks
+import server/listener { Connection }
+
+const collectors = 8
+const routes_each = 300_000
+const set_count = 5000  // more than fit in one page of changes
+const max_request_size = 65_536
+
+fn check(is_right: Bool, what: Str) {
+  if not is_right { panic("wrong: {what}") }
+}
+
+fn frame(kind: u8, body: [u8]) -> List<u8> { concat([u32(body.size + 1).be_bytes(), [kind], body]) }
+
+fn attributes(communities: [u32]) -> List<u8> {
+  var bytes: List<u8> = [0, 4, 192, 0, 2, 1, 0, 0, 0, 1, 0, 0, 0xfd, 0xe8]
+  bytes.put_be16(u16(communities.size))
+  for community in communities { bytes.put_be32(community) }
+  bytes + [0, 0]
+}
+
+fn host_prefix(number: Int) -> List<u8> { concat([[4, 32], u32(number).be_bytes()]) }
+
+fn number_at(bytes: [u8], at: Int) -> Int { Int(bytes.be64(at) else panic("a reply is short")) }
+
+fn greet(socket: net.Conn) -> Connection {
+  var connection = listener.wrap_outgoing(socket.id(), 60s)
+  connection.send([0xa5, 'S', 'I', 1])
+  connection
+}
+
+// Returns the reply without its length.
+fn ask(edit connection: Connection, request: [u8]) -> List<u8> {
+  connection.send(request)
+  length = connection.read_exact(4).be32(0) else panic("four bytes were read")
+  connection.read_exact(length)
+}
+
+// Returns the numbers of all routes and of sets.
+fn totals(edit connection: Connection) -> (Int, Int) {
+  reply = ask(edit connection, frame(0x03, []))
+  check(reply[0] == 0x83, "the reply to a status")
+  (number_at(reply, 9), number_at(reply, 17))
+}
+
+// Returns every stored set's count.
+fn counts(edit connection: Connection) -> List<Int> {
+  var found = List<Int>(), bookmark = List<u8>()
+  loop {
+    page = ask(edit connection, frame(0x07, bookmark))
+    for change in page[26..].chunks(16) { found.push(number_at(change, 8)) }
+    if page[25] == 0 { return found }
+    bookmark = copy page[1..25]
+  }
+}
+
+// Sends one frame for each route, and waits until they've been applied.
+fn stream(edit connection: Connection, update: fn(Int) -> List<u8>) {
+  for first in 0..routes_each by 1000 {
+    var batch = List<u8>()
+    for route in first..first + 1000 { batch.extend(update(route)) }
+    connection.send(batch)
+  }
+
+  _ = totals(edit connection)
+}
+
+// Collectors spell the same set in different ways.
+fn announcement(collector: Int, route: Int, set: Int) -> List<u8> {
+  tag = u32(100 + set % set_count)
+  communities: List<u32> = if collector % 2 == 0 { [1, tag] } else { [tag, 1, tag] }
+  frame(0x01, attributes(communities) + host_prefix(route))
+}
+
+fn try_many_updates(port: net.Port, edit analyst: Connection) {
+  sockets = List.filled_by(collectors, _ => net.connect("127.0.0.1", port))
+  var connections = sockets.map(socket => greet(socket))
+
+  // The second round moves every route to another set.
+  for round in 0..2 {
+    tasks.each(edit connections, (collector, connection) => {
+      stream(edit connection, route => announcement(collector, route, route + round))
+    })
+
+    check(totals(edit analyst) == (collectors * routes_each, set_count), "the totals")
+    check(
+      counts(edit analyst) == List.filled(set_count, collectors * routes_each / set_count),
+      "the counts",
+    )
+  }
+
+  // One collector withdraws its routes, and the rest just disconnect.
+  stream(edit connections[0], route => frame(0x02, host_prefix(route)))
+  check(totals(edit analyst) == ((collectors - 1) * routes_each, set_count), "a withdrawal")
+}
+
+fn try_largest_frames(edit connection: Connection) {
+  room = max_request_size - 1 - attributes([]).size
+
+  // The most communities that fit, in the wrong order.
+  communities = List.filled_by((room - 2) / 4, index => u32(index))
+  connection.send(frame(0x01, attributes(communities.reversed()) + [4, 0]))
+  reply = ask(edit connection, frame(0x06, [4, 0]))
+  check(number_at(reply, 9) == 1 and reply[17..] == attributes(communities), "the largest set")
+
+  // The most prefixes that fit, which fill the frame exactly.
+  announce = frame(0x01, concat([attributes([]), [4, 8, 10], [u8(4), 0].repeat((room - 3) / 2)]))
+  check(announce.size == 4 + max_request_size, "the test's own frame")
+  connection.send(announce)
+  check(totals(edit connection) == (2, 1), "the most prefixes")
+}
+
+fn main() {
+  program = Env.get("PROGRAM") else panic("PROGRAM isn't set")
+  port = settings.port("PORT") else panic("PORT isn't set")
+  command = exec.any_program(program, ["--listen", "127.0.0.1:{port}"])
+  :started(server) = exec.start(command, exec.Start { output: :pipe, error: :inherit })
+    else panic("the server didn't start")
+  if Exec.stream(server, :output)?.next() is none { panic("the server didn't start") }
+
+  socket = net.connect("127.0.0.1", port)
+  var analyst = greet(socket)
+  try_many_updates(port, edit analyst)
+
+  deadline = Clock.monotonic() + 60s
+  while totals(edit analyst) != (0, 0) {
+    check(Clock.monotonic() < deadline, "the routes of collectors that left are still there")
+    _ = tasks.sleep(50ms)
+  }
+
+  try_largest_frames(edit analyst)
+  check(exec.stop(server, :term, 10s) is :exited(0), "the shutdown")
+}
