@@ -6,19 +6,29 @@ import ./sets { Hasher, SetId, SetTable }
 
 pub type Collector = Int
 
-// One collector's routes.
 type Routes = Map<Prefix, SetId>
+
+// One collector's routes. `peak` is the most that there have been since the Map was last shrunk.
+type Feed { routes: Routes = Map(), peak: Size = 0 }
+
+// A Map keeps the memory of entries that were removed, which could leave the server full with no
+// routes. Waiting until most are gone keeps a collector from forcing this at every withdrawal.
+fn Feed.shrink_if_sparse(edit self) {
+  if @routes.size >= @peak / 8 { return }
+  @routes.shrink_to_fit()
+  @peak = @routes.size
+}
 
 spec fn users(routes: Routes, id: SetId) -> Int { routes.values().count(used => used == id) }
 
 pub type RouteTable {
   pub readonly sets: SetTable,
   pub readonly log: ChangeLog,
-  collectors: Map<Collector, Routes> = Map(),
+  collectors: Map<Collector, Feed> = Map(),
 }
   // A set's count is the number of live routes that use it. That's 0 if it isn't stored.
   claim every id: SetId {
-    @sets.count_of(id) == @collectors.values().sum(routes => users(routes, id))
+    @sets.count_of(id) == @collectors.values().sum(feed => users(feed.routes, id))
   }
 
 // The log remembers the last `max_freed` sets that were freed.
@@ -28,22 +38,22 @@ pub fn RouteTable.new(hasher: Hasher, max_freed: Size = 100_000) -> RouteTable {
 
 pub fn RouteTable.size(self) -> Size {
   var total: Size = 0
-  for _, routes in @collectors {
-    total = Size.of(total + routes.size) else panic("every route is in memory")
+  for _, feed in @collectors {
+    total = Size.of(total + feed.routes.size) else panic("every route is in memory")
   }
 
   total
 }
 
 pub fn RouteTable.size_of(self, collector: Collector) -> Size {
-  @collectors.get(collector)?.size else 0
+  @collectors.get(collector)?.routes.size else 0
 }
 
 pub fn RouteTable.set_of(self, collector: Collector, prefix: Prefix) -> SetId? {
   // A route's reference always finds its set.
   claim if result is some(id) { @sets.attributes_of(id) is not none }
 
-  (try @collectors.get(collector)).get(prefix)
+  (try @collectors.get(collector)).routes.get(prefix)
 }
 
 // How many routes announcing these prefixes would add.
@@ -55,7 +65,7 @@ pub fn RouteTable.count_new(self, collector: Collector, prefixes: [Prefix]) -> S
 proof fn used_sets_are_stored(table: RouteTable) {
   claim every who: Collector {
     every prefix: Prefix {
-      if table.collectors.get(who) is some(routes) and routes.get(prefix) is some(id) {
+      if table.collectors.get(who) is some(feed) and feed.routes.get(prefix) is some(id) {
         table.sets.count_of(id) > 0
       }
     }
@@ -64,7 +74,7 @@ proof fn used_sets_are_stored(table: RouteTable) {
 
 // The attributes of a route, or none if it isn't live.
 pub spec fn RouteTable.route(self, collector: Collector, prefix: Prefix) -> Attributes? {
-  if @collectors.get(collector) is some(routes) { route_in(routes, @sets, prefix) } else { none }
+  if @collectors.get(collector) is some(feed) { route_in(feed.routes, @sets, prefix) } else { none }
 }
 
 spec fn route_in(routes: Routes, sets: SetTable, prefix: Prefix) -> Attributes? {
@@ -92,8 +102,9 @@ pub fn RouteTable.announce(
   // This reference keeps the set while the routes are moved to it, so it's hashed only once.
   proof used_sets_are_stored(self)
   id = @sets.acquire(attributes)
-  edit routes = @collectors.get_or_insert(collector, Map())
-  changed = link(edit routes, edit @sets, id, prefixes)
+  edit feed = @collectors.get_or_insert(collector, Feed {})
+  changed = link(edit feed.routes, edit @sets, id, prefixes)
+  feed.peak = max(feed.peak, feed.routes.size)
   @sets.release(id)
   record_changes(edit @log, @sets, changed)
   proof used_sets_are_stored(self)
@@ -112,8 +123,9 @@ pub fn RouteTable.withdraw(edit self, collector: Collector, prefixes: [Prefix]) 
     }
   }
 
-  edit routes = @collectors.get(collector) else return
-  changed = unlink(edit routes, edit @sets, prefixes)
+  edit feed = @collectors.get(collector) else return
+  changed = unlink(edit feed.routes, edit @sets, prefixes)
+  feed.shrink_if_sparse()
   record_changes(edit @log, @sets, changed)
   proof used_sets_are_stored(self)
 }
@@ -132,7 +144,8 @@ pub fn RouteTable.withdraw_some(edit self, collector: Collector, limit: Size) ->
     }
   }
 
-  routes = @collectors.get(collector) else return true
+  feed = @collectors.get(collector) else return true
+  routes = feed.routes
 
   // A Map gives up its last entries most cheaply.
   batch =

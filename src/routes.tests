@@ -127,8 +127,8 @@ test "an analyst who reads to the end of the changes knows every count" (
 
 fn RouteTable.counts(self) -> Map<SetId, Int> {
   var counts = Map<SetId, Int>()
-  for _, routes in @collectors {
-    for _, id in routes { counts.increment(id) }
+  for _, feed in @collectors {
+    for _, id in feed.routes { counts.increment(id) }
   }
 
   counts

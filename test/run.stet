@@ -1,5 +1,5 @@
-// Tries the built server at its real size: millions of updates from several collectors at once, and
-// the largest frames. It runs with the program's path in PROGRAM and a free port in PORT.
+// Tries the built server at its real size: millions of updates from several collectors at once, the
+// largest frames, and full memory. It has the program's path in PROGRAM and a free port in PORT.
 import exec
 import net
 import settings
@@ -34,9 +34,13 @@ fn greet(socket: net.Conn) -> Connection {
   connection
 }
 
-// Returns the reply without its length.
 fn ask(edit connection: Connection, request: [u8]) -> List<u8> {
   connection.send(request)
+  read_reply(edit connection)
+}
+
+// Returns the reply without its length.
+fn read_reply(edit connection: Connection) -> List<u8> {
   length = connection.read_exact(4).be32(0) else panic("four bytes were read")
   connection.read_exact(length)
 }
@@ -115,24 +119,62 @@ fn try_largest_frames(edit connection: Connection) {
   check(totals(edit connection) == (2, 1), "the most prefixes")
 }
 
-fn main() {
+// The server has 64 MB, which holds about a million routes.
+fn try_running_out_of_memory(edit connection: Connection) {
+  frames = 200
+  prefixes = List.filled_by(
+    frames,
+    index => List.filled_by(10_000, route => host_prefix(index * 10_000 + route)).join([]),
+  )
+  for batch in prefixes { connection.send(frame(0x01, attributes([]) + batch)) }
+
+  var reply = ask(edit connection, frame(0x03, [])), refused = 0
+  while reply[0] == 0x81 {
+    check(reply[1] == 2, "the reason for a refusal")
+    refused += 1
+    reply = read_reply(edit connection)
+  }
+
+  check(0 < refused < frames and number_at(reply, 1) == (frames - refused) * 10_000, "the refusals")
+
+  // Withdrawing the routes makes room again.
+  for batch in prefixes { connection.send(frame(0x02, batch)) }
+  connection.send(frame(0x01, attributes([]) + prefixes[0]))
+  check(totals(edit connection) == (10_000, 1), "an announcement after a withdrawal")
+}
+
+// Starts a server, and gives `work` a connection to it.
+fn with_server<E>(port: net.Port, memory: Setting, work: fn(edit Connection) fails E) {
   program = Env.get("PROGRAM") else panic("PROGRAM isn't set")
-  port = settings.port("PORT") else panic("PORT isn't set")
   command = exec.any_program(program, ["--listen", "127.0.0.1:{port}"])
-  :started(server) = exec.start(command, exec.Start { output: :pipe, error: :inherit })
-    else panic("the server didn't start")
+  start = exec.Start {
+    output: :pipe,
+    error: :inherit,
+    settings: [exec.EnvVar { name: "STET_MEMORY", value: memory }],
+  }
+
+  :started(server) = exec.start(command, start) else panic("the server didn't start")
   if Exec.stream(server, :output)?.next() is none { panic("the server didn't start") }
 
   socket = net.connect("127.0.0.1", port)
-  var analyst = greet(socket)
-  try_many_updates(port, edit analyst)
-
-  deadline = Clock.monotonic() + 60s
-  while totals(edit analyst) != (0, 0) {
-    check(Clock.monotonic() < deadline, "the routes of collectors that left are still there")
-    _ = tasks.sleep(50ms)
-  }
-
-  try_largest_frames(edit analyst)
+  var connection = greet(socket)
+  work(edit connection)
   check(exec.stop(server, :term, 10s) is :exited(0), "the shutdown")
+}
+
+fn main() {
+  port = settings.port("PORT") else panic("PORT isn't set")
+  with_server(port, "1G", analyst => {
+    try_many_updates(port, edit analyst)
+
+    deadline = Clock.monotonic() + 60s
+    while totals(edit analyst) != (0, 0) {
+      check(Clock.monotonic() < deadline, "the routes of collectors that left are still there")
+      _ = tasks.sleep(50ms)
+    }
+
+    try_largest_frames(edit analyst)
+  })
+
+  with_server(port, "64M", connection => try_running_out_of_memory(edit connection))
 }
