@@ -1,4 +1,114 @@
 # Shared attribute set interner
 
-A server that takes route updates from collectors, and stores each distinct set of path attributes
-once. SPEC.md describes it.
+Route collectors stream updates to this server over TCP. It stores each distinct set of path
+attributes once, and every route refers to the set that it uses. Analysts ask how many routes share
+a set, and which sets changed. Everything is in memory, and there's no sign-in, so listen only where
+your collectors and analysts can reach it.
+
+## Running it
+
+    stet build
+    tmp/main --listen 127.0.0.1:9000
+
+`--max-routes N` limits each collector's routes (10,000,000 by default), and `STET_MEMORY=2G` limits
+the server's memory. A route takes about 50 bytes. One core applied about 800,000 single-route
+updates a second from eight collectors, and over 4 million routes a second in large frames.
+
+This client announces two routes whose communities are written differently, and asks about their set:
+
+```python
+import socket, struct
+
+def attributes(*communities):  # IGP, next hop 192.0.2.1, no MED or local preference, path 65000
+    start = bytes([0, 4, 192, 0, 2, 1, 0, 0]) + struct.pack(">HI", 1, 65000)
+    return start + struct.pack(f">H{len(communities)}IH", len(communities), *communities, 0)
+
+def frame(kind, body):
+    return struct.pack(">IB", len(body) + 1, kind) + body
+
+server = socket.create_connection(("127.0.0.1", 9000))
+server.sendall(b"\xa5SI\x01")
+server.sendall(frame(0x01, attributes(7, 3, 7) + bytes([4, 8, 10])))        # 10.0.0.0/8
+server.sendall(frame(0x01, attributes(3, 7) + bytes([4, 24, 192, 0, 2])))   # 192.0.2.0/24
+server.sendall(frame(0x05, attributes(7, 3)))
+length, kind, set_id, count = struct.unpack(">IBQQ", server.makefile("rb").read(21))
+print(count)  # 2
+```
+
+## The protocol
+
+Numbers are big-endian. A client first sends the bytes `a5 53 49 01`. After that, both sides send
+frames: a u32 length, and then that many bytes, which are a u8 kind and a body. A request's length is
+at most 65,536. Requests are applied in order, each as a whole, and needn't wait for replies.
+
+Each connection is its own collector, with at most one route for each prefix. Its routes are
+withdrawn when it ends. It's closed after 60 s of silence, so a quiet collector should ask for the
+status now and then. It's also closed if it leaves its replies unread for 60 s.
+
+| Request | Body | Reply |
+|-|-|-|
+| `01` announce | attributes, one or more prefixes | None, or `81` |
+| `02` withdraw | one or more prefixes | None |
+| `03` status | | `83`, which also shows that earlier updates have been handled |
+| `04` get a set | u64 id | `84` or `85` |
+| `05` find a set | attributes | `84` or `85` |
+| `06` get the set of one of your routes | prefix | `84` or `85` |
+| `07` get changes | nothing, or a bookmark | `87` or `88` |
+
+| Reply | Body |
+|-|-|
+| `81` refused, and nothing changed | u8 reason (1 too many routes, 2 out of memory), u64 number of the request on this connection, counting from 1 |
+| `83` status | u64 each: your routes, all routes, sets, connected clients |
+| `84` set | u64 id, u64 count of routes, attributes |
+| `85` not found | |
+| `87` changes | 24-byte bookmark, u8 that's 1 if there are more, and up to 4,000 pairs of u64 id and u64 count |
+| `88` start over | |
+| `ff` goodbye, and the connection closes | u8 reason (1 malformed, 2 too long, 3 busy) |
+
+A **prefix** is a u8 family (4 or 6), a u8 length in bits, and just enough bytes to hold those bits.
+
+**Attributes** are, in order:
+
+| Field | Bytes |
+|-|-|
+| origin | u8: 0 IGP, 1 EGP, 2 incomplete |
+| next hop | u8 family (4 or 6), then 4 or 16 bytes |
+| MED | u8 0 if it's absent, or 1 and a u32 |
+| local preference | the same |
+| AS path | u16 count, then a u32 for each |
+| communities | u16 count, then a u32 for each |
+| other attributes | u16 size, then bytes that are compared exactly |
+
+**To follow the changes,** ask with no bookmark, which lists every stored set, and from then on send
+the latest bookmark that you got, on any connection. Each set that has changed is listed once, with
+its count now. A count of 0 means that it was freed. If you're told to start over, forget what you
+know and ask with no bookmark. That happens after a restart, or if you fall more than 100,000 freed
+sets behind.
+
+## What's proved
+
+These hold for the tables in src/sets.stet and src/routes.stet, whatever updates they're given and
+whichever hashes collide.
+
+- Two lists of communities match exactly when they have the same members.
+- No set is stored twice, and looking one up finds an equal set or none. So sets that differ never
+  share an entry.
+- Every set's count equals the number of live routes that use it, and a route always finds its set.
+- A set is stored exactly as long as its count is above zero. That includes the time between the
+  batches in which a departed collector's routes are withdrawn.
+- An announcement gives the routes that it names the attributes that it carries, and a withdrawal
+  removes the routes that it names. Neither alters any other route.
+- Each set is in the bucket for its hash under the table's secret.
+
+The server's own code is also proved not to index out of range or overflow, apart from counters that
+would have to pass 2^56 and a few assumptions that it checks at run time (search for `panic`).
+
+The rest is only tested:
+- reading and writing frames, and that each request reaches the right table and collector
+- which sets are listed as changed, against an analyst who rebuilds every count from the list
+- that a departed collector's routes do all get withdrawn, and the quota and the memory limit
+- that sets which were crafted to collide under one secret scatter under another. This rests on
+  SipHash-2-4, and on the secret being drawn at random at each start.
+
+src/state.tests recounts the routes at every step of a simulation with several collectors, and
+test/run.stet sends the built server five million updates and the largest frames.
