@@ -4,7 +4,6 @@
 // describes the protocol.
 must only panic explicitly
 
-import arrays
 import cli
 import net
 import tasks
@@ -18,8 +17,9 @@ data Options is cli.Cli {
 }
 
 fn random_secret() -> [u8; 16] {
-  bytes = Random.bytes(16)
-  arrays.filled_by(index => bytes[index])
+  var secret: [u8; 16] = [0; 16]
+  for index, byte in Random.bytes(16) { secret[index] = byte }
+  secret
 }
 
 fn random_run() -> u64 { Random.bytes(8).be64(0) else panic("eight bytes were drawn") }

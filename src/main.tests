@@ -186,3 +186,5 @@ test "a shutdown doesn't wait for an idle client" {
     expect checkpoint().at - since.at < 1000
   })
 }
+
+test "each start draws its own secret" { expect random_secret() != random_secret() }
