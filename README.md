@@ -98,7 +98,6 @@ whichever hashes collide.
   batches in which a departed collector's routes are withdrawn.
 - An announcement gives the routes that it names the attributes that it carries, and a withdrawal
   removes the routes that it names. Neither alters any other route.
-- Each set is in the bucket for its hash under the table's secret.
 
 The server's own code is also proved not to index out of range or overflow, apart from counters that
 would have to pass 2^56 and a few assumptions that it checks at run time (search for `panic`).

@@ -51,7 +51,8 @@ pub fn RouteTable.size_of(self, collector: Collector) -> Size {
 
 pub fn RouteTable.set_of(self, collector: Collector, prefix: Prefix) -> SetId? {
   // A route's reference always finds its set.
-  claim if result is some(id) { @sets.attributes_of(id) is not none }
+  claim (result is not none) == (@route(collector, prefix) is not none)
+  claim if result is some(id) { @sets.attributes_of(id) == @route(collector, prefix) }
 
   (try @collectors.get(collector)).routes.get(prefix)
 }
@@ -99,8 +100,9 @@ pub fn RouteTable.announce(
     }
   }
 
-  // This reference keeps the set while the routes are moved to it, so it's hashed only once.
   proof used_sets_are_stored(self)
+
+  // This reference keeps the set while the routes are moved to it, so it's hashed only once.
   id = @sets.acquire(attributes)
   edit feed = @collectors.get_or_insert(collector, Feed {})
   changed = link(edit feed.routes, edit @sets, id, prefixes)
