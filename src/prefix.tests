@@ -1,7 +1,8 @@
 import ./wire { hex }
 
-fn decode(digits: Str) -> Prefix? {
-  bytes = hex(digits)
+fn decode(digits: Str) -> Prefix? { decode_bytes(hex(digits)) }
+
+fn decode_bytes(bytes: [u8]) -> Prefix? {
   var input = cursor.new(bytes)
   prefix = read(edit input) catch _ { return none }
   if input.is_at_end() { prefix } else { none }
@@ -23,6 +24,20 @@ test "prefixes differ by their family, their length and their bits" {
     "06 80 {"ff".repeat(16)}",
   ]
   expect Set.of(spellings.filter_map(digits => decode(digits))).size == spellings.size
+}
+
+test "at every length, each bit inside a prefix matters, and no spare bit does" {
+  (family, longest) = each((u8(4), 32), (u8(6), 128))
+  fill = each(u8(0), u8(0xff))
+  for length in 0..=longest {
+    sent = concat([[family, u8(length)], List.filled(length.ceil_div(8), fill)])
+    prefix = decode_bytes(sent) else panic("that's a valid prefix")
+    for bit in 0..length.round_up(8) {
+      var flipped = copy sent
+      flipped[2 + bit / 8] ^= u8(0x80) >> (bit % 8)
+      expect decode_bytes(flipped) is some(other) and (other == prefix) == (bit >= length)
+    }
+  }
 }
 
 test "a bad prefix is refused" {
