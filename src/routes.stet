@@ -30,6 +30,9 @@ pub type RouteTable {
   claim every id: SetId {
     @sets.count_of(id) == @collectors.values().sum(feed => users(feed.routes, id))
   }
+  // Every change to a count is logged, and no update makes a reader of the log miss one.
+  claim every id: SetId { @log.count_of(id) == @sets.count_of(id) }
+  claim every method { @log.continues(old @log) }
 
 // The log remembers the last `max_freed` sets that were freed.
 pub fn RouteTable.new(hasher: Hasher, max_freed: Size = 100_000) -> RouteTable {
@@ -179,6 +182,10 @@ fn link(edit routes: Routes, edit sets: SetTable, id: SetId, prefixes: [Prefix])
   }
 
   claim leaves_the_rest(routes, sets, old routes, old sets)
+  claim every other: SetId {
+    result.has(other) or sets.count_of(other) == (old sets).count_of(other)
+  }
+
   claim every prefix: Prefix {
     routes.get(prefix) == if prefixes.has(prefix) { some(id) } else { (old routes).get(prefix) }
   }
@@ -202,6 +209,10 @@ fn link(edit routes: Routes, edit sets: SetTable, id: SetId, prefixes: [Prefix])
 fn unlink(edit routes: Routes, edit sets: SetTable, prefixes: [Prefix]) -> Set<SetId> {
   proved require every id: SetId { sets.count_of(id) >= users(routes, id) }
   claim leaves_the_rest(routes, sets, old routes, old sets)
+  claim every other: SetId {
+    result.has(other) or sets.count_of(other) == (old sets).count_of(other)
+  }
+
   claim every prefix: Prefix {
     routes.get(prefix) == if prefixes.has(prefix) { none } else { (old routes).get(prefix) }
   }
@@ -218,5 +229,10 @@ fn unlink(edit routes: Routes, edit sets: SetTable, prefixes: [Prefix]) -> Set<S
 }
 
 fn record_changes(edit log: ChangeLog, sets: SetTable, changed: Set<SetId>) {
+  claim log.continues(old log)
+  claim every id: SetId {
+    log.count_of(id) == if changed.has(id) { sets.count_of(id) } else { (old log).count_of(id) }
+  }
+
   for id in changed { log.record(Change { id, count: sets.count_of(id) }) }
 }
