@@ -36,6 +36,8 @@ pub type RouteTable {
 
 // The log remembers the last `max_freed` sets that were freed.
 pub fn RouteTable.new(hasher: Hasher, max_freed: Size = 100_000) -> RouteTable {
+  claim result.log.max_freed == max_freed
+
   RouteTable { sets: SetTable(hasher), log: ChangeLog(max_freed) }
 }
 

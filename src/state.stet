@@ -20,6 +20,8 @@ pub type State {
   last_client: Collector = 0,
   departed: Deque<Collector> = Deque(),  // clients whose routes are still being withdrawn
 }
+  // README.md promises that an analyst can fall this many freed sets behind.
+  claim @table.log.max_freed == 100_000
 
 pub fn State.new(hasher: Hasher, run: u64, max_routes: Size) -> State {
   State { table: RouteTable(hasher), run, max_routes }

@@ -1,5 +1,6 @@
 // Tries the built server at its real size: millions of updates from several collectors at once, the
-// largest frames, and full memory. It has the program's path in PROGRAM and a free port in PORT.
+// longest list of changes, the largest frames, and full memory. It has the program's path in
+// PROGRAM and a free port in PORT.
 import exec
 import net
 import settings
@@ -52,15 +53,24 @@ fn totals(edit connection: Connection) -> (Int, Int) {
   (number_at(reply, 9), number_at(reply, 17))
 }
 
-// Returns every stored set's count.
-fn counts(edit connection: Connection) -> List<Int> {
-  var found = List<Int>(), bookmark = List<u8>()
+// Returns the count of each set that has changed since the bookmark, which it moves on.
+fn follow(edit connection: Connection, edit bookmark: List<u8>) -> List<Int> {
+  var found = List<Int>()
   loop {
     page = ask(edit connection, frame(0x07, bookmark))
-    for change in page[26..].chunks(16) { found.push(number_at(change, 8)) }
-    if page[25] == 0 { return found }
+    check(page[0] == 0x87, "the reply to a request for changes")
+    changes = page[26..].chunks(16).map(change => number_at(change, 8))
+    found.extend(changes)
     bookmark = copy page[1..25]
+    check(changes.size == 4000 or (changes.size < 4000 and page[25] == 0), "the size of a page")
+    if page[25] == 0 { return found }
   }
+}
+
+// Returns every stored set's count.
+fn counts(edit connection: Connection) -> List<Int> {
+  var bookmark = List<u8>()
+  follow(edit connection, edit bookmark)
 }
 
 // Sends one frame for each route, and waits until they've been applied.
@@ -101,6 +111,27 @@ fn try_many_updates(port: net.Port, edit analyst: Connection) {
   // One collector withdraws its routes, and the rest just disconnect.
   stream(edit connections[0], route => frame(0x02, host_prefix(route)))
   check(totals(edit analyst) == ((collectors - 1) * routes_each, set_count), "a withdrawal")
+}
+
+// Stores a set and frees it again, `count` times.
+fn free_sets(edit connection: Connection, count: Int) {
+  for set in 0..count {
+    connection.send(announcement(0, 0, set) + frame(0x02, host_prefix(0)))
+  }
+}
+
+// README.md lets an analyst fall 100,000 freed sets behind, and no more.
+fn try_falling_behind(edit connection: Connection) {
+  var bookmark = List<u8>()
+  check(follow(edit connection, edit bookmark).is_empty(), "the sets of an empty server")
+  behind = copy bookmark
+
+  free_sets(edit connection, 100_000)
+  check(follow(edit connection, edit bookmark) == List.filled(100_000, 0), "the freed sets")
+
+  free_sets(edit connection, 1)
+  check(ask(edit connection, frame(0x07, behind)) == [0x88], "an analyst who is too far behind")
+  check(follow(edit connection, edit bookmark) == [0], "an analyst who kept up")
 }
 
 fn try_largest_frames(edit connection: Connection) {
@@ -173,6 +204,7 @@ fn main() {
       _ = tasks.sleep(50ms)
     }
 
+    try_falling_behind(edit analyst)
     try_largest_frames(edit analyst)
   })
 
