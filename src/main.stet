@@ -16,6 +16,17 @@ data Options is cli.Cli {
   max_routes: Size = 10_000_000,  // the most routes that one collector may have
 }
 
+// The set table is keyed by 16 random bytes, and uses all of each hash.
+claim before State.new(hasher, _, _) {
+  hasher.mask == u64.max_value()
+    and any Random.bytes(_) returned drawn { drawn == hasher.secret[..] }
+}
+
+// Clients see the run's number, so it comes from a draw of its own and not from the secret.
+claim before State.new(_, run, _) {
+  any Random.bytes(count) returned drawn { count == 8 and run == big_endian(drawn) }
+}
+
 fn random_secret() -> [u8; 16] {
   var secret: [u8; 16] = [0; 16]
   for index, byte in Random.bytes(16) { secret[index] = byte }

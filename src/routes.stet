@@ -33,10 +33,11 @@ pub type RouteTable {
   // Every change to a count is logged, and no update makes a reader of the log miss one.
   claim every id: SetId { @log.count_of(id) == @sets.count_of(id) }
   claim every method { @log.continues(old @log) }
+  claim every method { @sets.keyed_by() == (old @sets).keyed_by() }
 
 // The log remembers the last `max_freed` sets that were freed.
 pub fn RouteTable.new(hasher: Hasher, max_freed: Size = 100_000) -> RouteTable {
-  claim result.log.max_freed == max_freed
+  claim result.sets.keyed_by() == hasher and result.log.max_freed == max_freed
 
   RouteTable { sets: SetTable(hasher), log: ChangeLog(max_freed) }
 }
@@ -163,15 +164,15 @@ pub fn RouteTable.withdraw_some(edit self, collector: Collector, limit: Size) ->
   true
 }
 
-// The references to each set that aren't from these routes are as they were, and so is every set
-// that's still stored.
+// The references to each set that aren't from these routes are as they were, and so are the
+// secret and every set that's still stored.
 spec fn leaves_the_rest(
   routes: Routes,
   sets: SetTable,
   old_routes: Routes,
   old_sets: SetTable,
 ) -> Bool {
-  every id: SetId {
+  sets.keyed_by() == old_sets.keyed_by() and every id: SetId {
     sets.count_of(id) - users(routes, id) == old_sets.count_of(id) - users(old_routes, id)
       and (sets.count_of(id) == 0 or sets.attributes_of(id) == old_sets.attributes_of(id))
   }

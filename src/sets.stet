@@ -11,6 +11,9 @@ pub type StoredSet { attributes: Attributes, hash: u64, count: Size }
 pub data Hasher { secret: [u8; 16], mask: u64 = 0xffff_ffff_ffff_ffff }
 
 fn Hasher.hash(self, attributes: Attributes) -> u64 {
+  // No part of the secret or of the set is left out.
+  claim result == siphash.siphash(@secret, attributes.encode()) & @mask
+
   siphash.siphash(@secret, attributes.encode()) & @mask
 }
 
@@ -42,8 +45,13 @@ pub type SetTable {
   claim every hash, bucket in @buckets {
     every id in bucket { @stored.get(id) is some(set) and set.hash == hash }
   }
+  claim every method { @hasher == old @hasher }
+
+// Only proofs can see the secret from outside this module.
+pub spec fn SetTable.keyed_by(self) -> Hasher { @hasher }
 
 pub fn SetTable.new(hasher: Hasher) -> SetTable {
+  claim result.keyed_by() == hasher
   claim every id: SetId { result.count_of(id) == 0 }
 
   SetTable { hasher }

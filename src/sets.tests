@@ -48,6 +48,12 @@ test "a set is freed with its last reference, and its id isn't used again" {
   expect table.attributes_of(id) is none
 }
 
+// The number came from another implementation of SipHash-2-4.
+test "a set's hash is the SipHash of its bytes, under the whole secret" {
+  hasher = Hasher { secret: [0, 1, 2, 3, 4, 5, 6, 7, 8, 9, 10, 11, 12, 13, 14, 15] }
+  expect hasher.hash(tagged([2, 1])) == 0x96c2_985a_10ab_6dba
+}
+
 fn largest_bucket(hasher: Hasher, sets: [Attributes]) -> Int {
   var table = SetTable(hasher)
   for attributes in sets { _ = table.acquire(attributes) }

@@ -22,8 +22,12 @@ pub type State {
 }
   // README.md promises that an analyst can fall this many freed sets behind.
   claim @table.log.max_freed == 100_000
+  claim every method { @table.sets.keyed_by() == (old @table).sets.keyed_by() }
 
 pub fn State.new(hasher: Hasher, run: u64, max_routes: Size) -> State {
+  claim result.table.sets.keyed_by() == hasher
+  claim result.run == run and result.max_routes == max_routes
+
   State { table: RouteTable(hasher), run, max_routes }
 }
 
