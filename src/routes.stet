@@ -88,6 +88,33 @@ spec fn route_in(routes: Routes, sets: SetTable, prefix: Prefix) -> Attributes? 
   if routes.get(prefix) is some(id) { sets.attributes_of(id) } else { none }
 }
 
+// How many live routes have these attributes. This looks at the routes, and not at any count.
+pub spec fn RouteTable.sharing(self, attributes: Attributes) -> Int {
+  @collectors.values().sum(feed => sharing_in(feed.routes, @sets, attributes))
+}
+
+spec fn sharing_in(routes: Routes, sets: SetTable, attributes: Attributes) -> Int {
+  routes.values().count(id => sets.attributes_of(id) == attributes)
+}
+
+// A stored set's count is the number of routes that have its attributes.
+pub proof fn RouteTable.count_is_true(self, id: SetId) {
+  claim if @sets.attributes_of(id) is some(attributes) {
+    @sets.count_of(id) == @sharing(attributes)
+  }
+
+  attributes = @sets.attributes_of(id) else return
+  prove every other: SetId { (@sets.attributes_of(other) == attributes) == (other == id) }
+  prove every feed in @collectors.values() {
+    sharing_in(feed.routes, @sets, attributes) == users(feed.routes, id)
+  }
+}
+
+// No route has the attributes of a set that isn't stored.
+pub proof fn RouteTable.unstored_is_unused(self, attributes: Attributes) {
+  claim if @sets.find(attributes) is none { @sharing(attributes) == 0 }
+}
+
 // Gives the collector a route to each prefix, in place of any that it had.
 pub fn RouteTable.announce(
   edit self,

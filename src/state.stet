@@ -67,6 +67,40 @@ fn State.answer(
   request: Request,
   has_memory: Bool,
 ) -> Reply? {
+  // A question changes nothing, and nor does an announcement that's refused.
+  claim if result is not none { identical(self, old self) }
+  claim (result is none)
+    == (request is :withdraw(_)
+      or (request is :announce(_, _) and result is not some(:refused(_, _))))
+  claim if result is some(:refused(_, refused)) { request is :announce(_, _) and refused == number }
+
+  // An update changes the routes that it names, of the client that sent it, and no others.
+  claim if result is none {
+    every who: Collector {
+      every prefix: Prefix {
+        @table.route(who, prefix) == match request {
+          :announce(attributes, prefixes) if who == client and prefixes.has(prefix) =>
+            some(attributes)
+          :withdraw(prefixes) if who == client and prefixes.has(prefix) => none
+          else => (old @table).route(who, prefix)
+        }
+      }
+    }
+  }
+
+  // An analyst is told the true count, however it names the set.
+  claim if request is :find_set(attributes) {
+    result is some(reply) and @tells_of(reply, attributes)
+  }
+
+  claim if request is :get_route(prefix) {
+    result is some(reply) and @tells_of(reply, @table.route(client, prefix))
+  }
+
+  claim if request is :get_set(id) {
+    result is some(reply) and @tells_of(reply, @set_numbered(id))
+  }
+
   match request {
     :announce(attributes, prefixes) => {
       if @refusal(client, attributes, prefixes, has_memory) is some(refusal) {
@@ -82,7 +116,10 @@ fn State.answer(
     }
     :status => :status(@status(client))
     :get_set(id) => @describe(@id_from(id))
-    :find_set(attributes) => @describe(@table.sets.find(attributes))
+    :find_set(attributes) => {
+      proof @table.unstored_is_unused(attributes)
+      @describe(@table.sets.find(attributes))
+    }
     :get_route(prefix) => @describe(@table.set_of(client, prefix))
     :get_changes(bookmark) => @changes_since(bookmark)
   }
@@ -118,8 +155,28 @@ fn State.status(self, client: Collector) -> Status {
   }
 }
 
+// The reply is the truth about the set with these attributes: how many routes share it, and an id
+// that finds it again. It's `not_found` only if no route has them.
+spec fn State.tells_of(self, reply: Reply, asked: Attributes?) -> Bool {
+  match reply {
+    :set(id, count, attributes) => asked == attributes
+      and count == @table.sharing(attributes)
+      and count > 0
+      and @set_numbered(id) == attributes
+    :not_found => if asked is some(attributes) { @table.sharing(attributes) == 0 } else { true }
+    else => false
+  }
+}
+
+spec fn State.set_numbered(self, number: u64) -> Attributes? {
+  @table.sets.attributes_of(@id_from(number))
+}
+
 fn State.describe(self, found: SetId?) -> Reply {
+  claim @tells_of(result, if found is some(id) { @table.sets.attributes_of(id) } else { none })
+
   id = found else return :not_found
+  proof @table.count_is_true(id)
   attributes = @table.sets.attributes_of(id) else return :not_found
   :set(@number_of(id), u64(@table.sets.count_of(id)), attributes)
 }
@@ -145,6 +202,15 @@ fn State.position_of(self, bookmark: Bookmark?) -> Position? {
 }
 
 // A table gives out the same ids in every run, so clients see them mixed with the run's number.
-fn State.number_of(self, id: SetId) -> u64 { id.number() ^ @run }
+fn State.number_of(self, id: SetId) -> u64 {
+  claim @id_from(result) == id
+
+  id.number() ^ @run
+}
 
 fn State.id_from(self, number: u64) -> SetId { Id.from_number(number ^ @run) }
+
+// No set can be found by two numbers.
+pub proof fn State.numbers_differ(self, a: u64, b: u64) {
+  claim (@id_from(a) == @id_from(b)) == (a == b)
+}
