@@ -2,7 +2,7 @@
 import idmap { Id }
 import tasks
 import ./attributes { Attributes }
-import ./changes { Position, Version }
+import ./changes { Page, Position, Version }
 import ./prefix { Prefix }
 import ./protocol { Bookmark, ChangePage, Refusal, Reply, Request, SetCount, Status }
 import ./routes { Collector, RouteTable }
@@ -22,6 +22,8 @@ pub type State {
 }
   // README.md promises that an analyst can fall this many freed sets behind.
   claim @table.log.max_freed == 100_000
+  // Nothing that happens between two of an analyst's requests makes it miss a change.
+  claim every method { @run == old @run and @table.log.continues((old @table).log) }
   claim every method { @table.sets.keyed_by() == (old @table).sets.keyed_by() }
 
 pub fn State.new(hasher: Hasher, run: u64, max_routes: Size) -> State {
@@ -99,6 +101,10 @@ fn State.answer(
 
   claim if request is :get_set(id) {
     result is some(reply) and @tells_of(reply, @set_numbered(id))
+  }
+
+  claim if request is :get_changes(bookmark) {
+    result is some(reply) and @tells_changes(reply, bookmark)
   }
 
   match request {
@@ -181,7 +187,41 @@ fn State.describe(self, found: SetId?) -> Reply {
   :set(@number_of(id), u64(@table.sets.count_of(id)), attributes)
 }
 
+// The reply is the log's next page after the bookmark, and changes.stet says why that misses
+// nothing. An analyst only has to start over if the bookmark isn't this run's, or the log refuses
+// it.
+spec fn State.tells_changes(self, reply: Reply, bookmark: Bookmark?) -> Bool {
+  match reply {
+    :changes(sent) => any from: Position {
+      @marks(bookmark, from)
+        and any page: Page { @table.log.is_next_page(from, page) and @carries(sent, page) }
+    }
+    :start_over => bookmark is not none and every from: Position {
+      if @marks(bookmark, from) { @table.log.refuses(from) }
+    }
+    else => false
+  }
+}
+
+spec fn State.marks(self, bookmark: Bookmark?, position: Position) -> Bool {
+  given = bookmark else return position == @table.log.start()
+  given.run == @run and given.seen == position.seen and given.began == position.began
+}
+
+spec fn State.carries(self, sent: ChangePage, page: Page) -> Bool {
+  @marks(sent.next, page.next)
+    and sent.has_more == page.has_more
+    and sent.changes.size == page.changes.size
+    and sent.changes.size <= 4000
+    and (not sent.has_more or sent.changes.size == 4000)
+    and every i, change in page.changes {
+      @id_from(sent.changes[i].id) == change.id and sent.changes[i].count == change.count
+    }
+}
+
 fn State.changes_since(self, bookmark: Bookmark?) -> Reply {
+  claim @tells_changes(result, bookmark)
+
   from = @position_of(bookmark) else return :start_over
   page = @table.log.read(from, protocol.max_page_size) else return :start_over
   :changes(ChangePage {
@@ -196,6 +236,8 @@ fn State.changes_since(self, bookmark: Bookmark?) -> Reply {
 
 // Returns none for a bookmark that can't have come from this run.
 fn State.position_of(self, bookmark: Bookmark?) -> Position? {
+  claim every position: Position { (result == position) == @marks(bookmark, position) }
+
   given = bookmark else return @table.log.start()
   if given.run != @run { return none }
   Position { seen: try Version.of(given.seen), began: try Version.of(given.began) }
