@@ -38,6 +38,7 @@ pub type RouteTable {
 // The log remembers the last `max_freed` sets that were freed.
 pub fn RouteTable.new(hasher: Hasher, max_freed: Size = 100_000) -> RouteTable {
   claim result.sets.keyed_by() == hasher and result.log.max_freed == max_freed
+  claim every who: Collector { result.size_of(who) == 0 }
 
   RouteTable { sets: SetTable(hasher), log: ChangeLog(max_freed) }
 }
@@ -65,7 +66,28 @@ pub fn RouteTable.set_of(self, collector: Collector, prefix: Prefix) -> SetId? {
 
 // How many routes announcing these prefixes would add.
 pub fn RouteTable.count_new(self, collector: Collector, prefixes: [Prefix]) -> Size {
-  Set.of(prefixes.filter(prefix => @set_of(collector, prefix) is none)).size
+  claim result == @would_add(collector, prefixes)
+
+  var added = Set<Prefix>()
+  for at, prefix in prefixes {
+    invariant added.size == @would_add(collector, prefixes[..at])
+    invariant every other: Prefix {
+      added.has(other) == (prefixes[..at].has(other) and @set_of(collector, other) is none)
+    }
+
+    if @set_of(collector, prefix) is none { added.add(prefix) }
+  }
+
+  added.size
+}
+
+pub spec fn RouteTable.would_add(self, collector: Collector, prefixes: [Prefix]) -> Int {
+  claim 0 <= result <= prefixes.size
+  claim (result == 0) == every prefix in prefixes { @route(collector, prefix) is not none }
+
+  last = prefixes.last() else return 0
+  earlier = prefixes[..prefixes.size - 1]
+  @would_add(collector, earlier) + Int(@route(collector, last) is none and not earlier.has(last))
 }
 
 // No set that a route uses has been freed.
@@ -110,9 +132,11 @@ pub proof fn RouteTable.count_is_true(self, id: SetId) {
   }
 }
 
-// No route has the attributes of a set that isn't stored.
-pub proof fn RouteTable.unstored_is_unused(self, attributes: Attributes) {
-  claim if @sets.find(attributes) is none { @sharing(attributes) == 0 }
+// A set is found exactly when some route has its attributes.
+pub proof fn RouteTable.found_if_used(self, attributes: Attributes) {
+  claim (@sets.find(attributes) is none) == (@sharing(attributes) == 0)
+
+  if @sets.find(attributes) is some(id) { @count_is_true(id) }
 }
 
 // Gives the collector a route to each prefix, in place of any that it had.
@@ -133,11 +157,18 @@ pub fn RouteTable.announce(
     }
   }
 
+  claim every who: Collector {
+    @size_of(who)
+      == (old self).size_of(who)
+        + if who == collector { (old self).would_add(who, prefixes) } else { 0 }
+  }
+
   proof used_sets_are_stored(self)
 
   // This reference keeps the set while the routes are moved to it, so it's hashed only once.
   id = @sets.acquire(attributes)
   edit feed = @collectors.get_or_insert(collector, Feed {})
+  proof adds_what_is_missing(old self, collector, feed.routes, prefixes)
   changed = link(edit feed.routes, edit @sets, id, prefixes)
   feed.peak = max(feed.peak, feed.routes.size)
   @sets.release(id)
@@ -157,6 +188,8 @@ pub fn RouteTable.withdraw(edit self, collector: Collector, prefixes: [Prefix]) 
         }
     }
   }
+
+  claim every who: Collector { @size_of(who) <= (old self).size_of(who) }
 
   edit feed = @collectors.get(collector) else return
   changed = unlink(edit feed.routes, edit @sets, prefixes)
@@ -178,6 +211,8 @@ pub fn RouteTable.withdraw_some(edit self, collector: Collector, limit: Size) ->
         or (who == collector and @route(who, prefix) is none)
     }
   }
+
+  claim every who: Collector { @size_of(who) <= (old self).size_of(who) }
 
   feed = @collectors.get(collector) else return true
   routes = feed.routes
@@ -205,6 +240,26 @@ spec fn leaves_the_rest(
   }
 }
 
+// How many different prefixes of these have no route.
+spec fn missing_from(routes: Routes, prefixes: [Prefix]) -> Int {
+  last = prefixes.last() else return 0
+  earlier = prefixes[..prefixes.size - 1]
+  missing_from(routes, earlier) + Int(not routes.has(last) and not earlier.has(last))
+}
+
+proof fn adds_what_is_missing(
+  table: RouteTable,
+  collector: Collector,
+  routes: Routes,
+  prefixes: [Prefix],
+) {
+  require every prefix: Prefix {
+    routes.has(prefix) == (table.route(collector, prefix) is not none)
+  }
+
+  claim table.would_add(collector, prefixes) == missing_from(routes, prefixes)
+}
+
 // Returns the sets that gained or lost a route.
 fn link(edit routes: Routes, edit sets: SetTable, id: SetId, prefixes: [Prefix]) -> Set<SetId> {
   proved require every other: SetId {
@@ -220,8 +275,12 @@ fn link(edit routes: Routes, edit sets: SetTable, id: SetId, prefixes: [Prefix])
     routes.get(prefix) == if prefixes.has(prefix) { some(id) } else { (old routes).get(prefix) }
   }
 
+  claim routes.size == (old routes).size + missing_from(old routes, prefixes)
+
   var changed = Set<SetId>()
-  for prefix in prefixes {
+  for at, prefix in prefixes {
+    invariant routes.size == (old routes).size + missing_from(old routes, prefixes[..at])
+
     replaced = routes.put(prefix, id)
     if replaced == id { continue }
     sets.retain(id)

@@ -22,6 +22,8 @@ pub type State {
 }
   // README.md promises that an analyst can fall this many freed sets behind.
   claim @table.log.max_freed == 100_000
+  // No collector is ever past its quota.
+  claim every who: Collector { @table.size_of(who) <= @max_routes }
   // Nothing that happens between two of an analyst's requests makes it miss a change.
   claim every method { @run == old @run and @table.log.continues((old @table).log) }
   claim every method { @table.sets.keyed_by() == (old @table).sets.keyed_by() }
@@ -71,10 +73,15 @@ fn State.answer(
 ) -> Reply? {
   // A question changes nothing, and nor does an announcement that's refused.
   claim if result is not none { identical(self, old self) }
-  claim (result is none)
-    == (request is :withdraw(_)
-      or (request is :announce(_, _) and result is not some(:refused(_, _))))
-  claim if result is some(:refused(_, refused)) { request is :announce(_, _) and refused == number }
+
+  // An update is applied unless there's a reason to refuse it.
+  claim if request is :withdraw(_) { result is none }
+  claim if request is :announce(attributes, prefixes) {
+    match (old self).reason_to_refuse(client, attributes, prefixes, has_memory) {
+      some(reason) => result == Reply.refused(reason, u64(number))
+      none => result is none
+    }
+  }
 
   // An update changes the routes that it names, of the client that sent it, and no others.
   claim if result is none {
@@ -123,7 +130,7 @@ fn State.answer(
     :status => :status(@status(client))
     :get_set(id) => @describe(@id_from(id))
     :find_set(attributes) => {
-      proof @table.unstored_is_unused(attributes)
+      proof @table.found_if_used(attributes)
       @describe(@table.sets.find(attributes))
     }
     :get_route(prefix) => @describe(@table.set_of(client, prefix))
@@ -140,6 +147,9 @@ fn State.refusal(
   prefixes: [Prefix],
   has_memory: Bool,
 ) -> Refusal? {
+  claim result == @reason_to_refuse(client, attributes, prefixes, has_memory)
+
+  proof @table.found_if_used(attributes)
   room = @max_routes - @table.size_of(client)
   if has_memory and prefixes.size <= room { return none }  // This usual case needs no lookups.
 
@@ -150,6 +160,22 @@ fn State.refusal(
   }
 
   none
+}
+
+spec fn State.reason_to_refuse(
+  self,
+  client: Collector,
+  attributes: Attributes,
+  prefixes: [Prefix],
+  has_memory: Bool,
+) -> Refusal? {
+  if @table.size_of(client) + @table.would_add(client, prefixes) > @max_routes {
+    return :too_many_routes
+  }
+
+  adds_route = any prefix in prefixes { @table.route(client, prefix) is none }
+  adds_set = @table.sharing(attributes) == 0
+  if not has_memory and (adds_route or adds_set) { :out_of_memory } else { none }
 }
 
 fn State.status(self, client: Collector) -> Status {
