@@ -190,6 +190,10 @@ pub fn RouteTable.withdraw(edit self, collector: Collector, prefixes: [Prefix]) 
   }
 
   claim every who: Collector { @size_of(who) <= (old self).size_of(who) }
+  claim if are_distinct(prefixes)
+      and every prefix in prefixes { (old self).set_of(collector, prefix) is not none } {
+    @size_of(collector) == (old self).size_of(collector) - prefixes.size
+  }
 
   edit feed = @collectors.get(collector) else return
   changed = unlink(edit feed.routes, edit @sets, prefixes)
@@ -201,6 +205,8 @@ pub fn RouteTable.withdraw(edit self, collector: Collector, prefixes: [Prefix]) 
 // Withdraws up to `limit` of the collector's routes, and returns true once it has none left. Those
 // that are still waiting stay live, and so keep their sets.
 pub fn RouteTable.withdraw_some(edit self, collector: Collector, limit: Size) -> Bool {
+  claim @size_of(collector) == max((old self).size_of(collector) - limit, 0)
+  claim result == (@size_of(collector) == 0)
   claim if result {
     every prefix: Prefix { @route(collector, prefix) is none }
   }
@@ -294,6 +300,12 @@ fn link(edit routes: Routes, edit sets: SetTable, id: SetId, prefixes: [Prefix])
   changed
 }
 
+spec fn are_distinct(prefixes: [Prefix]) -> Bool {
+  every j in 0..prefixes.size {
+    every i in 0..j { prefixes[i] != prefixes[j] }
+  }
+}
+
 // Returns the sets that lost a route.
 fn unlink(edit routes: Routes, edit sets: SetTable, prefixes: [Prefix]) -> Set<SetId> {
   proved require every id: SetId { sets.count_of(id) >= users(routes, id) }
@@ -306,8 +318,16 @@ fn unlink(edit routes: Routes, edit sets: SetTable, prefixes: [Prefix]) -> Set<S
     routes.get(prefix) == if prefixes.has(prefix) { none } else { (old routes).get(prefix) }
   }
 
+  claim if are_distinct(prefixes) and every prefix in prefixes { (old routes).has(prefix) } {
+    routes.size == (old routes).size - prefixes.size
+  }
+
   var changed = Set<SetId>()
-  for prefix in prefixes {
+  for at, prefix in prefixes {
+    invariant if are_distinct(prefixes) and every other in prefixes { (old routes).has(other) } {
+      routes.size == (old routes).size - at
+    }
+
     // The route is gone before its reference is given up, so it never names a freed set.
     id = routes.swap_remove(prefix) else continue
     sets.release(id)

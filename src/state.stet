@@ -12,6 +12,9 @@ pub shared port Shared = State { join, leave, answer, has_departed, sweep }
 
 const departure = tasks.Notify.new()
 
+// A batch of no routes would never finish a withdrawal.
+pub type BatchSize = Size where it > 0
+
 pub type State {
   table: RouteTable,
   run: u64,  // random, so that what a client kept from an earlier run isn't taken for this one's
@@ -22,6 +25,9 @@ pub type State {
 }
   // README.md promises that an analyst can fall this many freed sets behind.
   claim @table.log.max_freed == 100_000
+  // No number is given to two clients, and a client that's connected is never swept.
+  claim every client in @clients { client <= @last_client }
+  claim every client in @departed { client <= @last_client and not @clients.has(client) }
   // No collector is ever past its quota.
   claim every who: Collector { @table.size_of(who) <= @max_routes }
   // Nothing that happens between two of an analyst's requests makes it miss a change.
@@ -37,12 +43,23 @@ pub fn State.new(hasher: Hasher, run: u64, max_routes: Size) -> State {
 
 // Returns a number that no other client has had. Any client may act as a collector.
 fn State.join(edit self) -> Collector {
+  claim result > old @last_client and @clients.has(result)
+  claim identical(@table, old @table) and @departed.items() == (old @departed).items()
+
   @last_client += 1
   @clients.add(@last_client)
   @last_client
 }
 
 fn State.leave(edit self, client: Collector) {
+  claim every who: Collector {
+    @clients.has(who) == ((old @clients).has(who) and who != client)
+  }
+
+  claim @departed.items()
+    == (old @departed).items() + if (old @clients).has(client) { [client] } else { [] }
+  claim identical(@table, old @table)
+
   if not @clients.swap_remove(client) { return }  // A cleanup can run twice.
   @departed.push_back(client)
   departure.wake_all()
@@ -50,14 +67,32 @@ fn State.leave(edit self, client: Collector) {
 
 fn State.has_departed(self) -> Bool { not @departed.is_empty() }
 
-fn State.sweep(edit self, batch_size: Size) {
+fn State.sweep(edit self, batch_size: BatchSize) {
+  // The first client in line loses a whole batch of routes, or all that it has left. It leaves the
+  // line only when it has none, and otherwise goes to the back.
+  claim if (old @departed).first() is some(client) {
+    @table.size_of(client) == max((old @table).size_of(client) - batch_size, 0)
+      and @departed.items()
+        == (old @departed).items()[1..] + if @table.size_of(client) > 0 { [client] } else { [] }
+  }
+
+  // So each batch leaves less to do.
+  claim if (old @departed).first() is some(client) {
+    @table.size_of(client) < (old @table).size_of(client) or @departed.size < old @departed.size
+  }
+
+  // A client that's connected keeps every route.
+  claim every who in @clients {
+    every prefix: Prefix { @table.route(who, prefix) == (old @table).route(who, prefix) }
+  }
+
   client = @departed.pop_front() else return
   if not @table.withdraw_some(client, batch_size) { @departed.push_back(client) }
 }
 
 // Withdraws the routes of clients that have left, until it's canceled. One may have had millions,
 // so this goes in batches, and the other clients are served in between.
-pub fn sweep_departed(batch_size: Size) {
+pub fn sweep_departed(batch_size: BatchSize) {
   while departure.wait_until(forever, () => Shared.has_departed()) and tasks.yield_now() {
     Shared.sweep(batch_size)
   }
@@ -73,6 +108,8 @@ fn State.answer(
 ) -> Reply? {
   // A question changes nothing, and nor does an announcement that's refused.
   claim if result is not none { identical(self, old self) }
+
+  claim identical(self, State { ..old self, table: @table })
 
   // An update is applied unless there's a reason to refuse it.
   claim if request is :withdraw(_) { result is none }

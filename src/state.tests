@@ -78,3 +78,20 @@ test "when memory is short, only what would add a route or a set is refused" {
   expect state.answer(client, 7, request, has_memory: false) == expected
   expect state.table.sets.size() == if expected is none { 1 } else { 2 }
 }
+
+test "departed collectors take turns, and one that leaves twice is swept once" {
+  var state = State(real_hasher, run: 5, max_routes: 9)
+  clients = List.filled_by(3, _ => state.join())
+  for client in clients {
+    state.table.announce(client, tagged([]), networks.map(number => network(number)))
+  }
+
+  for client in [clients[0], clients[1], clients[0]] { state.leave(client) }
+  for left in [[1, 3, 3], [1, 1, 3], [0, 1, 3], [0, 0, 3]] {
+    expect state.has_departed()
+    state.sweep(2)
+    expect clients.map(client => Int(state.table.size_of(client))) == left
+  }
+
+  expect not state.has_departed()
+}

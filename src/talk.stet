@@ -4,7 +4,7 @@ import tasks
 import server/config
 import server/listener
 import ./protocol { Problem, Reply }
-import ./state { Shared }
+import ./state { BatchSize, Shared }
 
 const options: listener.Options = listener.Options {
   shutdown_timeout: 4s,
@@ -17,7 +17,7 @@ const options: listener.Options = listener.Options {
 unique type Client { number: Int } cleanup Shared.leave(number)
 
 // Serves until a shutdown. Returns false if it couldn't listen.
-pub fn serve(address: net.Address, sweep_batch_size: Size = 1000) -> Bool {
+pub fn serve(address: net.Address, sweep_batch_size: BatchSize = 1000) -> Bool {
   listener.serve(
     address.host,
     address.port,
