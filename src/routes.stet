@@ -35,6 +35,12 @@ pub type RouteTable {
   claim every method { @log.continues(old @log) }
   claim every method { @sets.keyed_by() == (old @sets).keyed_by() }
 
+pub spec fn RouteTable.looks_like(self, other: RouteTable) -> Bool {
+  @sets.looks_like(other.sets)
+    and identical(@log, other.log)
+    and identical(@collectors, other.collectors)
+}
+
 // The log remembers the last `max_freed` sets that were freed.
 pub fn RouteTable.new(hasher: Hasher, max_freed: Size = 100_000) -> RouteTable {
   claim result.sets.keyed_by() == hasher and result.log.max_freed == max_freed

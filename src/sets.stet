@@ -50,6 +50,18 @@ pub type SetTable {
 // Only proofs can see the secret from outside this module.
 pub spec fn SetTable.keyed_by(self) -> Hasher { @hasher }
 
+// The tables hold the same sets under the same ids, whatever their secrets and hashes are.
+pub spec fn SetTable.looks_like(self, other: SetTable) -> Bool {
+  @size() == other.size() and every id: SetId {
+    @attributes_of(id) == other.attributes_of(id) and @count_of(id) == other.count_of(id)
+  }
+}
+
+pub proof fn finds_the_same(a: SetTable, b: SetTable, attributes: Attributes) {
+  require a.looks_like(b)
+  claim a.find(attributes) == b.find(attributes)
+}
+
 pub fn SetTable.new(hasher: Hasher) -> SetTable {
   claim result.keyed_by() == hasher
   claim every id: SetId { result.count_of(id) == 0 }

@@ -319,3 +319,26 @@ fn State.id_from(self, number: u64) -> SetId { Id.from_number(number ^ @run) }
 pub proof fn State.numbers_differ(self, a: u64, b: u64) {
   claim (@id_from(a) == @id_from(b)) == (a == b)
 }
+
+// Two servers that hold the same data under different secrets give the same reply to any request.
+// That an update leaves them holding the same data is only tested.
+pub fn keeps_secret(
+  edit a: State,
+  edit b: State,
+  client: Collector,
+  number: Size,
+  request: Request,
+  has_memory: Bool,
+) -> Bool fails nothing {
+  proved require a.table.looks_like(b.table)
+    and a.run == b.run
+    and a.max_routes == b.max_routes
+    and a.clients.size == b.clients.size
+  claim result
+
+  proof if request is :find_set(attributes) {
+    sets.finds_the_same(a.table.sets, b.table.sets, attributes)
+  }
+
+  a.answer(client, number, request, has_memory) == b.answer(client, number, request, has_memory)
+}

@@ -95,3 +95,55 @@ test "departed collectors take turns, and one that leaves twice is swept once" {
 
   expect not state.has_departed()
 }
+
+// With so few values, steps often meet at the same route or set.
+type Few = u8 where it < 3
+
+type Step =
+  | announce(tag: Few, networks: List<Few>, has_memory: Bool)
+  | withdraw(networks: List<Few>)
+  | reconnect
+  | sweep
+
+// Returns every reply to the steps of three clients, who ask every kind of question after each.
+fn replies_under(hasher: Hasher, steps: [(Few, Step)]) -> List<Reply?> {
+  var state = State(hasher, run: 5, max_routes: 2)
+  var clients = List.filled_by(3, _ => state.join()), replies = List<Reply?>()
+  for (who, step) in steps {
+    var requests = List<Request>(), has_memory = true
+    match step {
+      :announce(tag, numbers, is_roomy) => {
+        requests.push(:announce(tagged([tag]), numbers.map(number => network(number))))
+        has_memory = is_roomy
+      }
+      :withdraw(numbers) => requests.push(:withdraw(numbers.map(number => network(number))))
+      :reconnect => {
+        state.leave(clients[who])
+        clients[who] = state.join()
+      }
+      :sweep => state.sweep(1)
+    }
+
+    first_bookmark = Bookmark { run: 5, seen: 0, began: 0 }
+    requests.extend([:status, :get_changes(none), :get_changes(first_bookmark)])
+    for few in u8(0)..3 {
+      requests.extend([:find_set(tagged([few])), :get_route(network(few)), :get_set(u64(few) ^ 5)])
+    }
+
+    for request in requests {
+      replies.push(state.answer(clients[who], 1, request, has_memory))
+    }
+  }
+
+  replies
+}
+
+// A peer that could see a hash in an id, or a collision in an order, could craft colliding sets.
+test "no reply depends on the secret, or on which hashes collide" (
+  steps: List<(Few, Step)>,
+  secret: [u8; 16],
+) {
+  replies = replies_under(real_hasher, steps)
+  expect replies_under(Hasher { secret }, steps) == replies
+  expect replies_under(colliding_hasher, steps) == replies
+}
