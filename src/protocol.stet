@@ -1,6 +1,6 @@
 // The requests and replies, and their bytes. README.md describes them for a client's author.
 import cursor { Cursor }
-import ./attributes { Attributes, Malformed }
+import ./attributes { Attributes, Malformed, Sent }
 import ./prefix { Prefix }
 
 // A client begins with these bytes, which no text protocol does. The last is the version.
@@ -52,12 +52,16 @@ pub type Reply =
 
 // Reads a frame that has had its length removed. Returns none unless it's exactly one request.
 pub fn decode_request(frame: [u8]) -> Request? {
+  claim if result is some(request) { is_read_from(request, frame) }
+
   var input = cursor.new(frame)
   request = read_request(edit input) catch _ { return none }
   if input.is_at_end() { request } else { none }
 }
 
 fn read_request(edit input: Cursor) -> Request {
+  claim if succeeds and input.rest.size == 0 { is_read_from(result, old input.rest) }
+
   match input.u8() {
     0x01 => {
       announced = attributes.read(edit input)
@@ -76,8 +80,18 @@ fn read_request(edit input: Cursor) -> Request {
 
 // Reads one or more prefixes, up to the end of the frame.
 fn read_prefixes(edit input: Cursor) -> List<Prefix> {
+  claim if succeeds { are_read_from(result, old input.rest) }
+
   var prefixes: List<Prefix> = [prefix.read(edit input)]
-  while not input.is_at_end() { prefixes.push(prefix.read(edit input)) }
+  while not input.is_at_end() {
+    invariant input.rest == past_prefixes(old input.rest, prefixes.size)
+    invariant every index in 0..prefixes.size {
+      prefixes[index].is_read_from(past_prefixes(old input.rest, index))
+    }
+
+    prefixes.push(prefix.read(edit input))
+  }
+
   prefixes
 }
 
@@ -117,4 +131,45 @@ pub fn Reply.encode(self) -> List<u8> {
 
   length = u32.of(body.size) else panic("a reply is far smaller than 4 GB")
   concat([length.be_bytes(), body])
+}
+
+// ## The format that README.md gives, for the claims above
+
+// The request is of the kind that the frame says, and has the attributes and prefixes that were
+// sent.
+spec fn is_read_from(request: Request, frame: [u8]) -> Bool {
+  kind = frame.first() else return false
+  body = frame[1..]
+  match request {
+    :announce(announced, prefixes) => kind == 0x01 and every sent: Sent {
+      if body.starts_with(sent.bytes()) {
+        sent.means(announced) and are_read_from(prefixes, body[sent.bytes().size..])
+      }
+    }
+    :withdraw(prefixes) => kind == 0x02 and are_read_from(prefixes, body)
+    :status => kind == 0x03 and body.size == 0
+    :get_set(id) => kind == 0x04 and body.size == 8 and id == big_endian(body)
+    :find_set(asked) => kind == 0x05 and every sent: Sent {
+      if body.starts_with(sent.bytes()) { sent.means(asked) }
+    }
+    :get_route(asked) => kind == 0x06 and asked.is_read_from(body)
+    :get_changes(none) => kind == 0x07 and body.size == 0
+    :get_changes(some(bookmark)) => kind == 0x07
+      and body.size == 24
+      and bookmark.run == big_endian(body[..8])
+      and bookmark.seen == big_endian(body[8..16])
+      and bookmark.began == big_endian(body[16..])
+  }
+}
+
+// The bytes are exactly these prefixes, in order.
+spec fn are_read_from(prefixes: [Prefix], wire: [u8]) -> Bool {
+  past_prefixes(wire, prefixes.size).size == 0
+    and every index in 0..prefixes.size { prefixes[index].is_read_from(past_prefixes(wire, index)) }
+}
+
+spec fn past_prefixes(wire: [u8], count: Int) -> [u8] {
+  if count <= 0 { return wire }
+  rest = past_prefixes(wire, count - 1)
+  rest[min(prefix.wire_size(rest), rest.size)..]
 }
