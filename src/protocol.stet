@@ -97,13 +97,16 @@ fn read_prefixes(edit input: Cursor) -> List<Prefix> {
 
 // Returns the reply's whole frame.
 pub fn Reply.encode(self) -> List<u8> {
+  claim result == big_endian_bytes(@body().size, 4) + @body()
+
   var body = List<u8>()
   match self {
     :status(status) => {
       body.push(0x83)
-      for number in [status.own_routes, status.routes, status.sets, status.clients] {
-        body.put_be64(number)
-      }
+      body.put_be64(status.own_routes)
+      body.put_be64(status.routes)
+      body.put_be64(status.sets)
+      body.put_be64(status.clients)
     }
     :set(id, count, stored) => {
       body.push(0x84)
@@ -114,9 +117,14 @@ pub fn Reply.encode(self) -> List<u8> {
     :not_found => body.push(0x85)
     :changes(page) => {
       body.push(0x87)
-      for number in [page.next.run, page.next.seen, page.next.began] { body.put_be64(number) }
+      body.put_be64(page.next.run)
+      body.put_be64(page.next.seen)
+      body.put_be64(page.next.began)
       body.push(u8(Int(page.has_more)))
-      for change in page.changes {
+      spec head = body
+      for index, change in page.changes {
+        invariant body == head + page.changes[..index].flat_map(count_bytes)
+
         body.put_be64(change.id)
         body.put_be64(change.count)
       }
@@ -129,6 +137,7 @@ pub fn Reply.encode(self) -> List<u8> {
     :goodbye(problem) => body.extend([0xff, problem.code])
   }
 
+  prove body == @body()
   length = u32.of(body.size) else panic("a reply is far smaller than 4 GB")
   concat([length.be_bytes(), body])
 }
@@ -173,3 +182,29 @@ spec fn past_prefixes(wire: [u8], count: Int) -> [u8] {
   rest = past_prefixes(wire, count - 1)
   rest[min(prefix.wire_size(rest), rest.size)..]
 }
+
+// A reply's frame, without its length.
+spec fn Reply.body(self) -> List<u8> {
+  match self {
+    :refused(refusal, number) => [0x81, refusal.code] + long(number)
+    :status(status) => [0x83]
+      + long(status.own_routes)
+      + long(status.routes)
+      + long(status.sets)
+      + long(status.clients)
+    :set(id, count, stored) => [0x84] + long(id) + long(count) + stored.as_sent().bytes()
+    :not_found => [0x85]
+    :changes(page) => [0x87]
+      + long(page.next.run)
+      + long(page.next.seen)
+      + long(page.next.began)
+      + [if page.has_more { 1 } else { 0 }]
+      + page.changes.flat_map(count_bytes)
+    :start_over => [0x88]
+    :goodbye(problem) => [0xff, problem.code]
+  }
+}
+
+spec fn count_bytes(change: SetCount) -> List<u8> { long(change.id) + long(change.count) }
+
+spec fn long(number: u64) -> List<u8> { big_endian_bytes(number, 8) }
