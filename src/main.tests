@@ -188,3 +188,109 @@ test "a shutdown doesn't wait for an idle client" {
 }
 
 test "each start draws its own secret" { expect random_secret() != random_secret() }
+
+// With so few values, steps often meet at the same route or set.
+type Few = u8 where it < 3
+type Name = a | b
+
+// Each of these differs from another in just its family, its length or its last bit.
+const near_prefixes: List<Text> = [
+  "04 00",
+  "06 00",
+  "04 20 20010db8",
+  "06 20 20010db8",
+  "06 21 20010db8 00",
+  "06 80 20010db8 00000000 00000000 00000000",
+  "06 80 20010db8 00000000 00000000 00000001",
+]
+
+type Near = u8 where it < 7
+type Step = announce(tags: List<Few>, first: Near, more: List<Near>) | withdraw(Near) | reconnect
+type Steps = List<(Name, Step)> where it.size <= 12
+
+// Each route has its own copy of its communities.
+type Model = Map<(Name, u8), List<u32>>
+
+fn spelled(prefixes: [Near]) -> List<u8> { prefixes.flat_map(near => hex(near_prefixes[near])) }
+
+// Takes the step in both the server and the model. `number` is that of the client's next request.
+fn take_step(edit model: Model, name: Name, step: Step, number: u64) {
+  match step {
+    :announce(tags, first, more) => {
+      var after = copy model
+      prefixes: List<Near> = [first] + more
+      for near in prefixes {
+        after[(name, near)] = [u32(0), 1, 2].filter(tag => tags.has(u8(tag)))
+      }
+
+      request = wire.frame(0x01, wire.tagged(tags.map(tag => u32(tag))) + spelled(prefixes))
+      if after.count((route, _) => route.0 == name) > 5 {
+        expect send(name.name, request) == wire.refused(1, number)
+      } else {
+        update(name.name, request)
+        model = after
+      }
+    }
+    :withdraw(near) => {
+      update(name.name, wire.frame(0x02, spelled([near])))
+      model.swap_remove((name, near))
+    }
+    :reconnect => {
+      close(name.name)
+      connect(name.name)
+      model.retain((route, _) => route.0 != name)
+    }
+  }
+}
+
+// Asks about each of the model's sets, and returns their counts by id.
+fn expect_same_sets(model: Model) -> Map<u64, u64> {
+  var counts = Map<u64, u64>()
+  for communities in Set.of(model.values()) {
+    count = u64(model.count((_, other) => other == communities))
+    found = send("analyst", wire.find_set(communities.reversed()))
+    expect found == wire.set_reply(wire.id_in(found), count, communities)
+    counts[wire.id_in(found)] = count
+  }
+
+  counts
+}
+
+test "the server agrees with a plain model, and so does an analyst who follows the changes" (
+  steps: Steps,
+) {
+  with_server(() => {
+    for client in ["a", "b", "analyst"] { connect(client) }
+    var model: Model = Map(), known = Map<u64, u64>(), bookmark = List<u8>()
+    var requests: [u64; 2] = [0, 0]
+    for (name, step) in steps {
+      take_step(edit model, name, step, requests[Int(name)] + 1)
+      requests[Int(name)] = if step is :reconnect { 0 } else { requests[Int(name)] + 1 }
+      counts = expect_same_sets(model)
+
+      page = changes_since(bookmark)
+      for (id, count) in page.changes { known[id] = count }
+      known.retain((_, count) => count > 0)
+      bookmark = page.bookmark
+      expect known == counts and not page.has_more
+
+      for client in Name.all {
+        own = u64(model.count((route, _) => route.0 == client))
+        expect send(client.name, wire.status())
+          == wire.status_reply(own, u64(model.size), u64(counts.size), clients: 3)
+        requests[Int(client)] += 1
+      }
+    }
+  })
+}
+
+test "prefixes that nearly match are different routes" {
+  with_server(() => {
+    connect("a")
+    (first, second) = (u8(each(0..7)), u8(each(0..7)))
+    update("a", wire.frame(0x01, wire.tagged([1]) + spelled([first])))
+    found = send("a", wire.frame(0x06, spelled([second])))
+    expect found
+      == if first == second { wire.set_reply(wire.id_in(found), 1, [1]) } else { wire.not_found() }
+  })
+}
