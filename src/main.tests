@@ -177,6 +177,29 @@ test "a bad frame ends the connection, and what follows it isn't run" {
   })
 }
 
+// The analyst keeps its own connection alive, and checks whether the other one is still there.
+fn expect_clients_after(duration: Duration, clients: u64) {
+  for _ in 0..2 {
+    wait(duration / 2)
+    _ = send("analyst", wire.status())
+  }
+
+  expect send("analyst", wire.status()) == wire.status_reply(clients: clients)
+}
+
+test "a client is dropped after 60 s of silence, or of leaving its replies unread" {
+  with_server(() => {
+    for client in ["analyst", "a"] { connect(client) }
+    if each("is silent", "doesn't read") == "doesn't read" {
+      // The server is still sending the replies to these when the client stops reading.
+      _ = write_bytes("a", wire.status().repeat(8000), 0s)
+    }
+
+    expect_clients_after(56s, 2)
+    expect_clients_after(6s, 1)
+  })
+}
+
 test "a shutdown doesn't wait for an idle client" {
   with_server(() => {
     connect("a")

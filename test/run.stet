@@ -1,6 +1,6 @@
 // Tries the built server at its real size: millions of updates from several collectors at once, the
-// longest list of changes, the largest frames, and full memory. It has the program's path in
-// PROGRAM and a free port in PORT.
+// longest list of changes, the largest frames, a full quota and full memory. It has the program's
+// path in PROGRAM and a free port in PORT.
 import exec
 import net
 import settings
@@ -150,6 +150,24 @@ fn try_largest_frames(edit connection: Connection) {
   check(totals(edit connection) == (2, 1), "the most prefixes")
 }
 
+// Without --max-routes, a collector may have 10,000,000 routes and no more.
+fn try_default_quota(edit connection: Connection) {
+  frames = 1000
+  for index in 0..frames {
+    var body = attributes([])
+    for route in index * 10_000..(index + 1) * 10_000 {
+      body.extend([4, 32])
+      body.put_be32(u32(route))
+    }
+
+    connection.send(frame(0x01, body))
+  }
+
+  reply = ask(edit connection, frame(0x01, attributes([]) + host_prefix(10_000_000)))
+  check(reply[..2] == [0x81, 1] and number_at(reply, 2) == frames + 1, "one route too many")
+  check(totals(edit connection) == (10_000_000, 1), "a full quota")
+}
+
 // The server has 64 MB, which holds about a million routes.
 fn try_running_out_of_memory(edit connection: Connection) {
   frames = 200
@@ -208,5 +226,6 @@ fn main() {
     try_largest_frames(edit analyst)
   })
 
+  with_server(port, "2G", connection => try_default_quota(edit connection))
   with_server(port, "64M", connection => try_running_out_of_memory(edit connection))
 }
