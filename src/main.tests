@@ -76,6 +76,20 @@ test "an analyst sees which sets changed, even after reconnecting" {
   })
 }
 
+test "a set is listed if its count moved and came back, or if it came and went" {
+  with_server(() => {
+    for client in ["a", "analyst"] { connect(client) }
+    update("a", wire.announce([3], [13]))
+    stays = wire.id_in(send("a", wire.announce([1], [10]) + wire.get_route(10)))
+    bookmark = changes_since([]).bookmark
+
+    update("a", wire.announce([1], [11]) + wire.withdraw([11]))
+    goes =
+      wire.id_in(send("a", wire.announce([2], [12]) + wire.get_route(12) + wire.withdraw([12])))
+    expect changes_since(bookmark).changes == [(stays, 1), (goes, 0)]
+  })
+}
+
 test "a bookmark that was made up, or is from before a restart, is refused" {
   with_server(() => {
     connect("analyst")
@@ -292,6 +306,8 @@ test "the server agrees with a plain model, and so does an analyst who follows t
       counts = expect_same_sets(model)
 
       page = changes_since(bookmark)
+      expect Map.of_pairs(page.changes).size == page.changes.size
+      expect page.changes.all(((id, count)) => count == (counts.get(id) else 0))
       for (id, count) in page.changes { known[id] = count }
       known.retain((_, count) => count > 0)
       bookmark = page.bookmark
