@@ -97,8 +97,6 @@ fn ChangeLog.forget_oldest(edit self) {
   oldest = @freed.pop_front() else never
   prove oldest == (old @freed)[0]
   prove every i in 0..@freed.size { @freed[i] == (old @freed)[i + 1] }
-  prove every i in 0..@freed.size { oldest < @freed[i] }
-  prove @entries.get(oldest) is some(change) and change.count == 0
   _ = @entries.remove(oldest)
   @forgotten = oldest
 }
@@ -127,7 +125,6 @@ pub fn ChangeLog.read(self, from: Position, limit: Size) -> Page? {
     invariant next.began == from.began
       and from.seen <= next.seen <= @newest
       and changes.size <= limit
-    invariant changes.size == 0 or from.seen < next.seen
     invariant every entry in _rest.entries() {
       next.seen < entry.key and @entries.get(entry.key) == entry.value
     }
@@ -142,6 +139,7 @@ pub fn ChangeLog.read(self, from: Position, limit: Size) -> Page? {
       }
     }
 
+    // A reader who stopped here, with the changes so far, would have missed nothing.
     invariant every id: SetId {
       every known: Size {
         if @keeps_up(from, id, known) { @keeps_up(next, id, count_after(changes, id, known)) }

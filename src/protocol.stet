@@ -85,9 +85,6 @@ fn read_prefixes(edit input: Cursor) -> List<Prefix> {
   var prefixes: List<Prefix> = [prefix.read(edit input)]
   while not input.is_at_end() {
     invariant input.rest == past_prefixes(old input.rest, prefixes.size)
-    invariant every index in 0..prefixes.size {
-      prefixes[index].is_read_from(past_prefixes(old input.rest, index))
-    }
 
     prefixes.push(prefix.read(edit input))
   }

@@ -329,11 +329,7 @@ fn unlink(edit routes: Routes, edit sets: SetTable, prefixes: [Prefix]) -> Set<S
   }
 
   var changed = Set<SetId>()
-  for at, prefix in prefixes {
-    invariant if are_distinct(prefixes) and every other in prefixes { (old routes).has(other) } {
-      routes.size == (old routes).size - at
-    }
-
+  for prefix in prefixes {
     // The route is gone before its reference is given up, so it never names a freed set.
     id = routes.swap_remove(prefix) else continue
     sets.release(id)

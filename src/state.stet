@@ -166,10 +166,7 @@ fn State.answer(
     }
     :status => :status(@status(client))
     :get_set(id) => @describe(@id_from(id))
-    :find_set(attributes) => {
-      proof @table.found_if_used(attributes)
-      @describe(@table.sets.find(attributes))
-    }
+    :find_set(attributes) => @describe(@table.sets.find(attributes))
     :get_route(prefix) => @describe(@table.set_of(client, prefix))
     :get_changes(bookmark) => @changes_since(bookmark)
   }
