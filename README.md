@@ -87,27 +87,71 @@ sets behind.
 
 ## What's proved
 
-These hold for the tables in src/sets.stet and src/routes.stet, whatever updates they're given and
-whichever hashes collide.
+These hold whatever requests arrive, and whichever hashes collide.
 
+**Sets and routes** (src/communities.stet, src/sets.stet, src/routes.stet)
 - Two lists of communities match exactly when they have the same members.
 - No set is stored twice, and looking one up finds an equal set or none. So sets that differ never
   share an entry.
 - Every set's count equals the number of live routes that use it, and a route always finds its set.
 - A set is stored exactly as long as its count is above zero. That includes the time between the
   batches in which a departed collector's routes are withdrawn.
+
+**Requests** (src/state.stet)
 - An announcement gives the routes that it names the attributes that it carries, and a withdrawal
   removes the routes that it names. Neither alters any other route.
+- However an analyst names a set, it's told how many live routes have those attributes, and an id
+  that finds the set. It gets "not found" only if there's no such route or set.
+- An announcement is refused exactly when it would take its collector past the quota, or would add a
+  route or a set while memory is short. A withdrawal is never refused. A refusal changes nothing,
+  and nor does a question.
+- A client that leaves joins a line. Each batch withdraws a full batch of the first one's routes, or
+  all that it has left, and it stays in line until it has none. A connected client loses no route
+  that way. That the server notices a connection's end, and keeps running batches, is only tested.
 
-The server's own code is also proved not to index out of range or overflow, apart from counters that
-would have to pass 2^56 and a few assumptions that it checks at run time (search for `panic`).
+**The changes** (src/changes.stet, src/routes.stet, src/state.stet)
+- An analyst who starts with no bookmark, and applies each page in order, knows every set's count
+  whenever a page says that there are no more, whatever happened between its requests. The proof
+  covers the start, each page and each update, and the rule follows by repeating those steps.
+- The only other answer is "start over". That takes a bookmark that can't be from this run, or one
+  since which the log has dropped a change to make room for 100,000 later freed sets.
 
-The rest is only tested:
-- reading and writing frames, and that each request reaches the right table and collector
-- which sets are listed as changed, against an analyst who rebuilds every count from the list
-- that a departed collector's routes do all get withdrawn, and the quota and the memory limit
-- that sets which were crafted to collide under one secret scatter under another. This rests on
-  SipHash-2-4, and on the secret being drawn at random at each start.
+**The secret** (src/main.stet, src/sets.stet, src/state.stet)
+- The server's table is keyed by 16 bytes that it draws at random when it starts, for as long as it
+  runs. A set's bucket is the whole SipHash of all its bytes under that key.
+- Two servers that hold the same data under different secrets give the same reply to any request.
+  That an update leaves them holding the same data is only tested, and timing isn't covered.
 
-src/state.tests recounts the routes at every step of a simulation with several collectors, and
-test/run.stet sends the built server five million updates and the largest frames.
+**The bytes** (src/prefix.stet, src/attributes.stet, src/protocol.stet)
+- A prefix is accepted exactly when it's well formed. Two are the same route exactly when they were
+  sent with the same family, length and bits.
+- Well-formed attributes are accepted, and every field is read as it was sent, apart from the order
+  and repeats of the communities.
+- A decoded request has the kind, attributes, prefixes, id or bookmark that its frame had, and a
+  reply's frame has the reply's own numbers and attributes. That every valid frame is accepted, and
+  that malformed attributes are refused, is only tested.
+
+The server's own code is also proved not to index out of range or overflow. The exceptions are
+checked at run time, and end the connection or the process: counters that would have to pass 2^56,
+and a few assumptions (search for `panic`). The proofs take Stet's libraries at their word.
+
+## What's only tested
+
+Besides what's marked above:
+- cutting a connection's bytes into frames, and passing each request on with the right client and
+  request number (src/talk.stet)
+- the numbers in a status
+- that a page lists a set only if it changed, only once, and with its count now, and that a freed
+  set's id isn't used again
+- that a bookmark or an id from before a restart is refused or finds nothing, which rests on two
+  random 64-bit numbers being different
+- the 60 s limits, the largest frame, the default quota, and noticing that memory is short
+- that sets which were crafted to collide under one secret scatter under another, which rests on
+  SipHash-2-4
+
+Nothing tests the "busy" goodbye, which a full listener sends.
+
+src/main.tests compares the running server with a plain model. src/state.tests recounts the routes
+at every step of a simulation with several collectors, and compares the replies under different
+secrets. test/run.stet sends the built server five million updates, the largest frames and a full
+quota, and has an analyst fall 100,000 freed sets behind, and then one more.
