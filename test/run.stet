@@ -1,57 +1,18 @@
 // Tries the built server at its real size: millions of updates from several collectors at once, the
 // longest list of changes, the largest frames, a full quota and full memory. It has the program's
 // path in PROGRAM and a free port in PORT.
-import exec
 import net
 import settings
 import tasks
 import server/listener { Connection }
+import ./client {
+  ask, attributes, check, frame, greet, host_prefix, max_request_size, number_at, read_reply,
+  totals, with_server,
+}
 
 const collectors = 8
 const routes_each = 300_000
 const set_count = 5000  // more than fit in one page of changes
-const max_request_size = 65_536
-
-fn check(is_right: Bool, what: Str) {
-  if not is_right { panic("wrong: {what}") }
-}
-
-fn frame(kind: u8, body: [u8]) -> List<u8> { concat([u32(body.size + 1).be_bytes(), [kind], body]) }
-
-fn attributes(communities: [u32]) -> List<u8> {
-  var bytes: List<u8> = [0, 4, 192, 0, 2, 1, 0, 0, 0, 1, 0, 0, 0xfd, 0xe8]
-  bytes.put_be16(u16(communities.size))
-  for community in communities { bytes.put_be32(community) }
-  bytes + [0, 0]
-}
-
-fn host_prefix(number: Int) -> List<u8> { concat([[4, 32], u32(number).be_bytes()]) }
-
-fn number_at(bytes: [u8], at: Int) -> Int { Int(bytes.be64(at) else panic("a reply is short")) }
-
-fn greet(socket: net.Conn) -> Connection {
-  var connection = listener.wrap_outgoing(socket.id(), 60s)
-  connection.send([0xa5, 'S', 'I', 1])
-  connection
-}
-
-fn ask(edit connection: Connection, request: [u8]) -> List<u8> {
-  connection.send(request)
-  read_reply(edit connection)
-}
-
-// Returns the reply without its length.
-fn read_reply(edit connection: Connection) -> List<u8> {
-  length = connection.read_exact(4).be32(0) else panic("four bytes were read")
-  connection.read_exact(length)
-}
-
-// Returns the numbers of all routes and of sets.
-fn totals(edit connection: Connection) -> (Int, Int) {
-  reply = ask(edit connection, frame(0x03, []))
-  check(reply[0] == 0x83, "the reply to a status")
-  (number_at(reply, 9), number_at(reply, 17))
-}
 
 // Returns the count of each set that has changed since the bookmark, which it moves on.
 fn follow(edit connection: Connection, edit bookmark: List<u8>) -> List<Int> {
@@ -190,25 +151,6 @@ fn try_running_out_of_memory(edit connection: Connection) {
   for batch in prefixes { connection.send(frame(0x02, batch)) }
   connection.send(frame(0x01, attributes([]) + prefixes[0]))
   check(totals(edit connection) == (10_000, 1), "an announcement after a withdrawal")
-}
-
-// Starts a server, and gives `work` a connection to it.
-fn with_server<E>(port: net.Port, memory: Setting, work: fn(edit Connection) fails E) {
-  program = Env.get("PROGRAM") else panic("PROGRAM isn't set")
-  command = exec.any_program(program, ["--listen", "127.0.0.1:{port}"])
-  start = exec.Start {
-    output: :pipe,
-    error: :inherit,
-    settings: [exec.EnvVar { name: "STET_MEMORY", value: memory }],
-  }
-
-  :started(server) = exec.start(command, start) else panic("the server didn't start")
-  if Exec.stream(server, :output)?.next() is none { panic("the server didn't start") }
-
-  socket = net.connect("127.0.0.1", port)
-  var connection = greet(socket)
-  work(edit connection)
-  check(exec.stop(server, :term, 10s) is :exited(0), "the shutdown")
 }
 
 fn main() {

@@ -1,0 +1,68 @@
+// Starts the built server and talks to it, for the scripts in this folder.
+import exec
+import net
+import server/listener { Connection }
+
+pub const max_request_size = 65_536
+
+pub fn check(is_right: Bool, what: Str) {
+  if not is_right { panic("wrong: {what}") }
+}
+
+pub fn frame(kind: u8, body: [u8]) -> List<u8> {
+  concat([u32(body.size + 1).be_bytes(), [kind], body])
+}
+
+pub fn attributes(communities: [u32]) -> List<u8> {
+  var bytes: List<u8> = [0, 4, 192, 0, 2, 1, 0, 0, 0, 1, 0, 0, 0xfd, 0xe8]
+  bytes.put_be16(u16(communities.size))
+  for community in communities { bytes.put_be32(community) }
+  bytes + [0, 0]
+}
+
+pub fn host_prefix(number: Int) -> List<u8> { concat([[4, 32], u32(number).be_bytes()]) }
+
+pub fn number_at(bytes: [u8], at: Int) -> Int { Int(bytes.be64(at) else panic("a reply is short")) }
+
+pub fn greet(socket: net.Conn) -> Connection {
+  var connection = listener.wrap_outgoing(socket.id(), 60s)
+  connection.send([0xa5, 'S', 'I', 1])
+  connection
+}
+
+pub fn ask(edit connection: Connection, request: [u8]) -> List<u8> {
+  connection.send(request)
+  read_reply(edit connection)
+}
+
+// Returns the reply without its length.
+pub fn read_reply(edit connection: Connection) -> List<u8> {
+  length = connection.read_exact(4).be32(0) else panic("four bytes were read")
+  connection.read_exact(length)
+}
+
+// Returns the numbers of all routes and of sets.
+pub fn totals(edit connection: Connection) -> (Int, Int) {
+  reply = ask(edit connection, frame(0x03, []))
+  check(reply[0] == 0x83, "the reply to a status")
+  (number_at(reply, 9), number_at(reply, 17))
+}
+
+// Starts a server, and gives `work` a connection to it.
+pub fn with_server<E>(port: net.Port, memory: Setting, work: fn(edit Connection) fails E) {
+  program = Env.get("PROGRAM") else panic("PROGRAM isn't set")
+  command = exec.any_program(program, ["--listen", "127.0.0.1:{port}"])
+  start = exec.Start {
+    output: :pipe,
+    error: :inherit,
+    settings: [exec.EnvVar { name: "STET_MEMORY", value: memory }],
+  }
+
+  :started(server) = exec.start(command, start) else panic("the server didn't start")
+  if Exec.stream(server, :output)?.next() is none { panic("the server didn't start") }
+
+  socket = net.connect("127.0.0.1", port)
+  var connection = greet(socket)
+  work(edit connection)
+  check(exec.stop(server, :term, 10s) is :exited(0), "the shutdown")
+}
