@@ -1,8 +1,15 @@
 // Tries the built server when its memory is full. It has the program's path in PROGRAM and a free
 // port in PORT.
+import net
 import settings
 import server/listener { Connection }
-import ./client { check, frame, host_prefix, max_request_size, number_at, read_reply, with_server }
+import ./client {
+  attributes, check, frame, greet, host_prefix, max_request_size, number_at, read_reply,
+  with_server,
+}
+
+// Tables double, so this range tries memory running out at each stage of a table's growth.
+const limits: List<Setting> = ["32M", "36M", "40M", "44M", "48M", "52M", "56M", "60M", "64M", "72M"]
 
 // What became of some updates, and how many routes their sender has now.
 data Outcome { refused: Int, own_routes: Int }
@@ -18,21 +25,38 @@ fn update(edit connection: Connection, frames: [u8]) -> Outcome {
   }
 }
 
-// Gives each route a set of its own, which is as small as a set can be.
-fn announcements(first: Int) -> List<u8> {
-  List
-    .filled_by(500, index => {
-      next_hop = u32(first + index).be_bytes()
-      frame(0x01, concat([[0, 4], next_hop, [u8(0)].repeat(8), host_prefix(first + index)]))
-    })
-    .join([])
+// What fills the memory: routes that share a set, or routes that each have their own.
+type Load = routes | small_sets | large_sets
+
+// Announces the collector's next routes.
+fn Load.announcements(self, first: Int) -> List<u8> {
+  match self {
+    :routes => frame(0x01, attributes([]) + host_prefixes(first, 10_000))
+    :small_sets => own_sets(first, 500, other_size: 0)
+    :large_sets => own_sets(first, 20, other_size: 65_000)
+  }
+}
+
+fn host_prefixes(first: Int, count: Int) -> List<u8> {
+  List.filled_by(count, index => host_prefix(first + index)).join([])
+}
+
+// The sets differ in their next hop, and have nothing else but their other attributes.
+fn own_sets(first: Int, count: Int, other_size: u16) -> List<u8> {
+  rest = concat([[u8(0)].repeat(6), other_size.be_bytes(), [u8(7)].repeat(other_size)])
+  var frames = List<u8>()
+  for route in first..first + count {
+    frames.extend(frame(0x01, concat([[0, 4], u32(route).be_bytes(), rest, host_prefix(route)])))
+  }
+
+  frames
 }
 
 // Announces routes until one is refused, and returns how many the collector has.
-fn fill(edit connection: Connection) -> Int {
+fn fill(edit connection: Connection, load: Load) -> Int {
   var routes = 0
   loop {
-    outcome = update(edit connection, announcements(routes))
+    outcome = update(edit connection, load.announcements(routes))
     routes = outcome.own_routes
     if outcome.refused > 0 { return routes }
   }
@@ -44,13 +68,29 @@ fn most_prefixes(kind: u8, start: [u8]) -> List<u8> {
 }
 
 // A full server refuses what it has no room for, and ends no connection.
-fn try_largest_frames(edit collector: Connection) {
-  routes = fill(edit collector)
+fn try_largest_frames(port: net.Port, edit collector: Connection, load: Load) {
+  socket = net.connect("127.0.0.1", port)
+  var other = greet(socket)
+  check(update(edit other, frame(0x01, attributes([]) + [4, 0])).refused == 0, "a first route")
+
+  routes = fill(edit collector, load)
   withdrawal = update(edit collector, most_prefixes(0x02, []))
   check(withdrawal == Outcome { refused: 0, own_routes: routes }, "a withdrawal")
+
+  replacement = update(edit other, most_prefixes(0x01, attributes([])))
+  check(replacement == Outcome { refused: 0, own_routes: 1 }, "another collector's update")
+
+  // As many different prefixes as fit in a frame.
+  slash_16s = List.filled_by(16_000, number => concat([[4, 16], u16(number).be_bytes()])).join([])
+  added = update(edit collector, frame(0x01, attributes([]) + slash_16s))
+  check(added.own_routes == routes + if added.refused == 0 { 16_000 } else { 0 }, "more routes")
 }
 
 fn main() {
   port = settings.port("PORT") else panic("PORT isn't set")
-  with_server(port, "64M", collector => try_largest_frames(edit collector))
+  for limit in limits {
+    for load in Load.all {
+      with_server(port, limit, collector => try_largest_frames(port, edit collector, load))
+    }
+  }
 }
