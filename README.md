@@ -11,8 +11,10 @@ your collectors and analysts can reach it.
     tmp/main --listen 127.0.0.1:9000
 
 `--max-routes N` limits each collector's routes (10,000,000 by default), and `STET_MEMORY=2G` limits
-the server's memory. A route takes about 50 bytes. One core applied about 800,000 single-route
-updates a second from eight collectors, and over 4 million routes a second in large frames.
+the server's memory, which should be at least 32M. Memory is short once the data takes 55% of that,
+since its tables need room to grow. A route takes about 50 bytes. One core applied about 800,000
+single-route updates a second from eight collectors, and over 4 million routes a second in large
+frames.
 
 This client announces two routes whose communities are written differently, and asks about their set:
 
@@ -155,3 +157,4 @@ src/main.tests compares the running server with a plain model. src/state.tests r
 at every step of a simulation with several collectors, and compares the replies under different
 secrets. test/run.stet sends the built server five million updates, the largest frames and a full
 quota, and has an analyst fall 100,000 freed sets behind, and then one more.
+test/memory.stet fills its memory in three ways, under limits from 32M to 72M.

@@ -1,5 +1,6 @@
 // Listens, and handles each connection: it reads each frame, decodes it, and sends any reply.
 import net
+import runtime
 import tasks
 import server/config
 import server/listener
@@ -43,10 +44,17 @@ fn handle_connection(edit connection: listener.Connection) {
     // After a bad frame, the rest of the stream can't be trusted.
     request = protocol.decode_request(frame) else return connection.send(goodbye(:malformed))
     number += 1
-    reply =
-      Shared.answer(client.number, number, request, config.has_memory_for_growth()) else continue
+    reply = Shared.answer(client.number, number, request, has_memory()) else continue
     connection.send(reply.encode())
   }
+}
+
+// Data may take 70% of the memory limit, and from 75% the runtime stops connections that send large
+// frames. But one more route or set can make a table grow by nearly a third at once, so this stops
+// at 55%.
+fn has_memory() -> Bool {
+  limit = runtime.read(:memory_limit) else return true
+  config.has_memory_for_growth(limit / 100 * 15)
 }
 
 fn read_frame(edit connection: listener.Connection) -> List<u8> {

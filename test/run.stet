@@ -129,7 +129,7 @@ fn try_default_quota(edit connection: Connection) {
   check(totals(edit connection) == (10_000_000, 1), "a full quota")
 }
 
-// The server has 64 MB, which holds about a million routes.
+// The server has 64 MB, which holds about 600,000 routes.
 fn try_running_out_of_memory(edit connection: Connection) {
   frames = 200
   prefixes = List.filled_by(
