@@ -1,6 +1,7 @@
 // Starts the built server and talks to it, for the scripts in this folder.
 import exec
 import net
+import tasks
 import server/listener { Connection }
 
 pub const max_request_size = 65_536
@@ -46,6 +47,15 @@ pub fn totals(edit connection: Connection) -> (Int, Int) {
   reply = ask(edit connection, frame(0x03, []))
   check(reply[0] == 0x83, "the reply to a status")
   (number_at(reply, 9), number_at(reply, 17))
+}
+
+// Waits for the routes of the collectors that have left to be withdrawn.
+pub fn wait_until_empty(edit analyst: Connection) {
+  deadline = Clock.monotonic() + 60s
+  while totals(edit analyst) != (0, 0) {
+    check(Clock.monotonic() < deadline, "the routes of collectors that left are still there")
+    _ = tasks.sleep(50ms)
+  }
 }
 
 // Starts a server, and gives `work` a connection to it.

@@ -5,7 +5,7 @@ import settings
 import server/listener { Connection }
 import ./client {
   attributes, check, frame, greet, host_prefix, max_request_size, number_at, read_reply,
-  with_server,
+  wait_until_empty, with_server,
 }
 
 // Tables double, so this range tries memory running out at each stage of a table's growth.
@@ -86,6 +86,19 @@ fn try_largest_frames(port: net.Port, edit collector: Connection, load: Load) {
   check(added.own_routes == routes + if added.refused == 0 { 16_000 } else { 0 }, "more routes")
 }
 
+// Fills the server from a new connection, which then leaves. Returns how many routes fitted.
+fn fill_and_leave(port: net.Port, load: Load) -> Int {
+  socket = net.connect("127.0.0.1", port)
+  var collector = greet(socket)
+  fill(edit collector, load)
+}
+
+fn try_filling_again(port: net.Port, edit analyst: Connection) {
+  _ = fill_and_leave(port, :small_sets)
+  wait_until_empty(edit analyst)
+  check(fill_and_leave(port, :routes) >= 200_000, "the room in a server that's empty again")
+}
+
 fn main() {
   port = settings.port("PORT") else panic("PORT isn't set")
   for limit in limits {
@@ -93,4 +106,6 @@ fn main() {
       with_server(port, limit, collector => try_largest_frames(port, edit collector, load))
     }
   }
+
+  with_server(port, "40M", analyst => try_filling_again(port, edit analyst))
 }

@@ -7,7 +7,7 @@ import tasks
 import server/listener { Connection }
 import ./client {
   ask, attributes, check, frame, greet, host_prefix, max_request_size, number_at, read_reply,
-  totals, with_server,
+  totals, wait_until_empty, with_server,
 }
 
 const collectors = 8
@@ -157,13 +157,7 @@ fn main() {
   port = settings.port("PORT") else panic("PORT isn't set")
   with_server(port, "1G", analyst => {
     try_many_updates(port, edit analyst)
-
-    deadline = Clock.monotonic() + 60s
-    while totals(edit analyst) != (0, 0) {
-      check(Clock.monotonic() < deadline, "the routes of collectors that left are still there")
-      _ = tasks.sleep(50ms)
-    }
-
+    wait_until_empty(edit analyst)
     try_falling_behind(edit analyst)
     try_largest_frames(edit analyst)
   })
