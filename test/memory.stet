@@ -62,6 +62,12 @@ fn fill(edit connection: Connection, load: Load) -> Int {
   }
 }
 
+fn withdraw(edit connection: Connection, first: Int, end: Int) {
+  for start in first..end by 10_000 {
+    connection.send(frame(0x02, host_prefixes(start, min(end - start, 10_000))))
+  }
+}
+
 // Returns a request that has as many copies of 0.0.0.0/0 as fit.
 fn most_prefixes(kind: u8, start: [u8]) -> List<u8> {
   frame(kind, concat([start, [u8(4), 0].repeat((max_request_size - 1 - start.size) / 2)]))
@@ -93,10 +99,22 @@ fn fill_and_leave(port: net.Port, load: Load) -> Int {
   fill(edit collector, load)
 }
 
-fn try_filling_again(port: net.Port, edit analyst: Connection) {
-  _ = fill_and_leave(port, :small_sets)
+// How a collector lets go of what it has stored.
+type Ending = leaves | withdraws
+
+// Whatever a full server held, and however that went, at least half of its room comes back. The
+// rest may be held by the log of freed sets, and by the ids that have been given out.
+fn try_filling_again(port: net.Port, edit analyst: Connection, load: Load, ending: Ending) {
+  at_first = fill_and_leave(port, :routes)
   wait_until_empty(edit analyst)
-  check(fill_and_leave(port, :routes) >= 200_000, "the room in a server that's empty again")
+
+  match ending {
+    :leaves => _ = fill_and_leave(port, load)
+    :withdraws => withdraw(edit analyst, 0, fill(edit analyst, load))
+  }
+
+  wait_until_empty(edit analyst)
+  check(fill_and_leave(port, :routes) >= at_first / 2, "the room in a server that's empty again")
 }
 
 fn main() {
@@ -107,5 +125,10 @@ fn main() {
     }
   }
 
-  with_server(port, "40M", analyst => try_filling_again(port, edit analyst))
+  for load in Load.all {
+    for ending in Ending.all {
+      with_server(port, "40M", analyst => try_filling_again(port, edit analyst, load, ending))
+      with_server(port, "128M", analyst => try_filling_again(port, edit analyst, load, ending))
+    }
+  }
 }
