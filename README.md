@@ -157,4 +157,5 @@ src/main.tests compares the running server with a plain model. src/state.tests r
 at every step of a simulation with several collectors, and compares the replies under different
 secrets. test/run.stet sends the built server five million updates, the largest frames and a full
 quota, and has an analyst fall 100,000 freed sets behind, and then one more.
-test/memory.stet fills its memory in three ways, under limits from 32M to 72M.
+test/memory.stet fills its memory in three ways, under limits from 32M to 72M, and checks that
+the room comes back.

@@ -2,6 +2,7 @@
 // as the table, plus the sets that were freed most recently.
 import sorted { SortedMap }
 import ./sets { SetId }
+import ./sparse
 
 // Each change has the next version, starting from 1.
 pub type Version = Size
@@ -20,8 +21,9 @@ pub type ChangeLog {
   newest: Version = 0,
   entries: SortedMap<Version, Change> = SortedMap.new(),
   stored: Map<SetId, Version> = Map(),  // where each stored set is in `entries`
-  freed: Deque<Version> = Deque(),      // where the freed ones are, oldest first
-  forgotten: Version = 0,               // the newest of those that `freed` had no room for
+  peak_stored: Size = 0,
+  freed: Deque<Version> = Deque(),  // where the freed ones are, oldest first
+  forgotten: Version = 0,           // the newest of those that `freed` had no room for
   history: ProofOnly<SpecMap<SetId, Latest>> = proof_only(SpecMap<SetId, Latest>()),
 }
   claim @entries.is_valid() and @forgotten <= @newest
@@ -83,6 +85,7 @@ pub fn ChangeLog.record(edit self, change: Change) {
   if change.count > 0 { return }
 
   @stored.swap_remove(change.id)
+  sparse.shrink(edit @stored, edit @peak_stored)
   @freed.push_back(@newest)
   if @freed.size > @max_freed { @forget_oldest() }
 }

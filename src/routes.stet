@@ -3,6 +3,7 @@ import ./attributes { Attributes }
 import ./changes { Change, ChangeLog }
 import ./prefix { Prefix }
 import ./sets { Hasher, SetId, SetTable }
+import ./sparse
 
 pub type Collector = Int
 
@@ -10,14 +11,6 @@ type Routes = Map<Prefix, SetId>
 
 // One collector's routes. `peak` is the most that there have been since the Map was last shrunk.
 type Feed { routes: Routes = Map(), peak: Size = 0 }
-
-// A Map keeps the memory of entries that were removed, which could leave the server full with no
-// routes. Waiting until most are gone keeps a collector from forcing this at every withdrawal.
-fn Feed.shrink_if_sparse(edit self) {
-  if @routes.size >= @peak / 8 { return }
-  @routes.shrink_to_fit()
-  @peak = @routes.size
-}
 
 spec fn users(routes: Routes, id: SetId) -> Int { routes.values().count(used => used == id) }
 
@@ -203,7 +196,7 @@ pub fn RouteTable.withdraw(edit self, collector: Collector, prefixes: [Prefix]) 
 
   edit feed = @collectors.get(collector) else return
   changed = unlink(edit feed.routes, edit @sets, prefixes)
-  feed.shrink_if_sparse()
+  sparse.shrink(edit feed.routes, edit feed.peak)
   record_changes(edit @log, @sets, changed)
   proof used_sets_are_stored(self)
 }

@@ -2,8 +2,10 @@
 import idmap { Id, IdMap }
 import siphash
 import ./attributes { Attributes }
+import ./sparse
 
-pub type SetId = Id<StoredSet>
+// An IdMap never shrinks, so each set is in a Box, whose memory is freed along with the set.
+pub type SetId = Id<Box<StoredSet>>
 
 pub type StoredSet { attributes: Attributes, hash: u64, count: Size }
 
@@ -19,8 +21,9 @@ fn Hasher.hash(self, attributes: Attributes) -> u64 {
 
 pub type SetTable {
   hasher: Hasher,
-  stored: IdMap<StoredSet> = IdMap.new(),
+  stored: IdMap<Box<StoredSet>> = IdMap.new(),
   buckets: Map<u64, List<SetId>> = Map(),  // the sets that have each hash
+  peak_buckets: Size = 0,
 }
   // A set is only stored while something refers to it.
   claim every id: SetId {
@@ -108,7 +111,7 @@ pub fn SetTable.acquire(edit self, attributes: Attributes) -> SetId {
   }
 
   hash = @hasher.hash(attributes)
-  id = @stored.add(StoredSet { attributes, hash, count: 1 })
+  id = @stored.add(Box.of(StoredSet { attributes, hash, count: 1 }))
   @buckets.get_or_insert(hash, []).push(id)
   id
 }
@@ -144,5 +147,6 @@ pub fn SetTable.release(edit self, id: SetId) {
   edit bucket = @buckets[hash]
   bucket.retain(other => other != id)
   if bucket.is_empty() { @buckets.swap_remove(hash) }
+  sparse.shrink(edit @buckets, edit @peak_buckets)
   _ = @stored.remove(id)
 }

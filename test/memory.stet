@@ -110,7 +110,8 @@ fn try_filling_again(port: net.Port, edit analyst: Connection, load: Load, endin
 
   match ending {
     :leaves => _ = fill_and_leave(port, load)
-    :withdraws => withdraw(edit analyst, 0, fill(edit analyst, load))
+    // Memory can stop being short for a moment, so the last 500 announcements may have left gaps.
+    :withdraws => withdraw(edit analyst, 0, fill(edit analyst, load) + 500)
   }
 
   wait_until_empty(edit analyst)
