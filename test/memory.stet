@@ -118,6 +118,14 @@ fn try_filling_again(port: net.Port, edit analyst: Connection, load: Load, endin
   check(fill_and_leave(port, :routes) >= at_first / 2, "the room in a server that's empty again")
 }
 
+// Routes flap, and one that comes back needs no more memory than it had.
+fn try_flapping(edit collector: Connection) {
+  routes = fill(edit collector, :routes)
+  withdraw(edit collector, 0, routes / 2)
+  back = update(edit collector, Load.routes.announcements(0))
+  check(back.refused == 0, "routes that come back")
+}
+
 fn main() {
   port = settings.port("PORT") else panic("PORT isn't set")
   for limit in limits {
@@ -132,4 +140,6 @@ fn main() {
       with_server(port, "128M", analyst => try_filling_again(port, edit analyst, load, ending))
     }
   }
+
+  with_server(port, "64M", collector => try_flapping(edit collector))
 }
