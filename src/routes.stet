@@ -23,6 +23,7 @@ pub type RouteTable {
   claim every id: SetId {
     @sets.count_of(id) == @collectors.values().sum(feed => users(feed.routes, id))
   }
+  claim every who: Collector { @size_of(who) <= @capacity_of(who) }
   // Every change to a count is logged, and no update makes a reader of the log miss one.
   claim every id: SetId { @log.count_of(id) == @sets.count_of(id) }
   claim every method { @log.continues(old @log) }
@@ -53,6 +54,11 @@ pub fn RouteTable.size(self) -> Size {
 
 pub fn RouteTable.size_of(self, collector: Collector) -> Size {
   @collectors.get(collector)?.routes.size else 0
+}
+
+// How many routes the collector can have without taking any more memory.
+pub fn RouteTable.capacity_of(self, collector: Collector) -> Size {
+  @collectors.get(collector)?.peak else 0
 }
 
 pub fn RouteTable.set_of(self, collector: Collector, prefix: Prefix) -> SetId? {
@@ -162,6 +168,8 @@ pub fn RouteTable.announce(
         + if who == collector { (old self).would_add(who, prefixes) } else { 0 }
   }
 
+  claim @capacity_of(collector) == max((old self).capacity_of(collector), @size_of(collector))
+
   proof used_sets_are_stored(self)
 
   // This reference keeps the set while the routes are moved to it, so it's hashed only once.
@@ -193,6 +201,10 @@ pub fn RouteTable.withdraw(edit self, collector: Collector, prefixes: [Prefix]) 
       and every prefix in prefixes { (old self).set_of(collector, prefix) is not none } {
     @size_of(collector) == (old self).size_of(collector) - prefixes.size
   }
+
+  // The collector keeps the room of the routes that it withdraws, until few are left.
+  claim @capacity_of(collector) == (old self).capacity_of(collector)
+    or @size_of(collector) < (old self).capacity_of(collector) / 8
 
   edit feed = @collectors.get(collector) else return
   changed = unlink(edit feed.routes, edit @sets, prefixes)

@@ -120,6 +120,14 @@ fn State.answer(
     }
   }
 
+  // However short memory is, a collector can use the room that it holds for a set that's stored.
+  claim if request is :announce(attributes, prefixes)
+      and (old @table).sharing(attributes) > 0
+      and (old @table).size_of(client) + (old @table).would_add(client, prefixes)
+        <= min((old @table).capacity_of(client), @max_routes) {
+    result is none
+  }
+
   // An update changes the routes that it names, of the client that sent it, and no others.
   claim if result is none {
     every who: Collector {
