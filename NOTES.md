@@ -35,4 +35,5 @@ SPEC.md leaves these open. Each says what the program does today.
 - An absent MED or local preference differs from one of 0. The AS path's order and repeats matter.
 - The spare bits in a prefix's last byte are ignored.
 - At its quota, a collector can still replace its routes. When memory is short, it can still move
-  them to sets that are already stored. Withdrawals are never refused.
+  them to sets that are already stored, and give such sets new routes in place of those that it
+  withdrew. Withdrawals are never refused.

@@ -104,9 +104,10 @@ These hold whatever requests arrive, and whichever hashes collide.
   removes the routes that it names. Neither alters any other route.
 - However an analyst names a set, it's told how many live routes have those attributes, and an id
   that finds the set. It gets "not found" only if there's no such route or set.
-- An announcement is refused exactly when it would take its collector past the quota, or would add a
-  route or a set while memory is short. A withdrawal is never refused. A refusal changes nothing,
-  and nor does a question.
+- An announcement is refused exactly when it would take its collector past the quota, or would need
+  more memory while that's short. It needs more for a new set, or for more routes than its collector
+  has room for. A withdrawal is never refused. A refusal changes nothing, and nor does a question.
+- A collector keeps the room of the routes that it withdraws, until it's down to an eighth of it.
 - A client that leaves joins a line. Each batch withdraws a full batch of the first one's routes, or
   all that it has left, and it stays in line until it has none. A connected client loses no route
   that way. That the server notices a connection's end, and keeps running batches, is only tested.
@@ -147,7 +148,8 @@ Besides what's marked above:
   set's id isn't used again
 - that a bookmark or an id from before a restart is refused or finds nothing, which rests on two
   random 64-bit numbers being different
-- the 60 s limits, the largest frame, the default quota, and noticing that memory is short
+- the 60 s limits, the largest frame, and the default quota
+- noticing in time that memory is short, and giving memory back
 - that sets which were crafted to collide under one secret scatter under another, which rests on
   SipHash-2-4
 
@@ -158,4 +160,4 @@ at every step of a simulation with several collectors, and compares the replies 
 secrets. test/run.stet sends the built server five million updates, the largest frames and a full
 quota, and has an analyst fall 100,000 freed sets behind, and then one more.
 test/memory.stet fills its memory in three ways, under limits from 32M to 72M, and checks that
-the room comes back.
+no connection is cut off and that the room can be used again.

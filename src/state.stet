@@ -180,8 +180,8 @@ fn State.answer(
   }
 }
 
-// Only an announcement that adds something is refused, so a collector that's at a limit can still
-// move its routes between the sets that are stored.
+// Only an announcement that needs more room is refused, so a collector that's at a limit can still
+// move its routes between the sets that are stored, and replace those that it has withdrawn.
 fn State.refusal(
   self,
   client: Collector,
@@ -197,7 +197,9 @@ fn State.refusal(
 
   added = @table.count_new(client, prefixes)
   if added > room { return :too_many_routes }
-  if not has_memory and (added > 0 or @table.sets.find(attributes) is none) {
+
+  spare = @table.capacity_of(client) - @table.size_of(client)
+  if not has_memory and (added > spare or @table.sets.find(attributes) is none) {
     return :out_of_memory
   }
 
@@ -211,13 +213,12 @@ spec fn State.reason_to_refuse(
   prefixes: [Prefix],
   has_memory: Bool,
 ) -> Refusal? {
-  if @table.size_of(client) + @table.would_add(client, prefixes) > @max_routes {
-    return :too_many_routes
-  }
+  size_after = @table.size_of(client) + @table.would_add(client, prefixes)
+  if size_after > @max_routes { return :too_many_routes }
 
-  adds_route = any prefix in prefixes { @table.route(client, prefix) is none }
+  outgrows_table = size_after > @table.capacity_of(client)
   adds_set = @table.sharing(attributes) == 0
-  if not has_memory and (adds_route or adds_set) { :out_of_memory } else { none }
+  if not has_memory and (outgrows_table or adds_set) { :out_of_memory } else { none }
 }
 
 fn State.status(self, client: Collector) -> Status {

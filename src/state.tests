@@ -79,6 +79,23 @@ test "when memory is short, only what would add a route or a set is refused" {
   expect state.table.sets.size() == if expected is none { 1 } else { 2 }
 }
 
+test "when memory is short, a collector can fill the room of the routes that it withdrew" {
+  var state = State(real_hasher, run: 5, max_routes: 9)
+  (client, other) = (state.join(), state.join())
+  state.table.announce(client, tagged([1]), [network(10), network(11), network(12)])
+  state.table.withdraw(client, [network(11), network(12)])
+
+  refused = Reply.refused(:out_of_memory, 7)
+  (who, tag, numbers, expected) = each<(Collector, u32, List<u8>, Reply?)>(
+    (client, 1, [10, 11, 20, 20], none),
+    (client, 1, [11, 12, 20], refused),
+    (client, 2, [11], refused),
+    (other, 1, [11], refused),
+  )
+  request = Request.announce(tagged([tag]), numbers.map(number => network(number)))
+  expect state.answer(who, 7, request, has_memory: false) == expected
+}
+
 test "departed collectors take turns, and one that leaves twice is swept once" {
   var state = State(real_hasher, run: 5, max_routes: 9)
   clients = List.filled_by(3, _ => state.join())

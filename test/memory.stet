@@ -118,12 +118,22 @@ fn try_filling_again(port: net.Port, edit analyst: Connection, load: Load, endin
   check(fill_and_leave(port, :routes) >= at_first / 2, "the room in a server that's empty again")
 }
 
-// Routes flap, and one that comes back needs no more memory than it had.
+// Routes flap, and one that takes the place of another needs no more memory than that had.
 fn try_flapping(edit collector: Connection) {
   routes = fill(edit collector, :routes)
   withdraw(edit collector, 0, routes / 2)
   back = update(edit collector, Load.routes.announcements(0))
   check(back.refused == 0, "routes that come back")
+
+  // The table stays as full as it has ever been, while all of its prefixes change several times.
+  for first in 10_000..3 * routes by 10_000 {
+    if first >= routes {
+      withdraw(edit collector, first - routes, first - routes + 10_000)
+    }
+
+    outcome = update(edit collector, Load.routes.announcements(first))
+    check(outcome.refused == 0, "routes that take the place of others")
+  }
 }
 
 fn main() {
