@@ -4,7 +4,7 @@ import net
 import settings
 import server/listener { Connection }
 import ./client {
-  attributes, check, frame, greet, host_prefix, max_request_size, number_at, read_reply,
+  ask, attributes, check, frame, greet, host_prefix, max_request_size, number_at, read_reply,
   wait_until_empty, with_server,
 }
 
@@ -92,6 +92,32 @@ fn try_largest_frames(port: net.Port, edit collector: Connection, load: Load) {
   check(added.own_routes == routes + if added.refused == 0 { 16_000 } else { 0 }, "more routes")
 }
 
+// Connects clients until the server says that it's busy, and returns those that it let in.
+fn crowd(port: net.Port) -> List<net.Conn> {
+  var sockets = List<net.Conn>()
+  loop {
+    socket = net.connect("127.0.0.1", port)
+    var peer = greet(socket)
+    reply = ask(edit peer, frame(0x03, []))
+    if reply == [0xff, 3] { return sockets }
+    check(reply[0] == 0x83, "the reply to a new client")
+    sockets.push(socket)
+  }
+}
+
+// A full server has room for every client that it lets in to be partway through the largest frame.
+fn try_crowd(port: net.Port, edit collector: Connection, load: Load) {
+  routes = fill(edit collector, load)
+  sockets = crowd(port)
+  check(sockets.size >= 15, "the number of clients that were let in")
+
+  var peers = sockets.map(socket => listener.wrap_outgoing(socket.id(), 60s))
+  request = most_prefixes(0x02, [])
+  for edit peer in peers { peer.send(request[..request.size - 1]) }
+  check(update(edit collector, request).own_routes == routes, "a withdrawal among a crowd")
+  for edit peer in peers { _ = update(edit peer, request[request.size - 1..]) }
+}
+
 // Fills the server from a new connection, which then leaves. Returns how many routes fitted.
 fn fill_and_leave(port: net.Port, load: Load) -> Int {
   socket = net.connect("127.0.0.1", port)
@@ -141,6 +167,7 @@ fn main() {
   for limit in limits {
     for load in Load.all {
       with_server(port, limit, collector => try_largest_frames(port, edit collector, load))
+      with_server(port, limit, collector => try_crowd(port, edit collector, load))
     }
   }
 
