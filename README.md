@@ -12,9 +12,9 @@ your collectors and analysts can reach it.
 
 `--max-routes N` limits each collector's routes (10,000,000 by default), and `STET_MEMORY=2G` limits
 the server's memory, which should be at least 32M. Memory is short once the data takes 55% of that,
-since its tables need room to grow. A route takes about 50 bytes. One core applied about 800,000
-single-route updates a second from eight collectors, and over 4 million routes a second in large
-frames.
+since its tables need room to grow. One client can connect for each 2M, and any more are told that
+the server is busy. A route takes about 50 bytes. One core applied about 800,000 single-route
+updates a second from eight collectors, and over 4 million routes a second in large frames.
 
 This client announces two routes whose communities are written differently, and asks about their set:
 
@@ -150,10 +150,9 @@ Besides what's marked above:
   random 64-bit numbers being different
 - the 60 s limits, the largest frame, and the default quota
 - noticing in time that memory is short, and giving memory back
+- the "busy" goodbye, and that the clients who were let in fit beside the data
 - that sets which were crafted to collide under one secret scatter under another, which rests on
   SipHash-2-4
-
-Nothing tests the "busy" goodbye, which a full listener sends.
 
 src/main.tests compares the running server with a plain model. src/state.tests recounts the routes
 at every step of a simulation with several collectors, and compares the replies under different

@@ -10,7 +10,8 @@ import ./state { BatchSize, Shared }
 const options: listener.Options = listener.Options {
   shutdown_timeout: 4s,
   files_per_connection: 0,
-  memory_per_connection: 4 * protocol.max_request_size,
+  // Once it's decoded, a frame of the shortest prefixes takes many times its own size.
+  memory_per_connection: 16 * protocol.max_request_size,
   limits: tasks.Limits { cpu: :per_slice(10s), memory: 8 << 20 },
 }
 
