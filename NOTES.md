@@ -8,8 +8,8 @@ SPEC.md leaves these open. Each says what the program does today.
 - **Who may connect?** Anyone who can reach the port. There's no sign-in, and a client can only
   change its own routes. The quota is for each connection, so a client that opens many, or sends
   many large sets, can fill the memory that all of them share.
-- **Must a full server recover while its collectors stay connected?** It may not. A collector keeps
-  the room of routes that it withdraws, for its own use, until it's down to an eighth or leaves.
+- **Must a full server recover while its collectors stay connected?** It doesn't always. A collector
+  keeps the room of routes that it withdraws until it's down to an eighth of them, or leaves.
   Freed sets give back little while others that were stored among them remain. A full server that
   had freed six of every seven sets still refused new sets and new collectors' routes. A quota on
   each collector's sets would keep one from filling it.

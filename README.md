@@ -107,7 +107,8 @@ These hold whatever requests arrive, and whichever hashes collide.
 - An announcement is refused exactly when it would take its collector past the quota, or would need
   more memory while that's short. It needs more for a new set, or for more routes than its collector
   has room for. A withdrawal is never refused. A refusal changes nothing, and nor does a question.
-- A collector keeps the room of the routes that it withdraws, until it's down to an eighth of it.
+- A withdrawal leaves its collector the same room, unless that's now less than an eighth full. That
+  filling the room again takes no memory is only tested.
 - A client that leaves joins a line. Each batch withdraws a full batch of the first one's routes, or
   all that it has left, and it stays in line until it has none. A connected client loses no route
   that way. That the server notices a connection's end, and keeps running batches, is only tested.
