@@ -1,22 +1,7 @@
 # Notes
 
 ## Open questions
-SPEC.md leaves these open. Each says what the program does today.
-
-- **Do a collector's routes outlive its connection?** No. As in BGP, a connection is a collector,
-  and its routes are withdrawn when it ends. A collector that reconnects sends its table again.
-- **Who may connect?** Anyone who can reach the port. There's no sign-in, and a client can only
-  change its own routes. The quota is for each connection, so a client that opens many, or sends
-  many large sets, can fill the memory that all of them share.
-- **Must a full server recover while its collectors stay connected?** It doesn't always. A collector
-  keeps the room of routes that it withdraws until it's down to an eighth of them, or leaves.
-  Freed sets give back little while others that were stored among them remain. A full server that
-  had freed six of every seven sets still refused new sets and new collectors' routes. A quota on
-  each collector's sets would keep one from filling it.
-- **Is anything saved?** No. The collectors hold the truth, so a restart begins empty.
-- **What is a set that "changed"?** One that was stored, was freed, or gained or lost a route.
-- **Which communities are sorted?** The 32-bit ones. Extended and large communities travel among
-  the other attributes, where their order matters.
+None.
 
 ## Rules that always hold
 1. A set is stored once. Two sets match if they're the same once their communities are sorted and
@@ -28,10 +13,37 @@ SPEC.md leaves these open. Each says what the program does today.
    being processed.
 6. An analyst who follows the changes never misses one without being told.
 7. A peer can't pile sets into one bucket, since the table is keyed under a secret.
+8. A named collector that comes back and sends the same table within the hold changes no set's id or
+   count, and no set is listed as changed.
+9. The server withdraws a named collector's route by itself only when it's due, never a fresh one,
+   and every route that stays due goes.
+10. At most one connection acts for a name at a time.
 
 ## Other rules
-- A departed collector's routes are withdrawn in batches. Each stays live, and counts, until its
-  batch, so counts fall over a second or so for a collector with millions.
+- There's no sign-in. Anyone who can reach the port may connect, and may take any name.
+- Nothing is saved, names included. The collectors hold the truth, so a restart begins empty.
+- There's no quota on sets, and the quota on routes is for each collector. So a client that opens
+  many connections, takes many names or sends many large sets can fill the memory that all share.
+- A full server needn't regain room from partial withdrawals. A collector keeps the room of routes
+  that it withdraws until it's down to an eighth of them, or is gone. Freed sets give back little
+  while others that were stored among them remain.
+- A set has "changed" if it was stored, was freed, or gained or lost a route. A route's becoming
+  stale or fresh isn't a change.
+- Only the 32-bit communities are sorted. Extended and large ones travel among the other attributes,
+  where their order matters.
+- An unnamed collector's routes are withdrawn when its connection ends. A named one's stay, and are
+  stale until they're announced again. A stale route is live in every other way.
+- A route is due once it has been stale for the hold, or its collector has sent an end of table.
+  Another break doesn't restart its clock, but a route that was fresh in between starts a new one.
+- A departed collector's routes, and those that are due, are withdrawn in batches, and collectors
+  take turns. Each route stays live, and counts, until its batch, so counts fall over a second or so
+  for a collector with millions.
+- A new connection that takes a name in use wins, and that's a break. The old one stops counting as
+  a connected client at once. It's told at its next request, even a malformed one, or when its 60 s
+  of silence are up. If it's waiting for an end of table, it's told then, in place of that reply.
+- A connection that ends while it waits for an end of table counts as connected until the wait is
+  over, since it may only have closed its sending side.
+- A name with no connection and no routes is forgotten.
 - A set that's freed and later announced again gets a new id. An id from before a restart finds
   nothing.
 - Announcing a route as it already is, or withdrawing one that isn't there, changes nothing.
@@ -41,4 +53,4 @@ SPEC.md leaves these open. Each says what the program does today.
 - The spare bits in a prefix's last byte are ignored.
 - At its quota, a collector can still replace its routes. When memory is short, it can still move
   them to sets that are already stored, and give such sets new routes in place of those that it
-  withdrew. Withdrawals are never refused.
+  withdrew. Withdrawals are never refused, and nor is a name, or a route that's announced unchanged.
