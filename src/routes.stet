@@ -18,7 +18,10 @@ pub type RouteTable {
   pub readonly sets: SetTable,
   pub readonly log: ChangeLog,
   collectors: Map<Collector, Feed> = Map(),
+  peak_collectors: Size = 0,
+  total: Size = 0,  // There can be too many collectors to add up their routes for each status.
 }
+  claim @total == @collectors.values().sum(feed => feed.routes.size)
   // A set's count is the number of live routes that use it. That's 0 if it isn't stored.
   claim every id: SetId {
     @sets.count_of(id) == @collectors.values().sum(feed => users(feed.routes, id))
@@ -33,6 +36,7 @@ pub spec fn RouteTable.looks_like(self, other: RouteTable) -> Bool {
   @sets.looks_like(other.sets)
     and identical(@log, other.log)
     and identical(@collectors, other.collectors)
+    and @total == other.total
 }
 
 // The log remembers the last `max_freed` sets that were freed.
@@ -43,14 +47,7 @@ pub fn RouteTable.new(hasher: Hasher, max_freed: Size = 100_000) -> RouteTable {
   RouteTable { sets: SetTable(hasher), log: ChangeLog(max_freed) }
 }
 
-pub fn RouteTable.size(self) -> Size {
-  var total: Size = 0
-  for _, feed in @collectors {
-    total = Size.of(total + feed.routes.size) else panic("every route is in memory")
-  }
-
-  total
-}
+pub fn RouteTable.size(self) -> Size { @total }
 
 pub fn RouteTable.size_of(self, collector: Collector) -> Size {
   @collectors.get(collector)?.routes.size else 0
@@ -176,7 +173,9 @@ pub fn RouteTable.announce(
   id = @sets.acquire(attributes)
   edit feed = @collectors.get_or_insert(collector, Feed {})
   proof adds_what_is_missing(old self, collector, feed.routes, prefixes)
+  others = @total - feed.routes.size
   changed = link(edit feed.routes, edit @sets, id, prefixes)
+  @total = Size.of(others + feed.routes.size) else panic("every route is in memory")
   feed.peak = max(feed.peak, feed.routes.size)
   @sets.release(id)
   record_changes(edit @log, @sets, changed)
@@ -207,7 +206,9 @@ pub fn RouteTable.withdraw(edit self, collector: Collector, prefixes: [Prefix]) 
     or @size_of(collector) < (old self).capacity_of(collector) / 8
 
   edit feed = @collectors.get(collector) else return
+  others = @total - feed.routes.size
   changed = unlink(edit feed.routes, edit @sets, prefixes)
+  @total = others + feed.routes.size
   sparse.shrink(edit feed.routes, edit feed.peak)
   record_changes(edit @log, @sets, changed)
   proof used_sets_are_stored(self)
@@ -240,6 +241,7 @@ pub fn RouteTable.withdraw_some(edit self, collector: Collector, limit: Size) ->
   @withdraw(collector, batch)
   if @size_of(collector) > 0 { return false }
   @collectors.swap_remove(collector)
+  sparse.shrink(edit @collectors, edit @peak_collectors)
   true
 }
 
