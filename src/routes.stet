@@ -1,6 +1,7 @@
 // Every collector's routes, and the sets that they refer to.
 import ./attributes { Attributes }
 import ./changes { Change, ChangeLog }
+import ./holds { Holds }
 import ./prefix { Prefix }
 import ./sets { Hasher, SetId, SetTable }
 import ./sparse
@@ -10,7 +11,8 @@ pub type Collector = Int
 type Routes = Map<Prefix, SetId>
 
 // One collector's routes. `peak` is the most that there have been since the Map was last shrunk.
-type Feed { routes: Routes = Map(), peak: Size = 0 }
+// Only a named collector has `holds`.
+type Feed { routes: Routes = Map(), peak: Size = 0, holds: Holds? = none }
 
 spec fn users(routes: Routes, id: SetId) -> Int { routes.values().count(used => used == id) }
 
@@ -27,6 +29,7 @@ pub type RouteTable {
     @sets.count_of(id) == @collectors.values().sum(feed => users(feed.routes, id))
   }
   claim every who: Collector { @size_of(who) <= @capacity_of(who) }
+  claim every _, feed in @collectors { has_slots(feed.routes, feed.holds) }
   // Every change to a count is logged, and no update makes a reader of the log miss one.
   claim every id: SetId { @log.count_of(id) == @sets.count_of(id) }
   claim every method { @log.continues(old @log) }
@@ -52,6 +55,13 @@ pub fn RouteTable.size(self) -> Size { @total }
 pub fn RouteTable.size_of(self, collector: Collector) -> Size {
   @collectors.get(collector)?.routes.size else 0
 }
+
+pub fn RouteTable.stale_of(self, collector: Collector) -> Size {
+  @collectors.get(collector)?.holds?.stale else 0
+}
+
+// Whether the collector has announced a route or taken a name, and hasn't been forgotten since.
+pub fn RouteTable.has(self, collector: Collector) -> Bool { @collectors.has(collector) }
 
 // How many routes the collector can have without taking any more memory.
 pub fn RouteTable.capacity_of(self, collector: Collector) -> Size {
@@ -112,6 +122,24 @@ spec fn route_in(routes: Routes, sets: SetTable, prefix: Prefix) -> Attributes? 
   if routes.get(prefix) is some(id) { sets.attributes_of(id) } else { none }
 }
 
+// When a stale route is due. That's none if it's fresh, or isn't live.
+pub spec fn RouteTable.due(self, collector: Collector, prefix: Prefix) -> MonotonicTime? {
+  if @collectors.get(collector) is some(feed) {
+    due_in(feed.routes, feed.holds, prefix)
+  } else {
+    none
+  }
+}
+
+spec fn due_in(routes: Routes, holds: Holds?, prefix: Prefix) -> MonotonicTime? {
+  at = routes.position(prefix) else return none
+  if holds is some(held) and at < held.dues.size { held.dues[at] } else { none }
+}
+
+spec fn has_slots(routes: Routes, holds: Holds?) -> Bool {
+  if holds is some(held) { held.dues.size == routes.size } else { true }
+}
+
 // How many live routes have these attributes. This looks at the routes, and not at any count.
 pub spec fn RouteTable.sharing(self, attributes: Attributes) -> Int {
   @collectors.values().sum(feed => sharing_in(feed.routes, @sets, attributes))
@@ -141,7 +169,7 @@ pub proof fn RouteTable.found_if_used(self, attributes: Attributes) {
   if @sets.find(attributes) is some(id) { @count_is_true(id) }
 }
 
-// Gives the collector a route to each prefix, in place of any that it had.
+// Gives the collector a fresh route to each prefix, in place of any that it had.
 pub fn RouteTable.announce(
   edit self,
   collector: Collector,
@@ -177,6 +205,7 @@ pub fn RouteTable.announce(
   changed = link(edit feed.routes, edit @sets, id, prefixes)
   @total = Size.of(others + feed.routes.size) else panic("every route is in memory")
   feed.peak = max(feed.peak, feed.routes.size)
+  if edit feed.holds is some(holds) { refresh(edit holds, feed.routes, prefixes) }
   @sets.release(id)
   record_changes(edit @log, @sets, changed)
   proof used_sets_are_stored(self)
@@ -207,9 +236,11 @@ pub fn RouteTable.withdraw(edit self, collector: Collector, prefixes: [Prefix]) 
 
   edit feed = @collectors.get(collector) else return
   others = @total - feed.routes.size
-  changed = unlink(edit feed.routes, edit @sets, prefixes)
+  changed = unlink(edit feed.routes, edit feed.holds, edit @sets, prefixes)
   @total = others + feed.routes.size
+  peak = feed.peak
   sparse.shrink(edit feed.routes, edit feed.peak)
+  if feed.peak < peak and edit feed.holds is some(holds) { holds.shrink_to_fit() }
   record_changes(edit @log, @sets, changed)
   proof used_sets_are_stored(self)
 }
@@ -240,9 +271,36 @@ pub fn RouteTable.withdraw_some(edit self, collector: Collector, limit: Size) ->
     List.filled_by(min(limit, routes.size), index => copy routes.key_at(routes.size - 1 - index))
   @withdraw(collector, batch)
   if @size_of(collector) > 0 { return false }
+  @forget(collector)
+  true
+}
+
+pub fn RouteTable.forget(edit self, collector: Collector) {
+  proved require @size_of(collector) == 0
+
   @collectors.swap_remove(collector)
   sparse.shrink(edit @collectors, edit @peak_collectors)
-  true
+}
+
+// Adds a collector whose routes can become stale.
+pub fn RouteTable.add_named(edit self, collector: Collector) {
+  proved require not @has(collector)
+
+  @collectors[collector] = Feed { holds: Holds() }
+}
+
+// Gives a new collector all that another one has.
+pub fn RouteTable.hand_over(edit self, from: Collector, to: Collector) {
+  proved require @has(from) and not @has(to)
+
+  feed = @collectors.swap_remove(from) else never
+  @collectors[to] = feed
+}
+
+// Makes a named collector's fresh routes stale. They're due at `until`.
+pub fn RouteTable.make_stale(edit self, collector: Collector, until: MonotonicTime) {
+  edit feed = @collectors.get(collector) else return
+  if edit feed.holds is some(holds) { holds.make_stale(until) }
 }
 
 // The references to each set that aren't from these routes are as they were, and so are the
@@ -313,6 +371,13 @@ fn link(edit routes: Routes, edit sets: SetTable, id: SetId, prefixes: [Prefix])
   changed
 }
 
+// Call this once the prefixes have been linked.
+fn refresh(edit holds: Holds, routes: Routes, prefixes: [Prefix]) {
+  holds.grow_to(routes.size)
+  if holds.stale == 0 { return }  // This usual case needs no lookups.
+  for prefix in prefixes { holds.refresh(routes.position(prefix) else never) }
+}
+
 spec fn are_distinct(prefixes: [Prefix]) -> Bool {
   every j in 0..prefixes.size {
     every i in 0..j { prefixes[i] != prefixes[j] }
@@ -320,7 +385,12 @@ spec fn are_distinct(prefixes: [Prefix]) -> Bool {
 }
 
 // Returns the sets that lost a route.
-fn unlink(edit routes: Routes, edit sets: SetTable, prefixes: [Prefix]) -> Set<SetId> {
+fn unlink(
+  edit routes: Routes,
+  edit holds: Holds?,
+  edit sets: SetTable,
+  prefixes: [Prefix],
+) -> Set<SetId> {
   proved require every id: SetId { sets.count_of(id) >= users(routes, id) }
   claim leaves_the_rest(routes, sets, old routes, old sets)
   claim every other: SetId {
@@ -337,6 +407,8 @@ fn unlink(edit routes: Routes, edit sets: SetTable, prefixes: [Prefix]) -> Set<S
 
   var changed = Set<SetId>()
   for prefix in prefixes {
+    if edit holds is some(held) and routes.position(prefix) is some(at) { held.swap_remove(at) }
+
     // The route is gone before its reference is given up, so it never names a freed set.
     id = routes.swap_remove(prefix) else continue
     sets.release(id)

@@ -35,6 +35,33 @@ test "a set stays while its collector's withdrawal is under way" {
   expect table.sets.size() == 0 and table.collectors.is_empty()
 }
 
+fn at(seconds: Int) -> MonotonicTime {
+  MonotonicTime.distant_past() + Duration.from_seconds(seconds)
+}
+
+// When each of these routes is due, or none if it's fresh.
+fn RouteTable.dues(self, collector: Collector, numbers: [u8]) -> List<MonotonicTime?> {
+  feed = @collectors[collector]
+  holds = feed.holds else panic("the collector is named")
+  numbers.map(number => holds.dues[feed.routes.position(network(number)) else panic("it's live")])
+}
+
+test "a stale route keeps its time through another break, a withdrawal and a new owner" {
+  var table = RouteTable(real_hasher)
+  table.add_named(1)
+  table.announce(1, tagged([1]), [network(10), network(11), network(12)])
+  table.make_stale(1, at(5))
+  table.hand_over(1, 2)
+  expect table.size_of(1) == 0 and table.stale_of(2) == 3
+
+  table.announce(2, tagged([2]), [network(11), network(13), network(11)])
+  expect table.dues(2, [10, 11, 12, 13]) == [at(5), none, at(5), none] and table.stale_of(2) == 2
+
+  table.withdraw(2, [network(10)])
+  table.make_stale(2, at(7))
+  expect table.dues(2, [11, 12, 13]) == [at(7), at(5), at(7)] and table.stale_of(2) == 3
+}
+
 // With so few values, steps often meet at the same route or set.
 type Few = u8 where it < 3
 
