@@ -226,6 +226,106 @@ test "a shutdown doesn't wait for an idle client" {
 
 test "each start draws its own secret" { expect random_secret() != random_secret() }
 
+// ## Named collectors
+
+// Connects and takes the name, which has to come with this many routes.
+fn connect_as(client: Str, name: Str, routes: u64) {
+  expect send(client, wire.preamble() + wire.name(name)) == wire.named(routes)
+}
+
+// Returns 0 for a set that isn't stored.
+fn count_of(communities: [u32]) -> u64 {
+  wire.count_in(send("analyst", wire.find_set(communities)))
+}
+
+fn expect_goodbye(client: Str, request: [u8], code: u8) {
+  reply = write_bytes(client, request, 1s)
+  expect reply.bytes() == wire.goodbye(code) and reply.is_closed()
+}
+
+test "a named collector's routes stay, however its connection ends" {
+  with_server(() => {
+    connect("analyst")
+    connect_as("a", "rrc00", 0)
+    update("a", wire.announce([1], [10, 11]))
+
+    match each("closes", "is cut off", "sends nonsense", "sends too much", "goes silent") {
+      "closes" => close("a")
+      "is cut off" => {
+        update("a", wire.announce([3], [13])[..9])
+        close("a")
+      }
+      "sends nonsense" => expect_goodbye("a", hex("00000001 77"), 1)
+      "sends too much" => expect_goodbye("a", hex("00010001"), 2)
+      else => {
+        wait(40s)
+        _ = send("analyst", wire.status())
+        wait(30s)
+      }
+    }
+
+    wait(1s)
+    expect send("analyst", wire.status()) == wire.status_reply(routes: 2, sets: 1)
+
+    // Names are compared exactly. The stale routes are live, and belong to whoever has the name.
+    connect_as("other", each("RRC00", "rrc0", "rrc00 "), 0)
+    connect_as("back", "rrc00", 2)
+    expect wire.count_in(send("back", wire.withdraw([10]) + wire.get_route(11))) == 1
+  })
+}
+
+test "a connection that was replaced is told so, and nothing that it does counts" {
+  with_server(() => {
+    connect("analyst")
+    connect_as("old", "rrc00", 0)
+    update("old", wire.announce([1], [10, 11]))
+    connect_as("new", "rrc00", 2)
+
+    request = each(
+      wire.withdraw([10]),
+      wire.announce([2], [10]),
+      wire.status(),
+      wire.name("rrc00"),
+      hex("00000001 77"),
+      hex("00010001"),
+    )
+    expect_goodbye("old", request + wire.status(), 4)
+    close("old")
+    wait(1s)
+    expect count_of([1]) == 2
+    expect send("new", wire.status()) == wire.status_reply(own: 2, routes: 2, sets: 1, clients: 2)
+  })
+}
+
+test "a connection that was replaced, and stays silent, is told when its time is up" {
+  with_server(() => {
+    connect_as("old", "rrc00", 0)
+    connect_as("new", "rrc00", 0)
+    wait(61s)
+    expect_goodbye("old", [], 4)
+  })
+}
+
+test "a name is malformed unless it comes first and has 1 to 64 bytes" {
+  with_server(() => {
+    connect_as("longest", "n".repeat(64), 0)
+    connect("a")
+    match each("after a status", "after an update", "twice", "empty", "too long") {
+      "after a status" => _ = send("a", wire.status())
+      "after an update" => update("a", wire.withdraw([10]))
+      "twice" => expect send("a", wire.name("first")) == wire.named(0)
+      "empty" => return expect_goodbye("a", wire.name(""), 1)
+      else => return expect_goodbye("a", wire.name("n".repeat(65)), 1)
+    }
+
+    // It doesn't take the name from the collector that has it.
+    expect_goodbye("a", wire.name("n".repeat(64)), 1)
+    expect send("longest", wire.status()) == wire.status_reply()
+  })
+}
+
+// ## A plain model
+
 // With so few values, steps often meet at the same route or set.
 type Few = u8 where it < 3
 type Name = a | b

@@ -1,6 +1,7 @@
 // The requests and replies, and their bytes. README.md describes them for a client's author.
 import cursor { Cursor }
 import ./attributes { Attributes, Malformed, Sent }
+import ./names { Name }
 import ./prefix { Prefix }
 
 // A client begins with these bytes, which no text protocol does. The last is the version.
@@ -23,11 +24,13 @@ pub type Request =
   | find_set(Attributes)
   | get_route(Prefix)
   | get_changes(Bookmark?)
+  | name(Name)
 
 pub table Problem | code: u8 {
   malformed       | 1
   too_long        | 2
   busy            | 3
+  replaced        | 4
 }
 
 // Why an announcement wasn't applied.
@@ -47,6 +50,7 @@ pub type Reply =
   | not_found
   | changes(ChangePage)
   | start_over
+  | named(routes: u64)
   | refused(Refusal, request_number: u64)
   | goodbye(Problem)
 
@@ -74,8 +78,16 @@ fn read_request(edit input: Cursor) -> Request {
     0x06 => :get_route(prefix.read(edit input))
     0x07 if input.is_at_end() => :get_changes(none)
     0x07 => :get_changes(Bookmark { run: input.be64(), seen: input.be64(), began: input.be64() })
+    0x08 => :name(read_name(edit input))
     else => fail Malformed {}
   }
+}
+
+// A name takes the rest of the frame.
+fn read_name(edit input: Cursor) -> Name {
+  claim if succeeds { result == old input.rest }
+
+  Name.of(copy input.bytes(input.rest.size)) else fail Malformed {}
 }
 
 // Reads one or more prefixes, up to the end of the frame.
@@ -127,6 +139,10 @@ pub fn Reply.encode(self) -> List<u8> {
       }
     }
     :start_over => body.push(0x88)
+    :named(routes) => {
+      body.push(0x89)
+      body.put_be64(routes)
+    }
     :refused(refusal, number) => {
       body.extend([0x81, refusal.code])
       body.put_be64(number)
@@ -165,6 +181,7 @@ spec fn is_read_from(request: Request, frame: [u8]) -> Bool {
       and bookmark.run == big_endian(body[..8])
       and bookmark.seen == big_endian(body[8..16])
       and bookmark.began == big_endian(body[16..])
+    :name(name) => kind == 0x08 and name == body
   }
 }
 
@@ -198,6 +215,7 @@ spec fn Reply.body(self) -> List<u8> {
       + [if page.has_more { 1 } else { 0 }]
       + page.changes.flat_map(count_bytes)
     :start_over => [0x88]
+    :named(routes) => [0x89] + long(routes)
     :goodbye(problem) => [0xff, problem.code]
   }
 }

@@ -3,12 +3,13 @@ import idmap { Id }
 import tasks
 import ./attributes { Attributes }
 import ./changes { Page, Position, Version }
+import ./names { Name, Names }
 import ./prefix { Prefix }
 import ./protocol { Bookmark, ChangePage, Refusal, Reply, Request, SetCount, Status }
 import ./routes { Collector, RouteTable }
 import ./sets { Hasher, SetId }
 
-pub shared port Shared = State { join, leave, answer, has_departed, sweep }
+pub shared port Shared = State { join, take_name, leave, is_connected, answer, has_departed, sweep }
 
 const departure = tasks.Notify.new()
 
@@ -19,9 +20,10 @@ pub type State {
   table: RouteTable,
   run: u64,  // random, so that what a client kept from an earlier run isn't taken for this one's
   max_routes: Size,  // for each collector
-  clients: Set<Collector> = Set(),
+  clients: Set<Collector> = Set(),  // those that are connected, and haven't been replaced
   last_client: Collector = 0,
-  departed: Deque<Collector> = Deque(),  // clients whose routes are still being withdrawn
+  departed: Deque<Collector> = Deque(),  // unnamed clients whose routes are still being withdrawn
+  names: Names = Names(),  // each belongs to the last client that took it, even once that has left
 }
   // README.md promises that an analyst can fall this many freed sets behind.
   claim @table.log.max_freed == 100_000
@@ -51,6 +53,24 @@ fn State.join(edit self) -> Collector {
   @last_client
 }
 
+fn State.is_connected(self, client: Collector) -> Bool { @clients.has(client) }
+
+// This has to be the client's first request. It takes over the routes of the last client to have
+// the name, and returns how many there are.
+fn State.take_name(edit self, client: Collector, name: Name) -> Size {
+  if not @clients.has(client) or @table.has(client) { panic("this is the client's first request") }
+
+  if @names.give(name, client) is some(earlier) {
+    @clients.swap_remove(earlier)
+    @table.hand_over(earlier, client)
+    @table.make_stale(client, MonotonicTime.distant_future())
+  } else {
+    @table.add_named(client)
+  }
+
+  @table.size_of(client)
+}
+
 fn State.leave(edit self, client: Collector) {
   claim every who: Collector {
     @clients.has(who) == ((old @clients).has(who) and who != client)
@@ -60,9 +80,22 @@ fn State.leave(edit self, client: Collector) {
     == (old @departed).items() + if (old @clients).has(client) { [client] } else { [] }
   claim identical(@table, old @table)
 
-  if not @clients.swap_remove(client) { return }  // A cleanup can run twice.
-  @departed.push_back(client)
-  departure.wake_all()
+  // It may have been replaced, and a cleanup can run twice.
+  if not @clients.swap_remove(client) { return }
+
+  if @names.name_of(client) is none {
+    @departed.push_back(client)
+    departure.wake_all()
+  } else {
+    @table.make_stale(client, MonotonicTime.distant_future())
+    @forget_if_gone(client)
+  }
+}
+
+fn State.forget_if_gone(edit self, collector: Collector) {
+  if @clients.has(collector) or @table.size_of(collector) > 0 { return }
+  @table.forget(collector)
+  @names.forget(collector)
 }
 
 fn State.has_departed(self) -> Bool { not @departed.is_empty() }
@@ -159,6 +192,8 @@ fn State.answer(
     result is some(reply) and @tells_changes(reply, bookmark)
   }
 
+  if not @clients.has(client) { return :goodbye(:replaced) }
+
   match request {
     :announce(attributes, prefixes) => {
       if @refusal(client, attributes, prefixes, has_memory) is some(refusal) {
@@ -177,6 +212,7 @@ fn State.answer(
     :find_set(attributes) => @describe(@table.sets.find(attributes))
     :get_route(prefix) => @describe(@table.set_of(client, prefix))
     :get_changes(bookmark) => @changes_since(bookmark)
+    :name(_) => :goodbye(:malformed)  // One that comes first goes to take_name.
   }
 }
 

@@ -5,6 +5,7 @@ import tasks
 import server/config
 import server/listener
 import ./protocol { Problem, Reply }
+import ./routes { Collector }
 import ./state { BatchSize, Shared }
 
 const options: listener.Options = listener.Options {
@@ -15,7 +16,7 @@ const options: listener.Options = listener.Options {
   limits: tasks.Limits { cpu: :per_slice(10s), memory: 8 << 20 },
 }
 
-// However a connection ends, its client leaves, and its routes are then withdrawn.
+// However a connection ends, its client leaves. Its routes are then withdrawn, or become stale.
 unique type Client { number: Int } cleanup Shared.leave(number)
 
 // Serves until a shutdown. Returns false if it couldn't listen.
@@ -40,13 +41,24 @@ fn handle_connection(edit connection: listener.Connection) {
   var number: Size = 0
   loop {
     connection.mark_idle()  // A shutdown doesn't wait for a connection that is between requests.
-    frame = read_frame(edit connection)
+    frame = read_frame(edit connection) catch reason {
+      if reason is :aborted or Shared.is_connected(client.number) { fail reason }
+      return connection.send(goodbye(:replaced))
+    }
 
-    // After a bad frame, the rest of the stream can't be trusted.
-    request = protocol.decode_request(frame) else return connection.send(goodbye(:malformed))
     number += 1
-    reply = Shared.answer(client.number, number, request, has_memory()) else continue
+    reply = respond(client.number, number, frame) else continue
     connection.send(reply.encode())
+    if reply is :goodbye(_) { return }
+  }
+}
+
+fn respond(client: Collector, number: Size, frame: [u8]) -> Reply? {
+  match protocol.decode_request(frame) {
+    // After a bad frame, the rest of the stream can't be trusted.
+    none => :goodbye(if Shared.is_connected(client) { :malformed } else { :replaced })
+    some(:name(name)) if number == 1 => :named(u64(Shared.take_name(client, name)))
+    some(request) => Shared.answer(client, number, request, has_memory())
   }
 }
 

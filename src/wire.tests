@@ -40,6 +40,10 @@ pub fn get_route(network: u8) -> List<u8> { frame(0x06, prefixes([network])) }
 
 pub fn get_changes(bookmark: [u8]) -> List<u8> { frame(0x07, bookmark) }
 
+pub fn name(bytes: [u8]) -> List<u8> { frame(0x08, bytes) }
+
+pub fn named(routes: u64) -> List<u8> { frame(0x89, routes.be_bytes()) }
+
 pub fn status_reply(own: u64 = 0, routes: u64 = 0, sets: u64 = 0, clients: u64 = 1) -> List<u8> {
   frame(0x83, concat([own.be_bytes(), routes.be_bytes(), sets.be_bytes(), clients.be_bytes()]))
 }
@@ -49,6 +53,11 @@ pub fn set_reply(id: u64, count: u64, communities: [u32]) -> List<u8> {
 }
 
 pub fn id_in(reply: [u8]) -> u64 { number_at(reply, 5) }
+
+// A set that isn't found has no routes.
+pub fn count_in(reply: [u8]) -> u64 {
+  if reply == not_found() { 0 } else { number_at(reply, 13) }
+}
 
 pub fn not_found() -> List<u8> { frame(0x85, []) }
 
