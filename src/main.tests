@@ -4,8 +4,10 @@ import ./wire { hex }
 
 with scenarios
 
-fn with_server(scene: fn()) {
-  scenarios.run(main, settings: ["--listen", "127.0.0.1:8090", "--max-routes", "5"], scene)
+fn with_server(scene: fn()) { with_option("--max-routes", "5", scene) }
+
+fn with_option(option: Text, value: Text, scene: fn()) {
+  scenarios.run(main, settings: ["--listen", "127.0.0.1:8090", option, value], scene)
 }
 
 // Sends bytes on the named connection, which stays open, and returns what arrives within a second.
@@ -182,6 +184,7 @@ test "a bad frame ends the connection, and what follows it isn't run" {
       ("00000006 02 04080a 0408", 1),
       ("0000000f 01 00 0400000000 00 00 0000 0000 0000", 1),
       ("00000002 07 00", 1),
+      ("00000042 0a" + "6e".repeat(65), 1),
       ("00010001", 2),
       ("ffffffff", 2),
     )
@@ -238,6 +241,10 @@ fn count_of(communities: [u32]) -> u64 {
   wire.count_in(send("analyst", wire.find_set(communities)))
 }
 
+fn expect_listed(collectors: [List<u8>]) {
+  expect send("analyst", wire.list_collectors()) == wire.listing(collectors)
+}
+
 fn expect_goodbye(client: Str, request: [u8], code: u8) {
   reply = write_bytes(client, request, 1s)
   expect reply.bytes() == wire.goodbye(code) and reply.is_closed()
@@ -266,6 +273,7 @@ test "a named collector's routes stay, however its connection ends" {
 
     wait(1s)
     expect send("analyst", wire.status()) == wire.status_reply(routes: 2, sets: 1)
+    expect_listed([wire.listed("rrc00", false, routes: 2, stale: 2)])
 
     // Names are compared exactly. The stale routes are live, and belong to whoever has the name.
     connect_as("other", each("RRC00", "rrc0", "rrc00 "), 0)
@@ -280,6 +288,7 @@ test "a connection that was replaced is told so, and nothing that it does counts
     connect_as("old", "rrc00", 0)
     update("old", wire.announce([1], [10, 11]))
     connect_as("new", "rrc00", 2)
+    update("new", wire.announce([1], [11]))
 
     request = each(
       wire.withdraw([10]),
@@ -293,6 +302,7 @@ test "a connection that was replaced is told so, and nothing that it does counts
     close("old")
     wait(1s)
     expect count_of([1]) == 2
+    expect_listed([wire.listed("rrc00", true, routes: 2, stale: 1)])
     expect send("new", wire.status()) == wire.status_reply(own: 2, routes: 2, sets: 1, clients: 2)
   })
 }
@@ -321,6 +331,43 @@ test "a name is malformed unless it comes first and has 1 to 64 bytes" {
     // It doesn't take the name from the collector that has it.
     expect_goodbye("a", wire.name("n".repeat(64)), 1)
     expect send("longest", wire.status()) == wire.status_reply()
+  })
+}
+
+test "names are listed in byte order after any name, and one with nothing is forgotten" {
+  with_server(() => {
+    connect("analyst")
+    names = [hex("00"), hex("61"), hex("61 00"), hex("62"), hex("ff").repeat(64)]
+    for index in [3, 0, 4, 2, 1] {
+      expect send("{index}", wire.preamble() + wire.name(names[index])) == wire.named(0)
+    }
+
+    all = names.map(name => wire.listed(name, true, routes: 0, stale: 0))
+    (after, first) =
+      each(("", 0), ("00", 1), ("6000", 1), ("61", 2), ("ff", 4), ("ff".repeat(64), 5))
+    expect send("analyst", wire.list_collectors(hex(after))) == wire.listing(all[first..])
+
+    close("0")
+    wait(1s)
+    expect_listed(all[1..])
+  })
+}
+
+test "a listing has up to 500 collectors, and says whether there are more" {
+  set_time_limit(120s)
+  with_server(() => {
+    names = List.filled_by(501, number => "c{number.zero_pad(3)}")
+    for name in names {
+      expect send(name, wire.preamble() + wire.name(name) + wire.announce([1], [10]))
+        == wire.named(0)
+      close(name)
+    }
+
+    connect("analyst")
+    all = names.map(name => wire.listed(name, false, routes: 1, stale: 1))
+    expect send("analyst", wire.list_collectors()) == wire.listing(all[..500], has_more: true)
+    expect send("analyst", wire.list_collectors("c000")) == wire.listing(all[1..])
+    expect send("analyst", wire.list_collectors("c499")) == wire.listing(all[500..])
   })
 }
 

@@ -53,3 +53,14 @@ pub fn Names.forget(edit self, collector: Collector) {
   sparse.shrink(edit @by_collector, edit @peak)
   _ = @by_name.remove(name)
 }
+
+// Returns up to `limit` names in byte order, starting after the given one, with their collectors.
+pub fn Names.list(self, after: Name?, limit: Size) -> List<(Name, Collector)> {
+  var found = List<(Name, Collector)>()
+  for entry in @by_name.iter().greater_than(after else []) {
+    if found.size == limit { break }
+    found.push((entry.key, entry.value))
+  }
+
+  found
+}

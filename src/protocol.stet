@@ -13,6 +13,9 @@ pub const max_request_size = 65_536
 // The most sets that one reply lists as changed.
 pub const max_page_size = 4000
 
+// The most named collectors that one reply lists.
+pub const max_listed = 500
+
 // Where an analyst has got to in the changes. Clients treat it as 24 opaque bytes.
 pub data Bookmark { run: u64, seen: u64, began: u64 }
 
@@ -25,6 +28,7 @@ pub type Request =
   | get_route(Prefix)
   | get_changes(Bookmark?)
   | name(Name)
+  | list_collectors(after: Name?)
 
 pub table Problem | code: u8 {
   malformed       | 1
@@ -44,6 +48,10 @@ pub data Status { own_routes: u64, routes: u64, sets: u64, clients: u64 }
 pub data SetCount { id: u64, count: u64 }
 pub data ChangePage { next: Bookmark, has_more: Bool, changes: List<SetCount> }
 
+// `stale` counts those of its routes that are stale.
+pub data Listed { name: Name, is_connected: Bool, routes: u64, stale: u64 }
+pub data Listing { has_more: Bool, collectors: List<Listed> }
+
 pub type Reply =
   | status(Status)
   | set(id: u64, count: u64, attributes: Attributes)
@@ -51,6 +59,7 @@ pub type Reply =
   | changes(ChangePage)
   | start_over
   | named(routes: u64)
+  | collectors(Listing)
   | refused(Refusal, request_number: u64)
   | goodbye(Problem)
 
@@ -79,6 +88,8 @@ fn read_request(edit input: Cursor) -> Request {
     0x07 if input.is_at_end() => :get_changes(none)
     0x07 => :get_changes(Bookmark { run: input.be64(), seen: input.be64(), began: input.be64() })
     0x08 => :name(read_name(edit input))
+    0x0a if input.is_at_end() => :list_collectors(none)
+    0x0a => :list_collectors(read_name(edit input))
     else => fail Malformed {}
   }
 }
@@ -143,6 +154,19 @@ pub fn Reply.encode(self) -> List<u8> {
       body.push(0x89)
       body.put_be64(routes)
     }
+    :collectors(listing) => {
+      body.extend([0x8b, u8(Int(listing.has_more))])
+      spec head = body
+      for index, listed in listing.collectors {
+        invariant body == head + listing.collectors[..index].flat_map(listed_bytes)
+
+        body.push(u8(listed.name.size))
+        body.extend(listed.name)
+        body.push(u8(Int(listed.is_connected)))
+        body.put_be64(listed.routes)
+        body.put_be64(listed.stale)
+      }
+    }
     :refused(refusal, number) => {
       body.extend([0x81, refusal.code])
       body.put_be64(number)
@@ -182,6 +206,8 @@ spec fn is_read_from(request: Request, frame: [u8]) -> Bool {
       and bookmark.seen == big_endian(body[8..16])
       and bookmark.began == big_endian(body[16..])
     :name(name) => kind == 0x08 and name == body
+    :list_collectors(none) => kind == 0x0a and body.size == 0
+    :list_collectors(some(name)) => kind == 0x0a and name == body
   }
 }
 
@@ -216,10 +242,20 @@ spec fn Reply.body(self) -> List<u8> {
       + page.changes.flat_map(count_bytes)
     :start_over => [0x88]
     :named(routes) => [0x89] + long(routes)
+    :collectors(listing) =>
+      [0x8b, if listing.has_more { 1 } else { 0 }] + listing.collectors.flat_map(listed_bytes)
     :goodbye(problem) => [0xff, problem.code]
   }
 }
 
 spec fn count_bytes(change: SetCount) -> List<u8> { long(change.id) + long(change.count) }
+
+spec fn listed_bytes(listed: Listed) -> List<u8> {
+  [u8(listed.name.size)]
+    + listed.name
+    + [if listed.is_connected { 1 } else { 0 }]
+    + long(listed.routes)
+    + long(listed.stale)
+}
 
 spec fn long(number: u64) -> List<u8> { big_endian_bytes(number, 8) }

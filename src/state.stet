@@ -5,7 +5,9 @@ import ./attributes { Attributes }
 import ./changes { Page, Position, Version }
 import ./names { Name, Names }
 import ./prefix { Prefix }
-import ./protocol { Bookmark, ChangePage, Refusal, Reply, Request, SetCount, Status }
+import ./protocol {
+  Bookmark, ChangePage, Listed, Listing, Refusal, Reply, Request, SetCount, Status,
+}
 import ./routes { Collector, RouteTable }
 import ./sets { Hasher, SetId }
 
@@ -213,6 +215,7 @@ fn State.answer(
     :get_route(prefix) => @describe(@table.set_of(client, prefix))
     :get_changes(bookmark) => @changes_since(bookmark)
     :name(_) => :goodbye(:malformed)  // One that comes first goes to take_name.
+    :list_collectors(after) => :collectors(@listing(after))
   }
 }
 
@@ -263,6 +266,19 @@ fn State.status(self, client: Collector) -> Status {
     routes: u64(@table.size()),
     sets: u64(@table.sets.size()),
     clients: u64(@clients.size),
+  }
+}
+
+fn State.listing(self, after: Name?) -> Listing {
+  found = @names.list(after, protocol.max_listed + 1)
+  Listing {
+    has_more: found.size > protocol.max_listed,
+    collectors: found.first_items(protocol.max_listed).map(((name, collector)) => Listed {
+      name,
+      is_connected: @clients.has(collector),
+      routes: u64(@table.size_of(collector)),
+      stale: u64(@table.stale_of(collector)),
+    }),
   }
 }
 

@@ -44,6 +44,22 @@ pub fn name(bytes: [u8]) -> List<u8> { frame(0x08, bytes) }
 
 pub fn named(routes: u64) -> List<u8> { frame(0x89, routes.be_bytes()) }
 
+pub fn list_collectors(after: [u8] = []) -> List<u8> { frame(0x0a, after) }
+
+pub fn listed(collector: [u8], is_connected: Bool, routes: u64, stale: u64) -> List<u8> {
+  concat([
+    [u8(collector.size)],
+    collector,
+    [u8(Int(is_connected))],
+    routes.be_bytes(),
+    stale.be_bytes(),
+  ])
+}
+
+pub fn listing(collectors: [List<u8>], has_more: Bool = false) -> List<u8> {
+  frame(0x8b, concat([[u8(Int(has_more))], collectors.join([])]))
+}
+
 pub fn status_reply(own: u64 = 0, routes: u64 = 0, sets: u64 = 0, clients: u64 = 1) -> List<u8> {
   frame(0x83, concat([own.be_bytes(), routes.be_bytes(), sets.be_bytes(), clients.be_bytes()]))
 }
