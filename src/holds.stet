@@ -6,6 +6,7 @@
 pub type Holds {
   pub readonly dues: List<MonotonicTime?> = [],  // none for a route that's fresh
   pub readonly stale: Size = 0,
+  cursor: Size = 0,  // where the last search for due routes stopped
 }
   claim @stale == @dues.count(due => due is not none)
 
@@ -57,4 +58,46 @@ pub fn Holds.make_stale(edit self, until: MonotonicTime) {
   if @stale == @dues.size { return }
   for edit due in @dues { due = due else until }
   @stale = @dues.size
+}
+
+pub fn is_due(due: MonotonicTime?, now: MonotonicTime) -> Bool { due is some(time) and time <= now }
+
+// Returns the positions of `limit` routes that are due, or of all of them if there are fewer.
+pub fn Holds.find_due(edit self, now: MonotonicTime, limit: Size) -> List<Size> {
+  claim @dues == old @dues and @stale == old @stale
+
+  // It goes on from the last search, so that each batch doesn't pass the same fresh routes. It goes
+  // backward, since a Map gives up its last entries most cheaply.
+  var found = List<Size>()
+  if @stale == 0 { return found }
+  start = min(@cursor, @dues.size)
+  search(@dues, 0, start, now, limit, edit found)
+  search(@dues, start, @dues.size, now, limit, edit found)
+  @cursor = if found.size == limit { found.last() else 0 } else { 0 }
+  found
+}
+
+fn search(
+  dues: [MonotonicTime?],
+  start: Size,
+  end: Size,
+  now: MonotonicTime,
+  limit: Size,
+  edit found: List<Size>,
+) {
+  proved require end <= dues.size
+
+  for at in reverse start..end {
+    if found.size == limit { return }
+    if is_due(dues[at], now) { found.push(at) }
+  }
+}
+
+// When the first of the stale routes is due.
+pub fn Holds.earliest(self) -> MonotonicTime? {
+  if @stale == 0 { return none }
+
+  var first = MonotonicTime.distant_future()
+  for due in @dues { first = min(first, due else first) }
+  first
 }

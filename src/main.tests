@@ -354,8 +354,8 @@ test "names are listed in byte order after any name, and one with nothing is for
 }
 
 test "a listing has up to 500 collectors, and says whether there are more" {
-  set_time_limit(120s)
-  with_server(() => {
+  // Each step here takes a second, so the default hold would run out.
+  with_option("--hold", "86400", () => {
     names = List.filled_by(501, number => "c{number.zero_pad(3)}")
     for name in names {
       expect send(name, wire.preamble() + wire.name(name) + wire.announce([1], [10]))
@@ -368,6 +368,61 @@ test "a listing has up to 500 collectors, and says whether there are more" {
     expect send("analyst", wire.list_collectors()) == wire.listing(all[..500], has_more: true)
     expect send("analyst", wire.list_collectors("c000")) == wire.listing(all[1..])
     expect send("analyst", wire.list_collectors("c499")) == wire.listing(all[500..])
+  })
+}
+
+// Waits until this many milliseconds after `start`.
+fn wait_until(start: Int, ms: Int) { wait(Duration.from_ms(start + ms - checkpoint().at)) }
+
+test "each route goes once it has been stale for the hold, whether or not its collector is back" {
+  with_option("--hold", "4", () => {
+    connect("analyst")
+    connect_as("first", "rrc00", 0)
+    update("first", wire.announce([1], [1]) + wire.announce([2], [2]))
+    close("first")
+    start = checkpoint().at
+
+    wait_until(start, 2000)
+    request = wire.preamble() + wire.name("rrc00") + wire.announce([1], [1])
+    expect send("second", request) == wire.named(2)
+    stays = each(false, true)
+    if not stays { close("second") }
+
+    wait_until(start, 3500)
+    expect (count_of([1]), count_of([2])) == (1, 1)
+    wait_until(start, 5500)
+    expect (count_of([1]), count_of([2])) == (1, 0)
+    wait_until(start, 7500)
+    expect (count_of([1]), count_of([2])) == (u64(Int(stays)), 0)
+    expect_listed(if stays { [wire.listed("rrc00", true, routes: 1, stale: 0)] } else { [] })
+  })
+}
+
+// A named collector leaves one route, which has to go within a second of the hold's end.
+fn expect_hold(hold: Duration) {
+  connect_as("a", "rrc00", 0)
+  update("a", wire.announce([1], [1]))
+  close("a")
+  if hold > 0s {
+    wait(hold - 500ms)
+    expect wire.count_in(send("before", wire.preamble() + wire.find_set([1]))) == 1
+  }
+
+  wait(900ms)
+  expect wire.count_in(send("after", wire.preamble() + wire.find_set([1]))) == 0
+}
+
+test "the hold is 300 s by default" { with_server(() => expect_hold(300s)) }
+
+test "the hold is 0 to 86,400 s, and anything else is a bad option" {
+  seconds = each(0, 86_400)
+  with_option("--hold", "{seconds}", () => {
+    expect_hold(Duration.from_seconds(seconds))
+
+    kill()
+    since = checkpoint()
+    start(["--listen", "127.0.0.1:8090", "--hold", each("86401", "-1", "1.5", "5s", "")])
+    expect since.exit_codes() == [2]
   })
 }
 

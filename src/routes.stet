@@ -303,6 +303,21 @@ pub fn RouteTable.make_stale(edit self, collector: Collector, until: MonotonicTi
   if edit feed.holds is some(holds) { holds.make_stale(until) }
 }
 
+// Withdraws up to `limit` of the collector's routes that are due. Returns when to call this again,
+// or none if it has no stale routes left.
+pub fn RouteTable.withdraw_due(
+  edit self,
+  collector: Collector,
+  now: MonotonicTime,
+  limit: Size,
+) -> MonotonicTime? {
+  edit feed = @collectors.get(collector) else return none
+  edit holds = feed.holds else return none
+  batch = holds.find_due(now, limit).map(at => copy feed.routes.key_at(at))
+  @withdraw(collector, batch)
+  if batch.size == limit { now } else { @collectors.get(collector)?.holds?.earliest() }
+}
+
 // The references to each set that aren't from these routes are as they were, and so are the
 // secret and every set that's still stored.
 spec fn leaves_the_rest(

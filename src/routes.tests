@@ -1,5 +1,5 @@
 import ./changes { Position }
-import ./samples { colliding_hasher, network, real_hasher, tagged }
+import ./samples { at, colliding_hasher, network, real_hasher, tagged }
 
 test "collectors share a set, which is freed when its last route is withdrawn" {
   var table = RouteTable(real_hasher)
@@ -33,10 +33,6 @@ test "a set stays while its collector's withdrawal is under way" {
   expect table.sets.count_of(id) == 1
   expect table.withdraw_some(1, 2)
   expect table.sets.size() == 0 and table.collectors.is_empty()
-}
-
-fn at(seconds: Int) -> MonotonicTime {
-  MonotonicTime.distant_past() + Duration.from_seconds(seconds)
 }
 
 // When each of these routes is due, or none if it's fresh.

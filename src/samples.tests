@@ -25,6 +25,10 @@ pub fn network(number: u8) -> Prefix {
   prefix.read(edit input) catch _ { panic("that's a valid prefix") }
 }
 
+pub fn at(seconds: Int) -> MonotonicTime {
+  MonotonicTime.distant_past() + Duration.from_seconds(seconds)
+}
+
 pub const real_hasher = Hasher { secret: [7; 16] }
 
 // With this, every set has the same hash.

@@ -9,11 +9,23 @@ import ./protocol {
   Bookmark, ChangePage, Listed, Listing, Refusal, Reply, Request, SetCount, Status,
 }
 import ./routes { Collector, RouteTable }
+import ./schedule { Schedule }
 import ./sets { Hasher, SetId }
 
-pub shared port Shared = State { join, take_name, leave, is_connected, answer, has_departed, sweep }
+pub shared port Shared = State {
+  join,
+  take_name,
+  leave,
+  is_connected,
+  answer,
+  has_departed,
+  sweep,
+  next_turn,
+  expire,
+}
 
 const departure = tasks.Notify.new()
+const new_turn = tasks.Notify.new()
 
 // A batch of no routes would never finish a withdrawal.
 pub type BatchSize = Size where it > 0
@@ -22,10 +34,12 @@ pub type State {
   table: RouteTable,
   run: u64,  // random, so that what a client kept from an earlier run isn't taken for this one's
   max_routes: Size,  // for each collector
+  hold: Duration,  // how long a route may be stale
   clients: Set<Collector> = Set(),  // those that are connected, and haven't been replaced
   last_client: Collector = 0,
   departed: Deque<Collector> = Deque(),  // unnamed clients whose routes are still being withdrawn
   names: Names = Names(),  // each belongs to the last client that took it, even once that has left
+  schedule: Schedule = Schedule(),
 }
   // README.md promises that an analyst can fall this many freed sets behind.
   claim @table.log.max_freed == 100_000
@@ -38,11 +52,11 @@ pub type State {
   claim every method { @run == old @run and @table.log.continues((old @table).log) }
   claim every method { @table.sets.keyed_by() == (old @table).sets.keyed_by() }
 
-pub fn State.new(hasher: Hasher, run: u64, max_routes: Size) -> State {
+pub fn State.new(hasher: Hasher, run: u64, max_routes: Size, hold: Duration) -> State {
   claim result.table.sets.keyed_by() == hasher
-  claim result.run == run and result.max_routes == max_routes
+  claim result.run == run and result.max_routes == max_routes and result.hold == hold
 
-  State { table: RouteTable(hasher), run, max_routes }
+  State { table: RouteTable(hasher), run, max_routes, hold }
 }
 
 // Returns a number that no other client has had. Any client may act as a collector.
@@ -59,13 +73,14 @@ fn State.is_connected(self, client: Collector) -> Bool { @clients.has(client) }
 
 // This has to be the client's first request. It takes over the routes of the last client to have
 // the name, and returns how many there are.
-fn State.take_name(edit self, client: Collector, name: Name) -> Size {
+fn State.take_name(edit self, client: Collector, name: Name, now: MonotonicTime) -> Size {
   if not @clients.has(client) or @table.has(client) { panic("this is the client's first request") }
 
   if @names.give(name, client) is some(earlier) {
     @clients.swap_remove(earlier)
     @table.hand_over(earlier, client)
-    @table.make_stale(client, MonotonicTime.distant_future())
+    if @schedule.remove(earlier) is some(turn) { @schedule.add(client, turn) }
+    @start_hold(client, now)
   } else {
     @table.add_named(client)
   }
@@ -73,7 +88,7 @@ fn State.take_name(edit self, client: Collector, name: Name) -> Size {
   @table.size_of(client)
 }
 
-fn State.leave(edit self, client: Collector) {
+fn State.leave(edit self, client: Collector, now: MonotonicTime) {
   claim every who: Collector {
     @clients.has(who) == ((old @clients).has(who) and who != client)
   }
@@ -89,15 +104,23 @@ fn State.leave(edit self, client: Collector) {
     @departed.push_back(client)
     departure.wake_all()
   } else {
-    @table.make_stale(client, MonotonicTime.distant_future())
+    @start_hold(client, now)
     @forget_if_gone(client)
   }
+}
+
+// A named collector has had a break.
+fn State.start_hold(edit self, collector: Collector, now: MonotonicTime) {
+  @table.make_stale(collector, now + @hold)
+  @schedule.add(collector, now + @hold)
+  new_turn.wake_all()
 }
 
 fn State.forget_if_gone(edit self, collector: Collector) {
   if @clients.has(collector) or @table.size_of(collector) > 0 { return }
   @table.forget(collector)
   @names.forget(collector)
+  @schedule.remove(collector)
 }
 
 fn State.has_departed(self) -> Bool { not @departed.is_empty() }
@@ -130,6 +153,32 @@ fn State.sweep(edit self, batch_size: BatchSize) {
 pub fn sweep_departed(batch_size: BatchSize) {
   while departure.wait_until(forever, () => Shared.has_departed()) and tasks.yield_now() {
     Shared.sweep(batch_size)
+  }
+}
+
+fn State.next_turn(self) -> MonotonicTime? { @schedule.next_turn() }
+
+// Withdraws a batch of the due routes of the collector whose turn it is.
+fn State.expire(edit self, now: MonotonicTime, batch_size: BatchSize) {
+  collector = @schedule.pop_due(now) else return
+  if @table.withdraw_due(collector, now, batch_size) is some(next) {
+    @schedule.add(collector, next)
+  }
+
+  @forget_if_gone(collector)
+}
+
+// Withdraws stale routes as they come due, until it's canceled. This goes in batches too.
+pub fn sweep_due(batch_size: BatchSize) {
+  while tasks.yield_now() {
+    turn = Shared.next_turn()
+    now = Clock.monotonic()
+    wait = if turn is some(time) { time - now } else { forever }
+    if wait > 0s {
+      _ = new_turn.wait_until(wait, () => Shared.next_turn() != turn)
+    } else {
+      Shared.expire(now, batch_size)
+    }
   }
 }
 

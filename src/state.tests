@@ -2,7 +2,7 @@ import cli
 import net
 import sim
 import server/scenarios { close, wait, write_bytes }
-import ./samples { colliding_hasher, network, real_hasher, tagged }
+import ./samples { at, colliding_hasher, network, real_hasher, tagged }
 import ./talk
 import ./wire
 
@@ -32,7 +32,8 @@ fn send(client: Str, bytes: [u8]) -> List<u8> { copy write_bytes(client, bytes, 
 
 // This runs the server on a state that the test provides, so that it can be watched at every step.
 test "counts match the live routes at every step, while collectors come and go"
-    with scenarios, Shared = State(each(real_hasher, colliding_hasher), run: 5, max_routes: 9) {
+    with scenarios,
+      Shared = State(each(real_hasher, colliding_hasher), run: 5, max_routes: 9, hold: 4s) {
   scenarios.run(serve, settings: ["--listen", "127.0.0.1:8090"], () => {
     always(
       () => counts_match_routes(Shared.table, Shared.last_client),
@@ -64,7 +65,7 @@ test "counts match the live routes at every step, while collectors come and go"
 }
 
 test "when memory is short, only what would add a route or a set is refused" {
-  var state = State(real_hasher, run: 5, max_routes: 9)
+  var state = State(real_hasher, run: 5, max_routes: 9, hold: 4s)
   client = state.join()
   state.table.announce(client, tagged([1]), [network(10)])
   state.table.announce(client, tagged([2]), [network(11)])
@@ -80,7 +81,7 @@ test "when memory is short, only what would add a route or a set is refused" {
 }
 
 test "when memory is short, a collector can fill the room of the routes that it withdrew" {
-  var state = State(real_hasher, run: 5, max_routes: 9)
+  var state = State(real_hasher, run: 5, max_routes: 9, hold: 4s)
   (client, other) = (state.join(), state.join())
   state.table.announce(client, tagged([1]), [network(10), network(11), network(12)])
   state.table.withdraw(client, [network(11), network(12)])
@@ -97,13 +98,13 @@ test "when memory is short, a collector can fill the room of the routes that it 
 }
 
 test "departed collectors take turns, and one that leaves twice is swept once" {
-  var state = State(real_hasher, run: 5, max_routes: 9)
+  var state = State(real_hasher, run: 5, max_routes: 9, hold: 4s)
   clients = List.filled_by(3, _ => state.join())
   for client in clients {
     state.table.announce(client, tagged([]), networks.map(number => network(number)))
   }
 
-  for client in [clients[0], clients[1], clients[0]] { state.leave(client) }
+  for client in [clients[0], clients[1], clients[0]] { state.leave(client, at(0)) }
   for left in [[1, 3, 3], [1, 1, 3], [0, 1, 3], [0, 0, 3]] {
     expect state.has_departed()
     state.sweep(2)
@@ -111,6 +112,53 @@ test "departed collectors take turns, and one that leaves twice is swept once" {
   }
 
   expect not state.has_departed()
+}
+
+// Joins under a name of its own, announces three routes and leaves. They're due 4 s later.
+fn State.add_stale(edit self, name: u8, seconds: Int) -> Collector {
+  client = @join()
+  _ = @take_name(client, [name], at(seconds))
+  @table.announce(client, tagged([]), networks.map(number => network(number)))
+  @leave(client, at(seconds))
+  client
+}
+
+test "collectors with due routes take turns, and nothing of them is kept afterward" {
+  var state = State(real_hasher, run: 5, max_routes: 9, hold: 4s)
+  clients = [state.add_stale('a', 0), state.add_stale('b', 1), state.add_stale('c', 3)]
+  steps = [
+    (3, [3, 3, 3]),
+    (6, [1, 3, 3]),
+    (6, [1, 1, 3]),
+    (6, [0, 1, 3]),
+    (6, [0, 0, 3]),
+    (6, [0, 0, 3]),
+    (7, [0, 0, 1]),
+    (7, [0, 0, 0]),
+  ]
+  for (seconds, left) in steps {
+    state.expire(at(seconds), 2)
+    expect clients.map(client => Int(state.table.size_of(client))) == left
+  }
+
+  expect state.next_turn() is none and state.listing(none).collectors.is_empty()
+  expect not clients.any(client => state.table.has(client))
+}
+
+test "a due route stays if it's announced before its batch, even when memory is short" {
+  var state = State(real_hasher, run: 5, max_routes: 3, hold: 4s)
+  _ = state.add_stale('a', 0)
+  client = state.join()
+  expect state.take_name(client, ['a'], at(3)) == 3
+  state.expire(at(4), 1)
+
+  left = networks
+    .map(number => network(number))
+    .filter(prefix => state.table.set_of(client, prefix) is not none)
+  kept = left[each(0, 1)]
+  expect state.answer(client, 2, :announce(tagged([]), [kept]), has_memory: false) is none
+  while state.next_turn() is not none { state.expire(at(4), 1) }
+  expect state.table.size() == 1 and state.table.set_of(client, kept) is not none
 }
 
 // With so few values, steps often meet at the same route or set.
@@ -124,7 +172,7 @@ type Step =
 
 // Returns every reply to the steps of three clients, who ask every kind of question after each.
 fn replies_under(hasher: Hasher, steps: [(Few, Step)]) -> List<Reply?> {
-  var state = State(hasher, run: 5, max_routes: 2)
+  var state = State(hasher, run: 5, max_routes: 2, hold: 4s)
   var clients = List.filled_by(3, _ => state.join()), replies = List<Reply?>()
   for (who, step) in steps {
     var requests = List<Request>(), has_memory = true
@@ -135,7 +183,7 @@ fn replies_under(hasher: Hasher, steps: [(Few, Step)]) -> List<Reply?> {
       }
       :withdraw(numbers) => requests.push(:withdraw(numbers.map(number => network(number))))
       :reconnect => {
-        state.leave(clients[who])
+        state.leave(clients[who], at(0))
         clients[who] = state.join()
       }
       :sweep => state.sweep(1)

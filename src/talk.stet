@@ -17,7 +17,9 @@ const options: listener.Options = listener.Options {
 }
 
 // However a connection ends, its client leaves. Its routes are then withdrawn, or become stale.
-unique type Client { number: Int } cleanup Shared.leave(number)
+unique type Client { number: Int } cleanup leave(number)
+
+fn leave(client: Collector) { Shared.leave(client, Clock.monotonic()) }
 
 // Serves until a shutdown. Returns false if it couldn't listen.
 pub fn serve(address: net.Address, sweep_batch_size: BatchSize = 1000) -> Bool {
@@ -28,8 +30,12 @@ pub fn serve(address: net.Address, sweep_batch_size: BatchSize = 1000) -> Bool {
     port => Console.line("listening on {address.line_with_port(port)}"),
     connection => handle_connection(edit connection),
     send_goodbye,
-    background: () => state.sweep_departed(sweep_batch_size),
+    background: () => sweep(sweep_batch_size),
   )
+}
+
+fn sweep(batch_size: BatchSize) {
+  tasks.all(() => state.sweep_departed(batch_size), () => state.sweep_due(batch_size))
 }
 
 fn handle_connection(edit connection: listener.Connection) {
@@ -57,7 +63,8 @@ fn respond(client: Collector, number: Size, frame: [u8]) -> Reply? {
   match protocol.decode_request(frame) {
     // After a bad frame, the rest of the stream can't be trusted.
     none => :goodbye(if Shared.is_connected(client) { :malformed } else { :replaced })
-    some(:name(name)) if number == 1 => :named(u64(Shared.take_name(client, name)))
+    some(:name(name)) if number == 1 =>
+      :named(u64(Shared.take_name(client, name, Clock.monotonic())))
     some(request) => Shared.answer(client, number, request, has_memory())
   }
 }

@@ -1,0 +1,81 @@
+// When each collector that has stale routes is next swept.
+import sorted { SortedMap }
+import ./routes { Collector }
+import ./sparse
+
+pub type Schedule {
+  turns: Map<Collector, MonotonicTime> = Map(),
+  peak: Size = 0,
+  in_order: SortedMap<(MonotonicTime, Collector), ()> = SortedMap.new(),
+  // The latest time that `pop_due` was given.
+  pub readonly clock: MonotonicTime = MonotonicTime.distant_past(),
+}
+  claim @in_order.is_valid()
+  claim every who, time in @turns { @in_order.has((time, who)) }
+  claim every entry in @in_order.entries() { @turns.get(entry.key.1) == entry.key.0 }
+
+pub fn Schedule.new() -> Schedule {
+  claim every who: Collector { result.turn_of(who) is none }
+
+  Schedule {}
+}
+
+pub spec fn Schedule.turn_of(self, collector: Collector) -> MonotonicTime? { @turns.get(collector) }
+
+// The collector's turn comes by this time, or has already come.
+pub spec fn Schedule.comes_by(self, collector: Collector, time: MonotonicTime) -> Bool {
+  @turn_of(collector) is some(turn) and turn <= max(time, @clock)
+}
+
+pub fn Schedule.next_turn(self) -> MonotonicTime? {
+  claim every who: Collector {
+    if @turn_of(who) is some(turn) { result is some(first) and first <= turn }
+  }
+
+  (try @in_order.first()).key.0
+}
+
+// Gives the collector a turn at this time, unless it has an earlier one. If the time has passed, it
+// goes behind those that are already waiting, so that one with millions of routes holds nobody up.
+pub fn Schedule.add(edit self, collector: Collector, time: MonotonicTime) {
+  claim @comes_by(collector, time) and @clock == old @clock
+  claim if (old self).turn_of(collector) is some(turn) { @comes_by(collector, turn) }
+  claim every who: Collector { who == collector or @turn_of(who) == (old self).turn_of(who) }
+
+  wanted = max(time, @clock)
+  turn = min(wanted, @remove(collector) else wanted)
+  @turns[collector] = turn
+  _ = @in_order.put((turn, collector), ())
+}
+
+// Returns the turn that the collector had.
+pub fn Schedule.remove(edit self, collector: Collector) -> ignorable MonotonicTime? {
+  claim result == (old self).turn_of(collector) and @clock == old @clock
+  claim every who: Collector {
+    @turn_of(who) == if who == collector { none } else { (old self).turn_of(who) }
+  }
+
+  turn = try @turns.swap_remove(collector)
+  sparse.shrink(edit @turns, edit @peak)
+  _ = @in_order.remove((turn, collector))
+  turn
+}
+
+// Removes and returns the collector that has waited longest, if any turn has come.
+pub fn Schedule.pop_due(edit self, now: MonotonicTime) -> Collector? {
+  claim @clock == max(old @clock, now)
+  claim every who: Collector {
+    if (old self).comes_by(who, now) { result is not none }
+  }
+
+  claim if result is some(who) { (old self).turn_of(who) is not none }
+  claim every who: Collector {
+    @turn_of(who) == if result == who { none } else { (old self).turn_of(who) }
+  }
+
+  @clock = max(@clock, now)
+  (turn, collector) = (try @in_order.first()).key
+  if turn > @clock { return none }
+  @remove(collector)
+  collector
+}
