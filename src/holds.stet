@@ -60,6 +60,19 @@ pub fn Holds.make_stale(edit self, until: MonotonicTime) {
   @stale = @dues.size
 }
 
+// Makes every stale route due, whatever the time is.
+pub fn Holds.make_due(edit self) {
+  claim @dues.size == (old @dues).size and @stale == old @stale
+  claim every at, due in @dues {
+    due == if (old @dues)[at] is none { none } else { some(MonotonicTime.distant_past()) }
+  }
+
+  if @stale == 0 { return }
+  for edit due in @dues {
+    if due is not none { due = MonotonicTime.distant_past() }
+  }
+}
+
 pub fn is_due(due: MonotonicTime?, now: MonotonicTime) -> Bool { due is some(time) and time <= now }
 
 // Returns the positions of `limit` routes that are due, or of all of them if there are fewer.

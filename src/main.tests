@@ -184,6 +184,7 @@ test "a bad frame ends the connection, and what follows it isn't run" {
       ("00000006 02 04080a 0408", 1),
       ("0000000f 01 00 0400000000 00 00 0000 0000 0000", 1),
       ("00000002 07 00", 1),
+      ("00000002 09 00", 1),
       ("00000042 0a" + "6e".repeat(65), 1),
       ("00010001", 2),
       ("ffffffff", 2),
@@ -295,6 +296,7 @@ test "a connection that was replaced is told so, and nothing that it does counts
       wire.announce([2], [10]),
       wire.status(),
       wire.name("rrc00"),
+      wire.end_table(),
       hex("00000001 77"),
       hex("00010001"),
     )
@@ -423,6 +425,75 @@ test "the hold is 0 to 86,400 s, and anything else is a bad option" {
     since = checkpoint()
     start(["--listen", "127.0.0.1:8090", "--hold", each("86401", "-1", "1.5", "5s", "")])
     expect since.exit_codes() == [2]
+  })
+}
+
+test "a collector comes back with the same table, then with another, and is then replaced" {
+  scenarios.run(main, settings: ["--listen", "127.0.0.1:8090"], () => {
+    connect("analyst")
+    connect_as("1", "rrc00", 0)
+    expect send("1", wire.announce([1, 2], [1, 2]) + wire.announce([3], [3]) + wire.status())
+      == wire.status_reply(own: 3, routes: 3, sets: 2, clients: 2)
+    (a, b) = (send("analyst", wire.find_set([1, 2])), send("analyst", wire.find_set([3])))
+    bookmark = changes_since([]).bookmark
+    close("1")
+    wait(1s)
+    expect (count_of([1, 2]), count_of([3])) == (2, 1)
+    expect send("analyst", wire.status()) == wire.status_reply(routes: 3, sets: 2)
+    expect_listed([wire.listed("rrc00", false, routes: 3, stale: 3)])
+
+    connect_as("2", "rrc00", 3)
+    update("2", wire.announce([2, 1], [1, 2]) + wire.announce([3], [3]))
+    expect send("2", wire.end_table()) == wire.table_ended(0)
+    expect changes_since(bookmark).changes.is_empty()
+    expect send("analyst", wire.find_set([1, 2]) + wire.find_set([3])) == a + b
+    expect_listed([wire.listed("rrc00", true, routes: 3, stale: 0)])
+
+    close("2")
+    connect_as("3", "rrc00", 3)
+    update("3", wire.announce([1, 2], [1]) + wire.announce([4], [4]))
+    expect_listed([wire.listed("rrc00", true, routes: 4, stale: 2)])
+    expect send("3", wire.get_route(3)) == b
+    expect send("3", wire.end_table()) == wire.table_ended(2)
+    c = send("analyst", wire.find_set([4]))
+    changes: List<(u64, u64)> = [(wire.id_in(a), 1), (wire.id_in(b), 0), (wire.id_in(c), 1)]
+    expect changes_since(bookmark).changes.sorted() == changes.sorted()
+
+    connect_as("4", "rrc00", 2)
+    expect send("4", wire.announce([1, 2], [1]) + wire.status())
+      == wire.status_reply(own: 2, routes: 2, sets: 2, clients: 2)
+    expect_goodbye("3", wire.withdraw([1]), 4)
+    expect count_of([1, 2]) == 1
+    expect_listed([wire.listed("rrc00", true, routes: 2, stale: 1)])
+  })
+}
+
+test "stale routes count in the quota, and a refused announcement leaves them stale" {
+  with_option("--max-routes", "2", () => {
+    connect("analyst")
+    connect_as("first", "rrc00", 0)
+    update("first", wire.announce([1], [1, 2]))
+    close("first")
+
+    connect_as("second", "rrc00", 2)
+    expect send("second", wire.announce([1], [1, 3])) == wire.refused(1, request_number: 2)
+    expect_listed([wire.listed("rrc00", true, routes: 2, stale: 2)])
+    expect send("second", wire.announce([1], [1]) + wire.end_table() + wire.announce([1], [3]))
+      == wire.table_ended(1)
+    expect_listed([wire.listed("rrc00", true, routes: 2, stale: 0)])
+  })
+}
+
+test "an end of table does nothing to an unnamed collector" {
+  with_server(() => {
+    for client in ["a", "analyst"] { connect(client) }
+    expect send("a", wire.announce([1], [1]) + wire.end_table()) == wire.table_ended(0)
+    expect count_of([1]) == 1
+    expect_listed([])
+
+    close("a")
+    wait(1s)
+    expect count_of([1]) == 0
   })
 }
 

@@ -28,6 +28,7 @@ pub type Request =
   | get_route(Prefix)
   | get_changes(Bookmark?)
   | name(Name)
+  | end_table
   | list_collectors(after: Name?)
 
 pub table Problem | code: u8 {
@@ -59,6 +60,7 @@ pub type Reply =
   | changes(ChangePage)
   | start_over
   | named(routes: u64)
+  | table_ended(stale: u64)
   | collectors(Listing)
   | refused(Refusal, request_number: u64)
   | goodbye(Problem)
@@ -88,6 +90,7 @@ fn read_request(edit input: Cursor) -> Request {
     0x07 if input.is_at_end() => :get_changes(none)
     0x07 => :get_changes(Bookmark { run: input.be64(), seen: input.be64(), began: input.be64() })
     0x08 => :name(read_name(edit input))
+    0x09 => :end_table
     0x0a if input.is_at_end() => :list_collectors(none)
     0x0a => :list_collectors(read_name(edit input))
     else => fail Malformed {}
@@ -154,6 +157,10 @@ pub fn Reply.encode(self) -> List<u8> {
       body.push(0x89)
       body.put_be64(routes)
     }
+    :table_ended(stale) => {
+      body.push(0x8a)
+      body.put_be64(stale)
+    }
     :collectors(listing) => {
       body.extend([0x8b, u8(Int(listing.has_more))])
       spec head = body
@@ -206,6 +213,7 @@ spec fn is_read_from(request: Request, frame: [u8]) -> Bool {
       and bookmark.seen == big_endian(body[8..16])
       and bookmark.began == big_endian(body[16..])
     :name(name) => kind == 0x08 and name == body
+    :end_table => kind == 0x09 and body.size == 0
     :list_collectors(none) => kind == 0x0a and body.size == 0
     :list_collectors(some(name)) => kind == 0x0a and name == body
   }
@@ -242,6 +250,7 @@ spec fn Reply.body(self) -> List<u8> {
       + page.changes.flat_map(count_bytes)
     :start_over => [0x88]
     :named(routes) => [0x89] + long(routes)
+    :table_ended(stale) => [0x8a] + long(stale)
     :collectors(listing) =>
       [0x8b, if listing.has_more { 1 } else { 0 }] + listing.collectors.flat_map(listed_bytes)
     :goodbye(problem) => [0xff, problem.code]

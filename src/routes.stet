@@ -303,6 +303,11 @@ pub fn RouteTable.make_stale(edit self, collector: Collector, until: MonotonicTi
   if edit feed.holds is some(holds) { holds.make_stale(until) }
 }
 
+pub fn RouteTable.make_due(edit self, collector: Collector) {
+  edit feed = @collectors.get(collector) else return
+  if edit feed.holds is some(holds) { holds.make_due() }
+}
+
 // Withdraws up to `limit` of the collector's routes that are due. Returns when to call this again,
 // or none if it has no stale routes left.
 pub fn RouteTable.withdraw_due(

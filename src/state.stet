@@ -22,10 +22,12 @@ pub shared port Shared = State {
   sweep,
   next_turn,
   expire,
+  has_stale,
 }
 
 const departure = tasks.Notify.new()
 const new_turn = tasks.Notify.new()
+const none_stale = tasks.Notify.new()
 
 // A batch of no routes would never finish a withdrawal.
 pub type BatchSize = Size where it > 0
@@ -81,6 +83,7 @@ fn State.take_name(edit self, client: Collector, name: Name, now: MonotonicTime)
     @table.hand_over(earlier, client)
     if @schedule.remove(earlier) is some(turn) { @schedule.add(client, turn) }
     @start_hold(client, now)
+    none_stale.wake_all()  // The earlier client may be waiting, and now has no routes.
   } else {
     @table.add_named(client)
   }
@@ -165,7 +168,25 @@ fn State.expire(edit self, now: MonotonicTime, batch_size: BatchSize) {
     @schedule.add(collector, next)
   }
 
+  if not @has_stale(collector) { none_stale.wake_all() }
   @forget_if_gone(collector)
+}
+
+// Makes the collector's stale routes due, and returns how many there are.
+fn State.end_table(edit self, collector: Collector) -> Size {
+  if not @has_stale(collector) { return 0 }
+  @table.make_due(collector)
+  @schedule.add(collector, MonotonicTime.distant_past())
+  new_turn.wake_all()
+  @table.stale_of(collector)
+}
+
+fn State.has_stale(self, collector: Collector) -> Bool { @table.stale_of(collector) > 0 }
+
+// Waits until the client's stale routes have gone, or been taken over. Returns false if it's
+// canceled.
+pub fn wait_for_stale(client: Collector) -> Bool {
+  none_stale.wait_until(forever, () => not Shared.has_stale(client))
 }
 
 // Withdraws stale routes as they come due, until it's canceled. This goes in batches too.
@@ -264,6 +285,7 @@ fn State.answer(
     :get_route(prefix) => @describe(@table.set_of(client, prefix))
     :get_changes(bookmark) => @changes_since(bookmark)
     :name(_) => :goodbye(:malformed)  // One that comes first goes to take_name.
+    :end_table => :table_ended(u64(@end_table(client)))
     :list_collectors(after) => :collectors(@listing(after))
   }
 }

@@ -161,6 +161,26 @@ test "a due route stays if it's announced before its batch, even when memory is 
   expect state.table.size() == 1 and state.table.set_of(client, kept) is not none
 }
 
+test "an end of table outlasts its connection, and spares the routes that were fresh" {
+  var state = State(real_hasher, run: 5, max_routes: 9, hold: 4s)
+  _ = state.add_stale('a', 0)
+  var client = state.join()
+  _ = state.take_name(client, ['a'], at(0))
+  state.table.announce(client, tagged([]), [network(11)])
+  expect state.answer(client, 3, :end_table, has_memory: true) == Reply.table_ended(2)
+
+  if each("closes", "is replaced") == "closes" {
+    state.leave(client, at(0))
+  } else {
+    client = state.join()
+    _ = state.take_name(client, ['a'], at(0))
+  }
+
+  state.expire(at(0), 9)
+  expect state.table.size() == 1 and state.table.set_of(client, network(11)) is not none
+  expect state.next_turn() == at(4)
+}
+
 // With so few values, steps often meet at the same route or set.
 type Few = u8 where it < 3
 

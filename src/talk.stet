@@ -54,6 +54,15 @@ fn handle_connection(edit connection: listener.Connection) {
 
     number += 1
     reply = respond(client.number, number, frame) else continue
+
+    // The reply to an end of table waits until the stale routes have gone, and so do later
+    // requests.
+    if reply is :table_ended(stale) and stale > 0 {
+      connection.flush()
+      if not state.wait_for_stale(client.number) { fail listener.EndReason.aborted }
+      if not Shared.is_connected(client.number) { return connection.send(goodbye(:replaced)) }
+    }
+
     connection.send(reply.encode())
     if reply is :goodbye(_) { return }
   }

@@ -44,6 +44,10 @@ pub fn name(bytes: [u8]) -> List<u8> { frame(0x08, bytes) }
 
 pub fn named(routes: u64) -> List<u8> { frame(0x89, routes.be_bytes()) }
 
+pub fn end_table() -> List<u8> { frame(0x09, []) }
+
+pub fn table_ended(stale: u64) -> List<u8> { frame(0x8a, stale.be_bytes()) }
+
 pub fn list_collectors(after: [u8] = []) -> List<u8> { frame(0x0a, after) }
 
 pub fn listed(collector: [u8], is_connected: Bool, routes: u64, stale: u64) -> List<u8> {
