@@ -501,7 +501,7 @@ test "an end of table does nothing to an unnamed collector" {
 
 // With so few values, steps often meet at the same route or set.
 type Few = u8 where it < 3
-type Name = a | b
+type Name = a | b | named  // Only the last takes a name.
 
 // Each of these differs from another in just its family, its length or its last bit.
 const near_prefixes: List<Text> = [
@@ -515,8 +515,14 @@ const near_prefixes: List<Text> = [
 ]
 
 type Near = u8 where it < 7
-type Step = announce(tags: List<Few>, first: Near, more: List<Near>) | withdraw(Near) | reconnect
-type Steps = List<(Name, Step)> where it.size <= 12
+
+type Step =
+  | announce(tags: List<Few>, first: Near, more: List<Near>)
+  | withdraw(Near)
+  | reconnect
+  | end_table
+
+type Steps = List<(Name, Step)> where it.size <= 18
 
 // Each route has its own copy of its communities.
 type Model = Map<(Name, u8), List<u32>>
@@ -524,7 +530,7 @@ type Model = Map<(Name, u8), List<u32>>
 fn spelled(prefixes: [Near]) -> List<u8> { prefixes.flat_map(near => hex(near_prefixes[near])) }
 
 // Takes the step in both the server and the model. `number` is that of the client's next request.
-fn take_step(edit model: Model, name: Name, step: Step, number: u64) {
+fn take_step(edit model: Model, edit stale: Set<(Name, u8)>, name: Name, step: Step, number: u64) {
   match step {
     :announce(tags, first, more) => {
       var after = copy model
@@ -539,11 +545,24 @@ fn take_step(edit model: Model, name: Name, step: Step, number: u64) {
       } else {
         update(name.name, request)
         model = after
+        for near in prefixes { stale.swap_remove((name, near)) }
       }
     }
     :withdraw(near) => {
       update(name.name, wire.frame(0x02, spelled([near])))
       model.swap_remove((name, near))
+      stale.swap_remove((name, near))
+    }
+    :end_table => {
+      count = u64(stale.count(route => route.0 == name))
+      expect send(name.name, wire.end_table()) == wire.table_ended(count)
+      model.retain((route, _) => route.0 != name or not stale.has(route))
+      stale.retain(route => route.0 != name)
+    }
+    :reconnect if name is :named => {
+      stale = Set.of(model.keys().filter(route => route.0 == name))
+      close("named")
+      connect_as("named", "rrc00", u64(stale.size))
     }
     :reconnect => {
       close(name.name)
@@ -571,11 +590,20 @@ test "the server agrees with a plain model, and so does an analyst who follows t
 ) {
   with_server(() => {
     for client in ["a", "b", "analyst"] { connect(client) }
-    var model: Model = Map(), known = Map<u64, u64>(), bookmark = List<u8>()
-    var requests: [u64; 2] = [0, 0]
+    connect_as("named", "rrc00", 0)
+    var model: Model = Map()
+    var stale = Set<(Name, u8)>()
+    var known = Map<u64, u64>()
+    var bookmark = List<u8>()
+    var requests: [u64; 3] = [0, 0, 1]
     for (name, step) in steps {
-      take_step(edit model, name, step, requests[Int(name)] + 1)
-      requests[Int(name)] = if step is :reconnect { 0 } else { requests[Int(name)] + 1 }
+      take_step(edit model, edit stale, name, step, requests[Int(name)] + 1)
+      requests[Int(name)] = if step is :reconnect {
+        u64(Int(name is :named))
+      } else {
+        requests[Int(name)] + 1
+      }
+
       counts = expect_same_sets(model)
 
       page = changes_since(bookmark)
@@ -586,10 +614,13 @@ test "the server agrees with a plain model, and so does an analyst who follows t
       bookmark = page.bookmark
       expect known == counts and not page.has_more
 
+      named = u64(model.count((route, _) => route.0 is :named))
+      expect_listed([wire.listed("rrc00", true, named, u64(stale.size))])
+
       for client in Name.all {
         own = u64(model.count((route, _) => route.0 == client))
         expect send(client.name, wire.status())
-          == wire.status_reply(own, u64(model.size), u64(counts.size), clients: 3)
+          == wire.status_reply(own, u64(model.size), u64(counts.size), clients: 4)
         requests[Int(client)] += 1
       }
     }

@@ -64,6 +64,36 @@ test "counts match the live routes at every step, while collectors come and go"
   })
 }
 
+test "counts match at every step while connections race for a name, and only one wins"
+    with scenarios, Shared = State(real_hasher, run: 5, max_routes: 9, hold: 20s) {
+  scenarios.run(serve, settings: ["--listen", "127.0.0.1:8090"], () => {
+    hello = wire.preamble() + wire.name("rrc00")
+    _ = send("first", hello + wire.announce([1], networks))
+    racers = ["a", "b", "c"]
+    always(
+      () => counts_match_routes(Shared.table, Shared.last_client),
+      () => {
+        simulate(only: [], () => {
+          // Each keeps one route and ends its table, unless it's replaced first.
+          _ = tasks.map_index(racers.size, index => {
+            send(racers[index], hello + wire.announce([2], [networks[index]]) + wire.end_table())
+          })
+
+          close("first")
+          wait(1s)
+        })
+      },
+    )
+
+    status = wire.status_reply(own: 1, routes: 1, sets: 1)
+    expect racers.count(racer => send(racer, wire.status()) == status) == 1
+
+    // The winner's route is fresh, so it outlasts the holds of all those breaks.
+    wait(25s)
+    expect Shared.table.size() == 1
+  })
+}
+
 test "when memory is short, only what would add a route or a set is refused" {
   var state = State(real_hasher, run: 5, max_routes: 9, hold: 4s)
   client = state.join()
@@ -187,7 +217,8 @@ type Few = u8 where it < 3
 type Step =
   | announce(tag: Few, networks: List<Few>, has_memory: Bool)
   | withdraw(networks: List<Few>)
-  | reconnect
+  | reconnect(name: Few?)
+  | end_table
   | sweep
 
 // Returns every reply to the steps of three clients, who ask every kind of question after each.
@@ -202,15 +233,27 @@ fn replies_under(hasher: Hasher, steps: [(Few, Step)]) -> List<Reply?> {
         has_memory = is_roomy
       }
       :withdraw(numbers) => requests.push(:withdraw(numbers.map(number => network(number))))
-      :reconnect => {
+      :reconnect(name) => {
         state.leave(clients[who], at(0))
         clients[who] = state.join()
+        if name is some(byte) {
+          replies.push(Reply.named(u64(state.take_name(clients[who], [byte], at(0)))))
+        }
       }
-      :sweep => state.sweep(1)
+      :end_table => requests.push(:end_table)
+      :sweep => {
+        state.sweep(1)
+        state.expire(at(0), 1)
+      }
     }
 
     first_bookmark = Bookmark { run: 5, seen: 0, began: 0 }
-    requests.extend([:status, :get_changes(none), :get_changes(first_bookmark)])
+    requests.extend([
+      :status,
+      :get_changes(none),
+      :get_changes(first_bookmark),
+      :list_collectors(none),
+    ])
     for few in u8(0)..3 {
       requests.extend([:find_set(tagged([few])), :get_route(network(few)), :get_set(u64(few) ^ 5)])
     }
@@ -231,4 +274,134 @@ test "no reply depends on the secret, or on which hashes collide" (
   replies = replies_under(real_hasher, steps)
   expect replies_under(Hasher { secret }, steps) == replies
   expect replies_under(colliding_hasher, steps) == replies
+}
+
+// ## A plain model of named collectors, from the words of README.md
+
+const hold_seconds = 4
+
+type Two = u8 where it < 2
+
+type Event =
+  | connect(name: Two)
+  | close(name: Two)
+  | announce(name: Two, tag: Two, numbers: List<Few>)
+  | withdraw(name: Two, number: Few)
+  | end_table(name: Two)
+  | pass(seconds: Few)
+  | batch
+  | all_batches
+
+data Held { tag: u8, stale_since: Int? = none, is_ended: Bool = false }
+
+// A server, and what it should hold. `owners` has the last client to take each name.
+type Trial {
+  state: State =
+    State(real_hasher, run: 5, max_routes: 9, hold: Duration.from_seconds(hold_seconds)),
+  routes: Map<(u8, u8), Held> = Map(),
+  owners: Map<u8, Collector> = Map(),
+  connected: Set<u8> = Set(),
+  now: Int = 0,
+}
+
+fn Trial.is_due(self, held: Held) -> Bool {
+  held.is_ended or (held.stale_since is some(since) and @now - since >= hold_seconds)
+}
+
+fn Trial.count(self, name: u8, only_stale: Bool = false) -> u64 {
+  u64(
+    @routes.count((key, held) => key.0 == name and (held.stale_since is not none or not only_stale))
+  )
+}
+
+fn Trial.note_break(edit self, name: u8) {
+  for key in @routes.keys() {
+    if key.0 == name and @routes[key].stale_since is none { @routes[key].stale_since = @now }
+  }
+}
+
+fn Trial.ask(edit self, name: u8, request: Request) -> Reply? {
+  @state.answer(@owners[name], 2, request, has_memory: true)
+}
+
+fn Trial.apply(edit self, event: Event) {
+  match event {
+    :connect(name) => {
+      client = @state.join()
+      expect @state.take_name(client, [name], at(@now)) == @count(name)
+      @note_break(name)
+      @connected.add(name)
+      earlier = @owners.put(name, client) else return
+      expect @state.answer(earlier, 2, :withdraw([network(0)]), true) == Reply.goodbye(:replaced)
+      @state.leave(earlier, at(@now))
+    }
+    :close(name) if @connected.has(name) => {
+      @state.leave(@owners[name], at(@now))
+      @connected.swap_remove(name)
+      @note_break(name)
+    }
+    :announce(name, tag, numbers) if @connected.has(name) => {
+      expect @ask(name, :announce(tagged([tag]), numbers.map(number => network(number)))) is none
+      for number in numbers { @routes[(name, number)] = Held { tag } }
+    }
+    :withdraw(name, number) if @connected.has(name) => {
+      expect @ask(name, :withdraw([network(number)])) is none
+      @routes.swap_remove((name, number))
+    }
+    :end_table(name) if @connected.has(name) => {
+      expect @ask(name, :end_table) == Reply.table_ended(@count(name, only_stale: true))
+      for key in @routes.keys() {
+        if key.0 == name { @routes[key].is_ended = @routes[key].stale_since is not none }
+      }
+    }
+    :pass(seconds) => @now += seconds
+    :batch => {
+      // Any one of the routes that are due may go.
+      @state.expire(at(@now), 1)
+      gone =
+        @routes.keys().filter(key => @state.table.set_of(@owners[key.0], network(key.1)) is none)
+      expect gone.size <= 1 and gone.all(key => @is_due(@routes[key]))
+      for key in gone { @routes.swap_remove(key) }
+    }
+    :all_batches => {
+      while @state.next_turn() is some(turn) and turn <= at(@now) { @state.expire(at(@now), 1) }
+      @routes = @routes.filter((_, held) => not @is_due(held))
+    }
+    :close(_) | :announce(_, _, _) | :withdraw(_, _) | :end_table(_) => {}
+  }
+}
+
+fn Trial.expect_same(self) {
+  expect @state.table.size() == @routes.size
+  for (name, number), held in @routes {
+    id = @state.table.set_of(@owners[name], network(number)) else panic("a route was lost")
+    expect @state.table.sets.attributes_of(id) == tagged([held.tag])
+  }
+
+  known = [u8(0), 1].filter(name => @connected.has(name) or @count(name) > 0)
+  expect @state.listing(none).collectors == known.map(name => Listed {
+    name: [name],
+    is_connected: @connected.has(name),
+    routes: @count(name),
+    stale: @count(name, only_stale: true),
+  })
+}
+
+test "named collectors agree with a plain model, until every hold has run out" (
+  events: List<Event>,
+) {
+  // Starting with some routes of each age makes short runs count.
+  opening: List<Event> = [
+    :connect(0),
+    :announce(0, 0, [0, 1, 2]),
+    :connect(0),
+    :pass(1),
+    :announce(0, 0, [1]),
+  ]
+  ending: List<Event> = [Event.pass(1), :all_batches].repeat(hold_seconds)
+  var trial = Trial {}
+  for event in opening + events + ending {
+    trial.apply(event)
+    trial.expect_same()
+  }
 }
