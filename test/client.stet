@@ -49,6 +49,17 @@ pub fn totals(edit connection: Connection) -> (Int, Int) {
   (number_at(reply, 9), number_at(reply, 17))
 }
 
+// Runs `work` on a new connection with this name, which has to come with this many routes. The
+// connection ends once its requests have been handled.
+pub fn as_named<E>(port: net.Port, name: Str, routes: Int, work: fn(edit Connection) fails E) {
+  socket = net.connect("127.0.0.1", port)
+  var collector = greet(socket)
+  reply = ask(edit collector, frame(0x08, name))
+  check(reply[0] == 0x89 and number_at(reply, 1) == routes, "the routes that were taken over")
+  work(edit collector)
+  _ = totals(edit collector)
+}
+
 // Waits for the routes of the collectors that have left to be withdrawn.
 pub fn wait_until_empty(edit analyst: Connection) {
   deadline = Clock.monotonic() + 60s

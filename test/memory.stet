@@ -4,8 +4,8 @@ import net
 import settings
 import server/listener { Connection }
 import ./client {
-  ask, attributes, check, frame, greet, host_prefix, max_request_size, number_at, read_reply,
-  wait_until_empty, with_server,
+  as_named, ask, attributes, check, frame, greet, host_prefix, max_request_size, number_at,
+  read_reply, wait_until_empty, with_server,
 }
 
 // Tables double, so this range tries memory running out at each stage of a table's growth.
@@ -162,6 +162,45 @@ fn try_flapping(edit collector: Connection) {
   }
 }
 
+// However full the server is, a named collector can come back and announce all that it had.
+fn try_coming_back(port: net.Port) {
+  var routes = 0
+  as_named(port, "rrc00", 0, collector => { routes = fill(edit collector, :routes) })
+  as_named(port, "rrc00", routes, collector => {
+    for first in 0..routes by 10_000 {
+      again = update(edit collector, Load.routes.announcements(first))
+      check(again == Outcome { refused: 0, own_routes: routes }, "routes that are announced again")
+    }
+
+    check(update(edit collector, most_prefixes(0x02, [])).refused == 0, "a named withdrawal")
+    check(number_at(ask(edit collector, frame(0x09, [])), 1) == 0, "the routes that stayed stale")
+  })
+}
+
+// Thousands of names fill the server, and its room comes back once they're forgotten.
+fn try_many_names(port: net.Port, edit analyst: Connection) {
+  at_first = fill_and_leave(port, :routes)
+  wait_until_empty(edit analyst)
+
+  announcement = frame(0x01, attributes([]) + host_prefixes(0, 50))
+  var names = 0, is_full = false
+  while not is_full {
+    as_named(port, names.zero_pad(64), 0, collector => {
+      is_full = update(edit collector, announcement).refused > 0
+    })
+
+    names += 1
+  }
+
+  check(update(edit analyst, most_prefixes(0x02, [])).refused == 0, "a withdrawal among names")
+  check(ask(edit analyst, frame(0x0a, [])).size == 2 + 500 * 82, "the largest listing")
+  for name in 0..names - 1 {
+    as_named(port, name.zero_pad(64), 50, collector => { _ = ask(edit collector, frame(0x09, [])) })
+  }
+
+  check(fill_and_leave(port, :routes) >= at_first / 2, "the room after the names have gone")
+}
+
 fn main() {
   port = settings.port("PORT") else panic("PORT isn't set")
   for limit in limits {
@@ -169,6 +208,8 @@ fn main() {
       with_server(port, limit, collector => try_largest_frames(port, edit collector, load))
       with_server(port, limit, collector => try_crowd(port, edit collector, load))
     }
+
+    with_server(port, limit, _ => try_coming_back(port))
   }
 
   for load in Load.all {
@@ -179,4 +220,5 @@ fn main() {
   }
 
   with_server(port, "64M", collector => try_flapping(edit collector))
+  with_server(port, "32M", analyst => try_many_names(port, edit analyst))
 }
