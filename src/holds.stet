@@ -78,6 +78,10 @@ pub fn is_due(due: MonotonicTime?, now: MonotonicTime) -> Bool { due is some(tim
 // Returns the positions of `limit` routes that are due, or of all of them if there are fewer.
 pub fn Holds.find_due(edit self, now: MonotonicTime, limit: Size) -> List<Size> {
   claim @dues == old @dues and @stale == old @stale
+  claim result.size <= limit and are_due(@dues, result, now)
+  claim result.size == limit or every at, due in @dues {
+    if is_due(due, now) { result.has(at) }
+  }
 
   // It goes on from the last search, so that each batch doesn't pass the same fresh routes. It goes
   // backward, since a Map gives up its last entries most cheaply.
@@ -90,6 +94,13 @@ pub fn Holds.find_due(edit self, now: MonotonicTime, limit: Size) -> List<Size> 
   found
 }
 
+// These are the positions of different routes, which are all due.
+pub spec fn are_due(dues: [MonotonicTime?], found: [Size], now: MonotonicTime) -> Bool {
+  (every at in found { at < dues.size and is_due(dues[at], now) }) and every j in 0..found.size {
+    every i in 0..j { found[i] != found[j] }
+  }
+}
+
 fn search(
   dues: [MonotonicTime?],
   start: Size,
@@ -98,9 +109,23 @@ fn search(
   limit: Size,
   edit found: List<Size>,
 ) {
-  proved require end <= dues.size
+  proved require start <= end <= dues.size and found.size <= limit and are_due(dues, found, now)
+  proved require every at in found { not start <= at < end }
+  claim (old found).size <= found.size <= limit and are_due(dues, found, now)
+  claim every at in found { start <= at < end or (old found).has(at) }
+  claim every at in old found { found.has(at) }
+  claim found.size == limit or every at in start..end {
+    if is_due(dues[at], now) { found.has(at) }
+  }
 
   for at in reverse start..end {
+    invariant (old found).size <= found.size <= limit and are_due(dues, found, now)
+    invariant every other in found { at <= other < end or (old found).has(other) }
+    invariant every other in old found { found.has(other) }
+    invariant every other in at..end {
+      if is_due(dues[other], now) { found.has(other) }
+    }
+
     if found.size == limit { return }
     if is_due(dues[at], now) { found.push(at) }
   }
@@ -108,9 +133,17 @@ fn search(
 
 // When the first of the stale routes is due.
 pub fn Holds.earliest(self) -> MonotonicTime? {
-  if @stale == 0 { return none }
+  claim every due in @dues {
+    if due is some(time) { result is some(soonest) and soonest <= time }
+  }
 
-  var first = MonotonicTime.distant_future()
-  for due in @dues { first = min(first, due else first) }
+  claim result is none or @dues.has(result)
+
+  var first: MonotonicTime? = none
+  if @stale == 0 { return first }
+  for due in @dues {
+    if due is some(time) { first = min(time, first else time) }
+  }
+
   first
 }

@@ -1,7 +1,7 @@
 // Every collector's routes, and the sets that they refer to.
 import ./attributes { Attributes }
 import ./changes { Change, ChangeLog }
-import ./holds { Holds }
+import ./holds { Holds, is_due }
 import ./prefix { Prefix }
 import ./sets { Hasher, SetId, SetTable }
 import ./sparse
@@ -42,10 +42,34 @@ pub spec fn RouteTable.looks_like(self, other: RouteTable) -> Bool {
     and @total == other.total
 }
 
+// An analyst would see no difference: each id has the same set and count, and no change is listed.
+pub spec fn RouteTable.has_sets_of(self, other: RouteTable) -> Bool {
+  identical(@log, other.log) and every id: SetId {
+    @sets.attributes_of(id) == other.sets.attributes_of(id)
+      and @sets.count_of(id) == other.sets.count_of(id)
+  }
+}
+
+// The collector has the routes that `who` has in the other table, and they're due at the same
+// times.
+pub spec fn RouteTable.has_routes_of(
+  self,
+  collector: Collector,
+  other: RouteTable,
+  who: Collector,
+) -> Bool {
+  @size_of(collector) == other.size_of(who)
+    and @is_named(collector) == other.is_named(who)
+    and every prefix: Prefix {
+      @route(collector, prefix) == other.route(who, prefix)
+        and @due(collector, prefix) == other.due(who, prefix)
+    }
+}
+
 // The log remembers the last `max_freed` sets that were freed.
 pub fn RouteTable.new(hasher: Hasher, max_freed: Size = 100_000) -> RouteTable {
   claim result.sets.keyed_by() == hasher and result.log.max_freed == max_freed
-  claim every who: Collector { result.size_of(who) == 0 }
+  claim every who: Collector { result.size_of(who) == 0 and not result.has(who) }
 
   RouteTable { sets: SetTable(hasher), log: ChangeLog(max_freed) }
 }
@@ -62,6 +86,10 @@ pub fn RouteTable.stale_of(self, collector: Collector) -> Size {
 
 // Whether the collector has announced a route or taken a name, and hasn't been forgotten since.
 pub fn RouteTable.has(self, collector: Collector) -> Bool { @collectors.has(collector) }
+
+pub spec fn RouteTable.is_named(self, collector: Collector) -> Bool {
+  @collectors.get(collector) is some(feed) and feed.holds is not none
+}
 
 // How many routes the collector can have without taking any more memory.
 pub fn RouteTable.capacity_of(self, collector: Collector) -> Size {
@@ -100,6 +128,15 @@ pub spec fn RouteTable.would_add(self, collector: Collector, prefixes: [Prefix])
   last = prefixes.last() else return 0
   earlier = prefixes[..prefixes.size - 1]
   @would_add(collector, earlier) + Int(@route(collector, last) is none and not earlier.has(last))
+}
+
+pub proof fn adds_the_same(a: RouteTable, b: RouteTable, collector: Collector, prefixes: [Prefix]) {
+  require a.looks_like(b)
+  claim a.would_add(collector, prefixes) == b.would_add(collector, prefixes)
+
+  if prefixes.size > 0 {
+    adds_the_same(a, b, collector, prefixes[..prefixes.size - 1])
+  }
 }
 
 // No set that a route uses has been freed.
@@ -195,6 +232,22 @@ pub fn RouteTable.announce(
 
   claim @capacity_of(collector) == max((old self).capacity_of(collector), @size_of(collector))
 
+  claim every who: Collector { @is_named(who) == (old self).is_named(who) }
+  claim every who: Collector {
+    every prefix: Prefix {
+      @due(who, prefix)
+        == if who == collector and prefixes.has(prefix) {
+          none
+        } else {
+          (old self).due(who, prefix)
+        }
+    }
+  }
+
+  claim if every prefix in prefixes { (old self).route(collector, prefix) == attributes } {
+    @has_sets_of(old self)
+  }
+
   proof used_sets_are_stored(self)
 
   // This reference keeps the set while the routes are moved to it, so it's hashed only once.
@@ -230,6 +283,24 @@ pub fn RouteTable.withdraw(edit self, collector: Collector, prefixes: [Prefix]) 
     @size_of(collector) == (old self).size_of(collector) - prefixes.size
   }
 
+  claim every who: Collector {
+    @is_named(who) == (old self).is_named(who)
+      and (who == collector or @size_of(who) == (old self).size_of(who))
+  }
+
+  claim every who: Collector {
+    every prefix: Prefix {
+      @due(who, prefix)
+        == if who == collector and prefixes.has(prefix) {
+          none
+        } else {
+          (old self).due(who, prefix)
+        }
+    }
+  }
+
+  claim if prefixes.is_empty() { @has_sets_of(old self) }
+
   // The collector keeps the room of the routes that it withdraws, until few are left.
   claim @capacity_of(collector) == (old self).capacity_of(collector)
     or @size_of(collector) < (old self).capacity_of(collector) / 8
@@ -262,6 +333,8 @@ pub fn RouteTable.withdraw_some(edit self, collector: Collector, limit: Size) ->
   }
 
   claim every who: Collector { @size_of(who) <= (old self).size_of(who) }
+  claim every who: Collector { who == collector or @has_routes_of(who, old self, who) }
+  claim (old self).is_named(collector) or not @is_named(collector)
 
   feed = @collectors.get(collector) else return true
   routes = feed.routes
@@ -277,6 +350,8 @@ pub fn RouteTable.withdraw_some(edit self, collector: Collector, limit: Size) ->
 
 pub fn RouteTable.forget(edit self, collector: Collector) {
   proved require @size_of(collector) == 0
+  claim not @has(collector) and @has_sets_of(old self)
+  claim every who: Collector { who == collector or @has_routes_of(who, old self, who) }
 
   @collectors.swap_remove(collector)
   sparse.shrink(edit @collectors, edit @peak_collectors)
@@ -285,6 +360,8 @@ pub fn RouteTable.forget(edit self, collector: Collector) {
 // Adds a collector whose routes can become stale.
 pub fn RouteTable.add_named(edit self, collector: Collector) {
   proved require not @has(collector)
+  claim @is_named(collector) and @size_of(collector) == 0 and @has_sets_of(old self)
+  claim every who: Collector { who == collector or @has_routes_of(who, old self, who) }
 
   @collectors[collector] = Feed { holds: Holds() }
 }
@@ -292,6 +369,10 @@ pub fn RouteTable.add_named(edit self, collector: Collector) {
 // Gives a new collector all that another one has.
 pub fn RouteTable.hand_over(edit self, from: Collector, to: Collector) {
   proved require @has(from) and not @has(to)
+  claim @has_routes_of(to, old self, from) and not @has(from) and @has_sets_of(old self)
+  claim every who: Collector {
+    who == from or who == to or @has_routes_of(who, old self, who)
+  }
 
   feed = @collectors.swap_remove(from) else never
   @collectors[to] = feed
@@ -299,13 +380,59 @@ pub fn RouteTable.hand_over(edit self, from: Collector, to: Collector) {
 
 // Makes a named collector's fresh routes stale. They're due at `until`.
 pub fn RouteTable.make_stale(edit self, collector: Collector, until: MonotonicTime) {
+  proved require @is_named(collector)
+  claim @differs_in_dues(old self, collector)
+  claim every prefix: Prefix {
+    @due(collector, prefix)
+      == if @route(collector, prefix) is none {
+        none
+      } else {
+        some((old self).due(collector, prefix) else until)
+      }
+  }
+
+  proof used_sets_are_stored(self)
   edit feed = @collectors.get(collector) else return
   if edit feed.holds is some(holds) { holds.make_stale(until) }
 }
 
+// Only the times at which this collector's routes are due may have changed.
+pub spec fn RouteTable.differs_in_dues(self, earlier: RouteTable, collector: Collector) -> Bool {
+  @has_sets_of(earlier)
+    and @size_of(collector) == earlier.size_of(collector)
+    and @is_named(collector) == earlier.is_named(collector)
+    and (every prefix: Prefix {
+      @route(collector, prefix) == earlier.route(collector, prefix)
+    })
+    and every who: Collector { who == collector or @has_routes_of(who, earlier, who) }
+}
+
+// Makes the collector's stale routes due, whatever the time is.
 pub fn RouteTable.make_due(edit self, collector: Collector) {
+  claim @differs_in_dues(old self, collector)
+  claim @stale_of(collector) == (old self).stale_of(collector)
+  claim every prefix: Prefix {
+    @due(collector, prefix)
+      == if (old self).due(collector, prefix) is none {
+        none
+      } else {
+        some(MonotonicTime.distant_past())
+      }
+  }
+
   edit feed = @collectors.get(collector) else return
   if edit feed.holds is some(holds) { holds.make_due() }
+}
+
+// Each route is as it was, unless it was due and has been withdrawn.
+pub spec fn RouteTable.lost_only_due(self, earlier: RouteTable, now: MonotonicTime) -> Bool {
+  every who: Collector {
+    every prefix: Prefix {
+      (@route(who, prefix) == earlier.route(who, prefix)
+          and @due(who, prefix) == earlier.due(who, prefix))
+        or (is_due(earlier.due(who, prefix), now) and @route(who, prefix) is none)
+    }
+  }
 }
 
 // Withdraws up to `limit` of the collector's routes that are due. Returns when to call this again,
@@ -316,11 +443,56 @@ pub fn RouteTable.withdraw_due(
   now: MonotonicTime,
   limit: Size,
 ) -> MonotonicTime? {
-  edit feed = @collectors.get(collector) else return none
-  edit holds = feed.holds else return none
-  batch = holds.find_due(now, limit).map(at => copy feed.routes.key_at(at))
+  claim @lost_only_due(old self, now)
+  claim every who: Collector { who == collector or @has_routes_of(who, old self, who) }
+  claim @is_named(collector) == (old self).is_named(collector)
+  claim @size_of(collector) <= (old self).size_of(collector)
+  claim @size_of(collector) == (old self).size_of(collector) - limit or not is_due(result, now)
+  claim every prefix: Prefix {
+    if @due(collector, prefix) is some(time) { result is some(next) and next <= max(time, now) }
+  }
+
+  claim if every prefix: Prefix { not is_due((old self).due(collector, prefix), now) } {
+    @has_sets_of(old self)
+  }
+
+  batch = @find_due(collector, now, limit)
+  prove if batch.size > 0 { is_due((old self).due(collector, batch[0]), now) }
   @withdraw(collector, batch)
-  if batch.size == limit { now } else { @collectors.get(collector)?.holds?.earliest() }
+  if batch.size == limit { now } else { @earliest(collector) }
+}
+
+// Returns `limit` of the collector's routes that are due, or all of them if there are fewer.
+fn RouteTable.find_due(
+  edit self,
+  collector: Collector,
+  now: MonotonicTime,
+  limit: Size,
+) -> List<Prefix> {
+  claim @has_sets_of(old self) and every who: Collector { @has_routes_of(who, old self, who) }
+  claim are_distinct(result)
+  claim every prefix in result { is_due(@due(collector, prefix), now) }
+  claim result.size == limit or every prefix: Prefix {
+    if is_due(@due(collector, prefix), now) { result.has(prefix) }
+  }
+
+  edit feed = @collectors.get(collector) else return []
+  edit holds = feed.holds else return []
+  holds.find_due(now, limit).map(at => copy feed.routes.key_at(at))
+}
+
+// When the first of the collector's stale routes is due.
+fn RouteTable.earliest(self, collector: Collector) -> MonotonicTime? {
+  claim every prefix: Prefix {
+    if @due(collector, prefix) is some(time) { result is some(first) and first <= time }
+  }
+
+  claim result is none or any prefix: Prefix { @due(collector, prefix) == result }
+
+  feed = try @collectors.get(collector)
+  holds = try feed.holds
+  prove every at, due in holds.dues { @due(collector, feed.routes.key_at(at)) == due }
+  holds.earliest()
 }
 
 // The references to each set that aren't from these routes are as they were, and so are the
@@ -357,6 +529,17 @@ proof fn adds_what_is_missing(
   claim table.would_add(collector, prefixes) == missing_from(routes, prefixes)
 }
 
+// The earlier routes are where they were, and any new ones come after them.
+spec fn extends(routes: Routes, earlier: Routes) -> Bool {
+  earlier.size <= routes.size and every prefix: Prefix {
+    if earlier.has(prefix) {
+      routes.position(prefix) == earlier.position(prefix)
+    } else if routes.position(prefix) is some(at) {
+      earlier.size <= at
+    }
+  }
+}
+
 // Returns the sets that gained or lost a route.
 fn link(edit routes: Routes, edit sets: SetTable, id: SetId, prefixes: [Prefix]) -> Set<SetId> {
   proved require every other: SetId {
@@ -373,10 +556,13 @@ fn link(edit routes: Routes, edit sets: SetTable, id: SetId, prefixes: [Prefix])
   }
 
   claim routes.size == (old routes).size + missing_from(old routes, prefixes)
+  claim extends(routes, old routes)
+  claim if every prefix in prefixes { (old routes).get(prefix) == id } { result.is_empty() }
 
   var changed = Set<SetId>()
   for at, prefix in prefixes {
     invariant routes.size == (old routes).size + missing_from(old routes, prefixes[..at])
+    invariant extends(routes, old routes)
 
     replaced = routes.put(prefix, id)
     if replaced == id { continue }
@@ -393,9 +579,24 @@ fn link(edit routes: Routes, edit sets: SetTable, id: SetId, prefixes: [Prefix])
 
 // Call this once the prefixes have been linked.
 fn refresh(edit holds: Holds, routes: Routes, prefixes: [Prefix]) {
+  proved require holds.dues.size <= routes.size and every prefix in prefixes { routes.has(prefix) }
+  claim has_slots(routes, holds)
+  claim every prefix: Prefix {
+    due_in(routes, holds, prefix)
+      == if prefixes.has(prefix) { none } else { due_in(routes, old holds, prefix) }
+  }
+
   holds.grow_to(routes.size)
   if holds.stale == 0 { return }  // This usual case needs no lookups.
-  for prefix in prefixes { holds.refresh(routes.position(prefix) else never) }
+  for at, prefix in prefixes {
+    invariant has_slots(routes, holds)
+    invariant every other: Prefix {
+      due_in(routes, holds, other)
+        == if prefixes[..at].has(other) { none } else { due_in(routes, old holds, other) }
+    }
+
+    holds.refresh(routes.position(prefix) else never)
+  }
 }
 
 spec fn are_distinct(prefixes: [Prefix]) -> Bool {
@@ -412,6 +613,15 @@ fn unlink(
   prefixes: [Prefix],
 ) -> Set<SetId> {
   proved require every id: SetId { sets.count_of(id) >= users(routes, id) }
+  proved require has_slots(routes, holds)
+  claim has_slots(routes, holds) and (holds is none) == (old holds is none)
+  claim every prefix: Prefix {
+    if routes.has(prefix) {
+      due_in(routes, holds, prefix) == due_in(old routes, old holds, prefix)
+    }
+  }
+
+  claim if prefixes.is_empty() { result.is_empty() }
   claim leaves_the_rest(routes, sets, old routes, old sets)
   claim every other: SetId {
     result.has(other) or sets.count_of(other) == (old sets).count_of(other)
@@ -427,6 +637,13 @@ fn unlink(
 
   var changed = Set<SetId>()
   for prefix in prefixes {
+    invariant has_slots(routes, holds) and (holds is none) == (old holds is none)
+    invariant every other: Prefix {
+      if routes.has(other) {
+        due_in(routes, holds, other) == due_in(old routes, old holds, other)
+      }
+    }
+
     if edit holds is some(held) and routes.position(prefix) is some(at) { held.swap_remove(at) }
 
     // The route is gone before its reference is given up, so it never names a freed set.
@@ -440,6 +657,7 @@ fn unlink(
 
 fn record_changes(edit log: ChangeLog, sets: SetTable, changed: Set<SetId>) {
   claim log.continues(old log)
+  claim if changed.is_empty() { identical(log, old log) }
   claim every id: SetId {
     log.count_of(id) == if changed.has(id) { sets.count_of(id) } else { (old log).count_of(id) }
   }

@@ -40,6 +40,7 @@ pub fn Schedule.next_turn(self) -> MonotonicTime? {
 pub fn Schedule.add(edit self, collector: Collector, time: MonotonicTime) {
   claim @comes_by(collector, time) and @clock == old @clock
   claim if (old self).turn_of(collector) is some(turn) { @comes_by(collector, turn) }
+  claim if (old self).turn_of(collector) is none { @turn_of(collector) == max(time, @clock) }
   claim every who: Collector { who == collector or @turn_of(who) == (old self).turn_of(who) }
 
   wanted = max(time, @clock)
@@ -68,7 +69,7 @@ pub fn Schedule.pop_due(edit self, now: MonotonicTime) -> Collector? {
     if (old self).comes_by(who, now) { result is not none }
   }
 
-  claim if result is some(who) { (old self).turn_of(who) is not none }
+  claim if result is some(who) { (old self).comes_by(who, now) }
   claim every who: Collector {
     @turn_of(who) == if result == who { none } else { (old self).turn_of(who) }
   }

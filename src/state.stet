@@ -3,6 +3,7 @@ import idmap { Id }
 import tasks
 import ./attributes { Attributes }
 import ./changes { Page, Position, Version }
+import ./holds { is_due }
 import ./names { Name, Names }
 import ./prefix { Prefix }
 import ./protocol {
@@ -48,6 +49,39 @@ pub type State {
   // No number is given to two clients, and a client that's connected is never swept.
   claim every client in @clients { client <= @last_client }
   claim every client in @departed { client <= @last_client and not @clients.has(client) }
+  // A named collector is never swept whole, and is remembered only while it's connected or has
+  // routes.
+  claim every who: Collector { @table.is_named(who) == (@names.name_of(who) is not none) }
+  claim every client in @departed { not @table.is_named(client) }
+  claim every who: Collector {
+    if @table.is_named(who) {
+      who <= @last_client and (@clients.has(who) or @table.size_of(who) > 0)
+    }
+  }
+  // While it's away all of its routes are stale, and no stale route is due before its turn.
+  claim every who: Collector {
+    every prefix: Prefix {
+      if @table.is_named(who) and not @clients.has(who) and @table.route(who, prefix) is not none {
+        @table.due(who, prefix) is not none
+      }
+    }
+  }
+  claim every who: Collector {
+    every prefix: Prefix {
+      if @table.due(who, prefix) is some(time) { @schedule.comes_by(who, time) }
+    }
+  }
+  claim every method { @hold == old @hold }
+  // A client keeps its name for as long as it can act, and one that was replaced never acts again.
+  claim every method {
+    every who in @clients {
+      if (old @names).name_of(who) is some(name) { @names.name_of(who) == name }
+    }
+  }
+  claim every method {
+    @last_client >= old @last_client
+      and every who in @clients { (old @clients).has(who) or who > old @last_client }
+  }
   // No collector is ever past its quota.
   claim every who: Collector { @table.size_of(who) <= @max_routes }
   // Nothing that happens between two of an analyst's requests makes it miss a change.
@@ -76,13 +110,29 @@ fn State.is_connected(self, client: Collector) -> Bool { @clients.has(client) }
 // This has to be the client's first request. It takes over the routes of the last client to have
 // the name, and returns how many there are.
 fn State.take_name(edit self, client: Collector, name: Name, now: MonotonicTime) -> Size {
+  claim @names.name_of(client) == name and @clients.has(client) and result == @table.size_of(client)
+  claim @table.has_sets_of(old @table)
+
+  // Whoever had the name can no longer act, and that's a break. Nobody else is touched.
+  claim every who: Collector {
+    if (old @names).name_of(who) == name {
+      not @clients.has(who) and @table.size_of(who) == 0 and @has_held(client, old self, who, now)
+    } else if who != client {
+      @clients.has(who) == (old @clients).has(who)
+        and @names.name_of(who) == (old @names).name_of(who)
+        and @table.has_routes_of(who, old @table, who)
+    }
+  }
+
+  claim result == 0 or any who: Collector { (old @names).name_of(who) == name }
+
   if not @clients.has(client) or @table.has(client) { panic("this is the client's first request") }
 
   if @names.give(name, client) is some(earlier) {
     @clients.swap_remove(earlier)
     @table.hand_over(earlier, client)
     if @schedule.remove(earlier) is some(turn) { @schedule.add(client, turn) }
-    @start_hold(client, now)
+    start_hold(edit @table, edit @schedule, client, now + @hold)
     none_stale.wake_all()  // The earlier client may be waiting, and now has no routes.
   } else {
     @table.add_named(client)
@@ -91,14 +141,38 @@ fn State.take_name(edit self, client: Collector, name: Name, now: MonotonicTime)
   @table.size_of(client)
 }
 
+// The collector has every route that `who` had, and all are stale. Those that were fresh are due
+// when the hold is over, and the rest keep their times.
+spec fn State.has_held(
+  self,
+  collector: Collector,
+  earlier: State,
+  who: Collector,
+  now: MonotonicTime,
+) -> Bool {
+  every prefix: Prefix {
+    @table.route(collector, prefix) == earlier.table.route(who, prefix)
+      and (@table.route(collector, prefix) is none
+        or @table.due(collector, prefix) == (earlier.table.due(who, prefix) else (now + @hold)))
+  }
+}
+
 fn State.leave(edit self, client: Collector, now: MonotonicTime) {
   claim every who: Collector {
     @clients.has(who) == ((old @clients).has(who) and who != client)
   }
 
+  spec was_connected = (old @clients).has(client)
+  spec was_named = (old @names).name_of(client) is not none
   claim @departed.items()
-    == (old @departed).items() + if (old @clients).has(client) { [client] } else { [] }
-  claim identical(@table, old @table)
+    == (old @departed).items() + if was_connected and not was_named { [client] } else { [] }
+  claim if was_connected and was_named {
+    @has_held(client, old self, client, now)
+      and @table.has_sets_of(old @table)
+      and every who: Collector { who == client or @table.has_routes_of(who, old @table, who) }
+  } else {
+    identical(@table, old @table)
+  }
 
   // It may have been replaced, and a cleanup can run twice.
   if not @clients.swap_remove(client) { return }
@@ -106,24 +180,55 @@ fn State.leave(edit self, client: Collector, now: MonotonicTime) {
   if @names.name_of(client) is none {
     @departed.push_back(client)
     departure.wake_all()
+  } else if @table.size_of(client) > 0 {
+    start_hold(edit @table, edit @schedule, client, now + @hold)
   } else {
-    @start_hold(client, now)
-    @forget_if_gone(client)
+    forget(edit @table, edit @schedule, edit @names, client)
   }
 }
 
 // A named collector has had a break.
-fn State.start_hold(edit self, collector: Collector, now: MonotonicTime) {
-  @table.make_stale(collector, now + @hold)
-  @schedule.add(collector, now + @hold)
+fn start_hold(
+  edit table: RouteTable,
+  edit schedule: Schedule,
+  collector: Collector,
+  until: MonotonicTime,
+) {
+  proved require table.is_named(collector)
+  claim table.differs_in_dues(old table, collector)
+  claim every prefix: Prefix {
+    table.due(collector, prefix)
+      == if table.route(collector, prefix) is none {
+        none
+      } else {
+        some((old table).due(collector, prefix) else until)
+      }
+  }
+
+  claim schedule.comes_by(collector, until)
+  claim every who: Collector {
+    every time: MonotonicTime {
+      if (old schedule).comes_by(who, time) { schedule.comes_by(who, time) }
+    }
+  }
+
+  table.make_stale(collector, until)
+  schedule.add(collector, until)
   new_turn.wake_all()
 }
 
-fn State.forget_if_gone(edit self, collector: Collector) {
-  if @clients.has(collector) or @table.size_of(collector) > 0 { return }
-  @table.forget(collector)
-  @names.forget(collector)
-  @schedule.remove(collector)
+// A named collector has no connection and no routes.
+fn forget(
+  edit table: RouteTable,
+  edit schedule: Schedule,
+  edit names: Names,
+  collector: Collector,
+) {
+  proved require table.size_of(collector) == 0
+
+  table.forget(collector)
+  schedule.remove(collector)
+  names.forget(collector)
 }
 
 fn State.has_departed(self) -> Bool { not @departed.is_empty() }
@@ -147,6 +252,13 @@ fn State.sweep(edit self, batch_size: BatchSize) {
     every prefix: Prefix { @table.route(who, prefix) == (old @table).route(who, prefix) }
   }
 
+  // So does a named one that's away, and none of them becomes stale or due.
+  claim every who: Collector {
+    if @clients.has(who) or (old @table).is_named(who) {
+      @table.has_routes_of(who, old @table, who)
+    }
+  }
+
   client = @departed.pop_front() else return
   if not @table.withdraw_some(client, batch_size) { @departed.push_back(client) }
 }
@@ -159,17 +271,54 @@ pub fn sweep_departed(batch_size: BatchSize) {
   }
 }
 
-fn State.next_turn(self) -> MonotonicTime? { @schedule.next_turn() }
+fn State.next_turn(self) -> MonotonicTime? {
+  // The sweeper never sleeps past a route's time.
+  claim every who: Collector {
+    every prefix: Prefix {
+      if @table.due(who, prefix) is some(time) {
+        result is some(turn) and turn <= max(time, @schedule.clock)
+      }
+    }
+  }
+
+  @schedule.next_turn()
+}
+
+spec fn State.has_due(self, now: MonotonicTime) -> Bool {
+  any who: Collector {
+    any prefix: Prefix { is_due(@table.due(who, prefix), now) }
+  }
+}
 
 // Withdraws a batch of the due routes of the collector whose turn it is.
 fn State.expire(edit self, now: MonotonicTime, batch_size: BatchSize) {
+  claim @table.lost_only_due(old @table, now)
+
+  // A batch that finds nothing due changes no set.
+  claim (old self).has_due(now) or @table.has_sets_of(old @table)
+
+  // Otherwise some collector has its turn, and loses a whole batch or leaves the line. The rest
+  // keep their places, so each batch leaves less to do.
+  claim if (old self).has_due(now) and (old @schedule).clock <= now {
+    any who: Collector {
+      (old @schedule).comes_by(who, now)
+        and (@table.size_of(who) == (old @table).size_of(who) - batch_size
+          or not @schedule.comes_by(who, now))
+        and every other: Collector {
+          other == who or @schedule.turn_of(other) == (old @schedule).turn_of(other)
+        }
+    }
+  }
+
   collector = @schedule.pop_due(now) else return
   if @table.withdraw_due(collector, now, batch_size) is some(next) {
     @schedule.add(collector, next)
   }
 
-  if not @has_stale(collector) { none_stale.wake_all() }
-  @forget_if_gone(collector)
+  if @table.stale_of(collector) == 0 { none_stale.wake_all() }
+  if @table.size_of(collector) == 0 and not @clients.has(collector) {
+    forget(edit @table, edit @schedule, edit @names, collector)
+  }
 }
 
 // Makes the collector's stale routes due, and returns how many there are.
@@ -211,14 +360,21 @@ fn State.answer(
   request: Request,
   has_memory: Bool,
 ) -> Reply? {
-  // A question changes nothing, and nor does an announcement that's refused.
-  claim if result is not none { identical(self, old self) }
+  // A client that has been replaced is only told so.
+  spec is_connected = (old @clients).has(client)
+  claim if not is_connected {
+    result == Reply.goodbye(:replaced) and identical(self, old self)
+  }
 
-  claim identical(self, State { ..old self, table: @table })
+  // A question changes nothing, and nor does an announcement that's refused.
+  claim if result is not none and request is not :end_table { identical(self, old self) }
+
+  claim identical(self, State { ..old self, table: @table, schedule: @schedule })
+  claim request is :end_table or identical(@schedule, old @schedule)
 
   // An update is applied unless there's a reason to refuse it.
-  claim if request is :withdraw(_) { result is none }
-  claim if request is :announce(attributes, prefixes) {
+  claim if is_connected and request is :withdraw(_) { result is none }
+  claim if is_connected and request is :announce(attributes, prefixes) {
     match (old self).reason_to_refuse(client, attributes, prefixes, has_memory) {
       some(reason) => result == Reply.refused(reason, u64(number))
       none => result is none
@@ -226,7 +382,8 @@ fn State.answer(
   }
 
   // However short memory is, a collector can use the room that it holds for a set that's stored.
-  claim if request is :announce(attributes, prefixes)
+  claim if is_connected
+      and request is :announce(attributes, prefixes)
       and (old @table).sharing(attributes) > 0
       and (old @table).size_of(client) + (old @table).would_add(client, prefixes)
         <= min((old @table).capacity_of(client), @max_routes) {
@@ -247,21 +404,60 @@ fn State.answer(
     }
   }
 
+  // Those that it names are no longer stale, and the others keep their times.
+  claim if result is none {
+    every who: Collector {
+      every prefix: Prefix {
+        @table.due(who, prefix) == match request {
+          :announce(_, prefixes) | :withdraw(prefixes) if who == client and prefixes.has(prefix) =>
+            none
+          else => (old @table).due(who, prefix)
+        }
+      }
+    }
+  }
+
+  // Announcing routes as they are is never refused, and no analyst can tell that it happened.
+  claim if is_connected
+      and request is :announce(attributes, prefixes)
+      and prefixes.size > 0
+      and every prefix in prefixes { (old @table).route(client, prefix) == attributes } {
+    result is none and @table.has_sets_of(old @table)
+  }
+
+  // An end of table makes the client's stale routes due, and leaves its fresh ones fresh.
+  claim if is_connected and request is :end_table {
+    result == Reply.table_ended(u64((old @table).stale_of(client)))
+      and @table.differs_in_dues(old @table, client)
+      and every prefix: Prefix {
+        @table.due(client, prefix)
+          == if (old @table).due(client, prefix) is none {
+            none
+          } else {
+            some(MonotonicTime.distant_past())
+          }
+      }
+  }
+
   // An analyst is told the true count, however it names the set.
-  claim if request is :find_set(attributes) {
+  claim if is_connected and request is :find_set(attributes) {
     result is some(reply) and @tells_of(reply, attributes)
   }
 
-  claim if request is :get_route(prefix) {
+  claim if is_connected and request is :get_route(prefix) {
     result is some(reply) and @tells_of(reply, @table.route(client, prefix))
   }
 
-  claim if request is :get_set(id) {
+  claim if is_connected and request is :get_set(id) {
     result is some(reply) and @tells_of(reply, @set_numbered(id))
   }
 
-  claim if request is :get_changes(bookmark) {
+  claim if is_connected and request is :get_changes(bookmark) {
     result is some(reply) and @tells_changes(reply, bookmark)
+  }
+
+  claim if is_connected and (old self).reply_to(client, request) is some(reply) {
+    identical(result, some(reply))
   }
 
   if not @clients.has(client) { return :goodbye(:replaced) }
@@ -279,14 +475,24 @@ fn State.answer(
       @table.withdraw(client, prefixes)
       none
     }
+    :end_table => :table_ended(u64(@end_table(client)))
+    else => @reply_to(client, request)
+  }
+}
+
+// Answers a request that changes nothing, and returns none for any other.
+fn State.reply_to(self, client: Collector, request: Request) -> Reply? {
+  claim (result is none) == (request is :announce(_, _) | :withdraw(_) | :end_table)
+
+  match request {
     :status => :status(@status(client))
     :get_set(id) => @describe(@id_from(id))
     :find_set(attributes) => @describe(@table.sets.find(attributes))
     :get_route(prefix) => @describe(@table.set_of(client, prefix))
     :get_changes(bookmark) => @changes_since(bookmark)
-    :name(_) => :goodbye(:malformed)  // One that comes first goes to take_name.
-    :end_table => :table_ended(u64(@end_table(client)))
     :list_collectors(after) => :collectors(@listing(after))
+    :name(_) => :goodbye(:malformed)  // One that comes first goes to take_name.
+    :announce(_, _) | :withdraw(_) | :end_table => none
   }
 }
 
@@ -462,11 +668,23 @@ pub fn keeps_secret(
   proved require a.table.looks_like(b.table)
     and a.run == b.run
     and a.max_routes == b.max_routes
-    and a.clients.size == b.clients.size
+    and identical(a.clients, b.clients)
+    and identical(a.names, b.names)
   claim result
 
   proof if request is :find_set(attributes) {
     sets.finds_the_same(a.table.sets, b.table.sets, attributes)
+  }
+
+  prove a.status(client) == b.status(client)
+  prove if request is :list_collectors(after) { identical(a.listing(after), b.listing(after)) }
+
+  prove identical(a.reply_to(client, request), b.reply_to(client, request))
+  proof if request is :announce(attributes, prefixes) {
+    routes.adds_the_same(a.table, b.table, client, prefixes)
+    sets.finds_the_same(a.table.sets, b.table.sets, attributes)
+    a.table.found_if_used(attributes)
+    b.table.found_if_used(attributes)
   }
 
   a.answer(client, number, request, has_memory) == b.answer(client, number, request, has_memory)
