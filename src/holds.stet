@@ -119,13 +119,6 @@ fn search(
   }
 
   for at in reverse start..end {
-    invariant (old found).size <= found.size <= limit and are_due(dues, found, now)
-    invariant every other in found { at <= other < end or (old found).has(other) }
-    invariant every other in old found { found.has(other) }
-    invariant every other in at..end {
-      if is_due(dues[other], now) { found.has(other) }
-    }
-
     if found.size == limit { return }
     if is_due(dues[at], now) { found.push(at) }
   }

@@ -562,7 +562,6 @@ fn link(edit routes: Routes, edit sets: SetTable, id: SetId, prefixes: [Prefix])
   var changed = Set<SetId>()
   for at, prefix in prefixes {
     invariant routes.size == (old routes).size + missing_from(old routes, prefixes[..at])
-    invariant extends(routes, old routes)
 
     replaced = routes.put(prefix, id)
     if replaced == id { continue }
@@ -588,15 +587,7 @@ fn refresh(edit holds: Holds, routes: Routes, prefixes: [Prefix]) {
 
   holds.grow_to(routes.size)
   if holds.stale == 0 { return }  // This usual case needs no lookups.
-  for at, prefix in prefixes {
-    invariant has_slots(routes, holds)
-    invariant every other: Prefix {
-      due_in(routes, holds, other)
-        == if prefixes[..at].has(other) { none } else { due_in(routes, old holds, other) }
-    }
-
-    holds.refresh(routes.position(prefix) else never)
-  }
+  for prefix in prefixes { holds.refresh(routes.position(prefix) else never) }
 }
 
 spec fn are_distinct(prefixes: [Prefix]) -> Bool {

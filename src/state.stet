@@ -672,17 +672,14 @@ pub fn keeps_secret(
     and identical(a.names, b.names)
   claim result
 
+  // This is the only question whose answer is looked up by a hash.
   proof if request is :find_set(attributes) {
     sets.finds_the_same(a.table.sets, b.table.sets, attributes)
   }
 
-  prove a.status(client) == b.status(client)
-  prove if request is :list_collectors(after) { identical(a.listing(after), b.listing(after)) }
-
   prove identical(a.reply_to(client, request), b.reply_to(client, request))
   proof if request is :announce(attributes, prefixes) {
     routes.adds_the_same(a.table, b.table, client, prefixes)
-    sets.finds_the_same(a.table.sets, b.table.sets, attributes)
     a.table.found_if_used(attributes)
     b.table.found_if_used(attributes)
   }
