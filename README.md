@@ -2,19 +2,27 @@
 
 Route collectors stream updates to this server over TCP. It stores each distinct set of path
 attributes once, and every route refers to the set that it uses. Analysts ask how many routes share
-a set, and which sets changed. Everything is in memory, and there's no sign-in, so listen only where
-your collectors and analysts can reach it.
+a set, and which sets changed. A collector that takes a name keeps its routes across a break.
+Everything is in memory, names included, so a restart begins empty.
+
+**There's no sign-in. Anyone who can connect can take any name,** which cuts off the collector that
+had it and gives them its routes to change or withdraw. So listen only where nobody but your
+collectors and analysts can reach the server.
 
 ## Running it
 
     stet build
     tmp/main --listen 127.0.0.1:9000
 
-`--max-routes N` limits each collector's routes (10,000,000 by default), and `STET_MEMORY=2G` limits
-the server's memory, which should be at least 32M. Memory is short once the data takes 55% of that,
-since its tables need room to grow. One client can connect for each 2M, and any more are told that
-the server is busy. A route takes about 50 bytes. One core applied about 800,000 single-route
-updates a second from eight collectors, and over 4 million routes a second in large frames.
+`--max-routes N` limits each collector's routes (10,000,000 by default). `--hold SECONDS` is how
+long a named collector's stale routes are kept (0 to 86,400, and 300 by default).
+
+`STET_MEMORY=2G` limits the server's memory, which should be at least 32M. Memory is short once the
+data takes 55% of that, since its tables need room to grow. One client can connect for each 2M, and
+any more are told that the server is busy. A route takes about 50 bytes, or 60 if its collector is
+named, and a name takes about 500. One core applied about 800,000 single-route updates a second from
+eight collectors, and over 4 million routes a second in large frames. A named collector's break
+holds the server up for about 2 ms for each million of its routes.
 
 This client announces two routes whose communities are written differently, and asks about their set:
 
@@ -43,9 +51,9 @@ Numbers are big-endian. A client first sends the bytes `a5 53 49 01`. After that
 frames: a u32 length, and then that many bytes, which are a u8 kind and a body. A request's length is
 at most 65,536. Requests are applied in order, each as a whole, and needn't wait for replies.
 
-Each connection is its own collector, with at most one route for each prefix. Its routes are
-withdrawn when it ends. It's closed after 60 s of silence, so a quiet collector should ask for the
-status now and then. It's also closed if it leaves its replies unread for 60 s.
+Each connection is a collector, with at most one route for each prefix. Unless it has taken a name,
+its routes are withdrawn when it ends. It's closed after 60 s of silence, so a quiet collector should
+ask for the status now and then. It's also closed if it leaves its replies unread for 60 s.
 
 | Request | Body | Reply |
 |-|-|-|
@@ -56,6 +64,9 @@ status now and then. It's also closed if it leaves its replies unread for 60 s.
 | `05` find a set | attributes | `84` or `85` |
 | `06` get the set of one of your routes | prefix | `84` or `85` |
 | `07` get changes | nothing, or a bookmark | `87` or `88` |
+| `08` name | 1 to 64 bytes, compared exactly | `89` |
+| `09` end of table | | `8a` |
+| `0a` list collectors | nothing, or a name to start after | `8b` |
 
 | Reply | Body |
 |-|-|
@@ -65,7 +76,10 @@ status now and then. It's also closed if it leaves its replies unread for 60 s.
 | `85` not found | |
 | `87` changes | 24-byte bookmark, u8 that's 1 if there are more, and up to 4,000 pairs of u64 id and u64 count |
 | `88` start over | |
-| `ff` goodbye, and the connection closes | u8 reason (1 malformed, 2 too long, 3 busy) |
+| `89` named | u64 routes taken over |
+| `8a` table ended | u64 routes that were stale |
+| `8b` collectors | u8 that's 1 if there are more, and up to 500 named collectors in byte order of name. Each is a u8 length, the name, a u8 that's 1 if it's connected, u64 routes, and u64 stale routes among those |
+| `ff` goodbye, and the connection closes | u8 reason (1 malformed, 2 too long, 3 busy, 4 replaced) |
 
 A **prefix** is a u8 family (4 or 6), a u8 length in bits, and just enough bytes to hold those bits.
 
@@ -87,6 +101,24 @@ its count now. A count of 0 means that it was freed. If you're told to start ove
 know and ask with no bookmark. That happens after a restart, or if you fall more than 100,000 freed
 sets behind.
 
+**To keep your routes across a break,** send `08` as each connection's first request, then your
+table, and then `09`. Analysts see only the routes that really changed.
+
+- `08` is malformed unless it comes first, and is never refused otherwise. The connection becomes
+  that collector, with whatever routes it still has.
+- When a named connection ends, for any reason, its routes become **stale**. A stale route is still
+  live: it counts in its set, the status and the quota, `06` finds it and `02` withdraws it.
+  Announcing it again, with any attributes, makes it fresh, unless that's refused. Announcing it
+  unchanged is never refused.
+- A route is **due** once it has been stale for the hold, whether or not its collector is back.
+  Another break doesn't restart its clock. Due routes start to go within a second, in batches, and
+  one that's announced again before its batch stays.
+- `09` makes all of your stale routes due at once, even if the connection then ends. Its reply comes
+  when they've gone, and your later requests wait for that. An unnamed connection gets 0.
+- If the name is in use, the new connection wins, and that's a break like any other. None of the old
+  one's requests is applied or answered from then on. It gets goodbye 4, no later than its next one.
+- A name with no connection and no routes is forgotten.
+
 ## What's proved
 
 These hold whatever requests arrive, and whichever hashes collide.
@@ -99,7 +131,7 @@ These hold whatever requests arrive, and whichever hashes collide.
 - A set is stored exactly as long as its count is above zero. That includes the time between the
   batches in which a departed collector's routes are withdrawn.
 
-**Requests** (src/state.stet)
+**Requests** (src/state.stet), from a client that hasn't been replaced
 - An announcement gives the routes that it names the attributes that it carries, and a withdrawal
   removes the routes that it names. Neither alters any other route.
 - However an analyst names a set, it's told how many live routes have those attributes, and an id
@@ -109,9 +141,27 @@ These hold whatever requests arrive, and whichever hashes collide.
   has room for. A withdrawal is never refused. A refusal changes nothing, and nor does a question.
 - A withdrawal leaves its collector the same room, unless that's now less than an eighth full. That
   filling the room again takes no memory is only tested.
-- A client that leaves joins a line. Each batch withdraws a full batch of the first one's routes, or
-  all that it has left, and it stays in line until it has none. A connected client loses no route
-  that way. That the server notices a connection's end, and keeps running batches, is only tested.
+- An unnamed client that leaves joins a line. Each batch withdraws a full batch of the first one's
+  routes, or all that it has left, and it stays in line until it has none. No connected or named
+  client loses a route that way. That the server notices a connection's end, and keeps running
+  batches, is only tested.
+
+**Named collectors** (src/names.stet, src/holds.stet, src/schedule.stet, src/routes.stet,
+src/state.stet)
+- A break keeps every route, and so does taking a name over. The fresh ones become due one hold
+  later, and the stale ones keep their times.
+- A break, taking a name and announcing routes as they already are change no set's id or count, and
+  list no set as changed. Such an announcement is never refused.
+- An announcement that's applied makes just its own routes fresh. An end of table makes just its
+  collector's stale routes due.
+- A batch withdraws no route that's fresh or not yet due.
+- Every stale route's collector has a turn that comes by the time that the route is due. While any
+  route is due, each batch withdraws a full batch from a collector whose turn has come, or finishes
+  with that collector. That the server runs those batches on time, and that collectors take turns,
+  is only tested.
+- A name belongs to one client at a time. Once it's taken over, the old client has no routes, its
+  requests change nothing and get goodbye 4, and its leaving touches no route.
+- A name is kept while its collector is connected or has routes, and no longer.
 
 **The changes** (src/changes.stet, src/routes.stet, src/state.stet)
 - An analyst who starts with no bookmark, and applies each page in order, knows every set's count
@@ -131,9 +181,9 @@ These hold whatever requests arrive, and whichever hashes collide.
   sent with the same family, length and bits.
 - Well-formed attributes are accepted, and every field is read as it was sent, apart from the order
   and repeats of the communities.
-- A decoded request has the kind, attributes, prefixes, id or bookmark that its frame had, and a
-  reply's frame has the reply's own numbers and attributes. That every valid frame is accepted, and
-  that malformed attributes are refused, is only tested.
+- A decoded request has the kind, attributes, prefixes, id, bookmark or name that its frame had, and
+  a reply's frame has the reply's own numbers, attributes and names. That every valid frame is
+  accepted, and that malformed attributes are refused, is only tested.
 
 The server's own code is also proved not to index out of range or overflow. The exceptions are
 checked at run time, and end the connection or the process: counters that would have to pass 2^56,
@@ -143,21 +193,25 @@ and a few assumptions (search for `panic`). The proofs take Stet's libraries at 
 
 Besides what's marked above:
 - cutting a connection's bytes into frames, and passing each request on with the right client and
-  request number (src/talk.stet)
-- the numbers in a status
+  request number and time (src/talk.stet)
+- that only a first request can take a name, that the reply to an end of table waits for its routes
+  to go, and that a replaced connection is closed
+- the numbers in a status, and what a listing of collectors holds
 - that a page lists a set only if it changed, only once, and with its count now, and that a freed
   set's id isn't used again
 - that a bookmark or an id from before a restart is refused or finds nothing, which rests on two
   random 64-bit numbers being different
-- the 60 s limits, the largest frame, and the default quota
+- the 60 s limits, the largest frame, the default quota, and reading `--hold`
 - noticing in time that memory is short, and giving memory back
 - the "busy" goodbye, and that the clients who were let in fit beside the data
 - that sets which were crafted to collide under one secret scatter under another, which rests on
   SipHash-2-4
 
 src/main.tests compares the running server with a plain model. src/state.tests recounts the routes
-at every step of a simulation with several collectors, and compares the replies under different
-secrets. test/run.stet sends the built server five million updates, the largest frames and a full
-quota, and has an analyst fall 100,000 freed sets behind, and then one more.
-test/memory.stet fills its memory in three ways, under limits from 32M to 72M, and checks that
-no connection is cut off and that the room can be used again.
+at every step of simulations in which several collectors act at once or race for a name, compares
+the holds with a plain model, and compares the replies under different secrets. src/talk.tests acts
+between the batches of an end of table. test/run.stet sends the built server five million updates,
+the largest frames and a full quota, and has an analyst fall 100,000 freed sets behind, and then one
+more. test/named.stet brings back tables of one and ten million routes. test/memory.stet fills its
+memory in several ways, under limits from 32M to 72M, and checks that no connection is cut off, that
+a named collector can come back, and that the room can be used again.
