@@ -72,12 +72,16 @@ pub type State {
     }
   }
   claim every method { @hold == old @hold }
-  // A client keeps its name for as long as it can act, and one that was replaced never acts again.
+  // A collector keeps its name for as long as it can act or has routes.
   claim every method {
-    every who in @clients {
-      if (old @names).name_of(who) is some(name) { @names.name_of(who) == name }
+    every who: Collector {
+      if (old @names).name_of(who) is some(name)
+          and (@clients.has(who) or @table.size_of(who) > 0) {
+        @names.name_of(who) == name
+      }
     }
   }
+  // A client that was replaced never acts again.
   claim every method {
     @last_client >= old @last_client
       and every who in @clients { (old @clients).has(who) or who > old @last_client }
