@@ -46,7 +46,8 @@ None.
 - A name with no connection and no routes is forgotten.
 - A set that's freed and later announced again gets a new id. An id from before a restart finds
   nothing.
-- Announcing a route as it already is, or withdrawing one that isn't there, changes nothing.
+- Announcing a route as it already is only makes it fresh. Withdrawing one that isn't there changes
+  nothing.
 - A set whose count moved and came back is still listed as changed, and a set that came and went
   between two requests for changes is listed as freed.
 - An absent MED or local preference differs from one of 0. The AS path's order and repeats matter.
