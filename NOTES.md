@@ -18,6 +18,10 @@ None.
 9. The server withdraws a named collector's route by itself only when it's due, never a fresh one,
    and every route that stays due goes.
 10. At most one connection acts for a name at a time.
+11. The same set has the same label on every server, in every run, however its communities were
+    written.
+12. A lookup by label tells of the sets that are stored now: it overlooks none, and never gives one
+    that was freed.
 
 ## Other rules
 - There's no sign-in. Anyone who can reach the port may connect, and may take any name.
@@ -46,6 +50,13 @@ None.
 - A name with no connection and no routes is forgotten.
 - A set that's freed and later announced again gets a new id. An id from before a restart finds
   nothing.
+- Anyone can craft sets that share a label, so a label never decides whether two sets match, and
+  such sets mustn't slow the server down (rule 7).
+- Of the sets with a label, the one that has been stored longest is the one that got its id first.
+  Its routes' coming, going or becoming stale doesn't change that, but a set that's freed and
+  announced again is the newest.
+- A lookup by label is never refused, but a connection that was replaced gets its goodbye instead,
+  as it does for any request.
 - Announcing a route as it already is only makes it fresh. Withdrawing one that isn't there changes
   nothing.
 - A set whose count moved and came back is still listed as changed, and a set that came and went
