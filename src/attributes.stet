@@ -1,4 +1,5 @@
 // A set of path attributes, and its bytes. Two sets match when they're `==`.
+import crc
 import cursor { Cursor }
 import ./communities { Communities }
 
@@ -9,6 +10,9 @@ pub type Origin = igp | egp | incomplete
 pub type NextHop = v4([u8; 4]) | v6([u8; 16])
 pub type AsPath = List<u32> where it.size <= 65_535
 pub type Opaque = List<u8> where it.size <= 65_535
+
+// Unlike an id, a label is the same on every server. Different sets can have the same one.
+pub type Label = u32
 
 pub data Attributes {
   origin: Origin,
@@ -143,6 +147,8 @@ pub fn Attributes.encode(self) -> List<u8> {
   out.extend(@other)
   out
 }
+
+pub fn Attributes.label(self) -> Label { crc.crc32(0, @encode()) }
 
 fn put_optional(edit out: List<u8>, value: u32?) {
   claim out == old out + optional_bytes(value)

@@ -44,3 +44,10 @@ test "a set can be read back from its bytes, and not from fewer" (attributes: At
   expect decode(bytes) == attributes
   expect decode(bytes[..Sim.below(bytes.size)]) is none
 }
+
+// The numbers came from another implementation of CRC-32.
+test "a set's label is the CRC-32 of its bytes, however its communities were written" {
+  communities = each("0002 00000003 00000007", "0003 00000007 00000003 00000007")
+  (med, label) = each<(Str, Label)>(("00", 0x4faf_cf4a), ("01 00000000", 0x101e_55a0))
+  expect decode(hex("00 04c0000201 {med} 00 0001 0000fde8 {communities} 0000"))?.label() == label
+}
