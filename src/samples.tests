@@ -1,4 +1,5 @@
 // Values that several files' tests use.
+import crc
 import cursor
 import ./attributes { Attributes }
 import ./communities { Communities }
@@ -16,6 +17,14 @@ pub fn tagged(communities: [u32]) -> Attributes {
     communities: Communities.of(copy communities),
     other: [],
   }
+}
+
+// Sets from here have the same label if they have the same tag. Any bytes that are followed by
+// their own CRC-32, low byte first, have the same CRC-32 as any others that are.
+pub fn twin(tag: u8, number: u32) -> Attributes {
+  bytes = Attributes { ..tagged([number]), other: [0, 0, 0, 0, tag] }.encode()
+  checksum = crc.crc32(0, bytes[..bytes.size - 5])
+  Attributes { ..tagged([number]), other: concat([checksum.le_bytes(), [tag]]) }
 }
 
 // Returns the prefix `number`.0.0.0/8.

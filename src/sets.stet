@@ -1,13 +1,14 @@
 // The interning table, which stores each distinct attribute set once and counts its references.
 import idmap { Id, IdMap }
 import siphash
-import ./attributes { Attributes }
+import ./attributes { Attributes, Label }
+import ./labels { LabelIndex, Labeled, Serial }
 import ./sparse
 
 // An IdMap never shrinks, so each set is in a Box, whose memory is freed along with the set.
 pub type SetId = Id<Box<StoredSet>>
 
-pub type StoredSet { attributes: Attributes, hash: u64, count: Size }
+pub type StoredSet { attributes: Attributes, hash: u64, label: Label, serial: Serial, count: Size }
 
 // Tests clear bits of `mask`, to make hashes collide.
 pub data Hasher { secret: [u8; 16], mask: u64 = 0xffff_ffff_ffff_ffff }
@@ -24,6 +25,7 @@ pub type SetTable {
   stored: IdMap<Box<StoredSet>> = IdMap.new(),
   buckets: Map<u64, List<SetId>> = Map(),  // the sets that have each hash
   peak_buckets: Size = 0,
+  labels: LabelIndex = LabelIndex(),
 }
   // A set is only stored while something refers to it.
   claim every id: SetId {
@@ -97,6 +99,8 @@ pub fn SetTable.find(self, attributes: Attributes) -> SetId? {
   none
 }
 
+pub fn SetTable.find_label(self, label: Label) -> Labeled? { @labels.find(label) }
+
 // Adds a reference to the set with these attributes, which is stored if it's new.
 pub fn SetTable.acquire(edit self, attributes: Attributes) -> SetId {
   claim @attributes_of(result) == attributes
@@ -111,7 +115,11 @@ pub fn SetTable.acquire(edit self, attributes: Attributes) -> SetId {
   }
 
   hash = @hasher.hash(attributes)
-  id = @stored.add(Box.of(StoredSet { attributes, hash, count: 1 }))
+  label = attributes.label()
+  id = @stored.add_by(new_id => {
+    Box.of(StoredSet { attributes, hash, label, serial: @labels.add(new_id, label), count: 1 })
+  })
+
   @buckets.get_or_insert(hash, []).push(id)
   id
 }
@@ -143,6 +151,7 @@ pub fn SetTable.release(edit self, id: SetId) {
   set.count -= 1
   if set.count > 0 { return }
 
+  @labels.remove(id, set.label, set.serial)
   hash = set.hash
   edit bucket = @buckets[hash]
   bucket.retain(other => other != id)

@@ -1,4 +1,4 @@
-import ./samples { colliding_hasher, real_hasher, tagged }
+import ./samples { colliding_hasher, real_hasher, tagged, twin }
 
 test "the order of communities and their duplicates don't matter" {
   var table = SetTable(real_hasher)
@@ -71,4 +71,45 @@ test "sets that were crafted to collide under one secret scatter under another" 
 
   expect largest_bucket(guessed, crafted) == 50
   expect largest_bucket(Hasher { ..real_hasher, mask: 0xff }, crafted) <= 3
+}
+
+test "a label finds the set that has been stored longest, even if a newer one reuses a slot" {
+  var table = SetTable(real_hasher)
+  label = twin(0, 0).label()
+  ids = List.filled_by(3, number => table.acquire(twin(0, u32(number))))
+  expect table.find_label(label) == Labeled { sets: 3, oldest: ids[0] }
+
+  table.release(ids[0])
+  again = table.acquire(twin(0, 0))
+  expect table.find_label(label) == Labeled { sets: 3, oldest: ids[1] }
+  table.release(ids[2])
+  expect table.find_label(label) == Labeled { sets: 2, oldest: ids[1] }
+  table.release(ids[1])
+  expect table.find_label(label) == Labeled { sets: 1, oldest: again }
+  table.release(again)
+  expect table.find_label(label) is none
+}
+
+// With so few values, steps often meet at the same set or label.
+type Tag = u8 where it < 2
+type Few = u8 where it < 4
+type Step = acquire | release
+
+test "labels agree with a plain list of the stored sets" (steps: List<(Step, Tag, Few)>) {
+  var table = SetTable(real_hasher), oldest_first = List<(u8, SetId)>()
+  for (step, tag, number) in steps {
+    found = table.find(twin(tag, number))
+    if step is :acquire {
+      oldest_first.push_unique((tag, table.acquire(twin(tag, number))))
+    } else if found is some(id) {
+      table.release(id)
+      if table.count_of(id) == 0 { oldest_first.retain(set => set.1 != id) }
+    }
+
+    for asked in u8(0)..2 {
+      sets = oldest_first.filter(set => set.0 == asked)
+      expect table.find_label(twin(asked, 0).label())
+        == sets.first().map(first => Labeled { sets: sets.size, oldest: first.1 })
+    }
+  }
 }
