@@ -1,6 +1,6 @@
 // The requests and replies, and their bytes. README.md describes them for a client's author.
 import cursor { Cursor }
-import ./attributes { Attributes, Malformed, Sent }
+import ./attributes { Attributes, Label, Malformed, Sent }
 import ./names { Name }
 import ./prefix { Prefix }
 
@@ -30,6 +30,7 @@ pub type Request =
   | name(Name)
   | end_table
   | list_collectors(after: Name?)
+  | find_label(Label)
 
 pub table Problem | code: u8 {
   malformed       | 1
@@ -62,6 +63,7 @@ pub type Reply =
   | named(routes: u64)
   | table_ended(stale: u64)
   | collectors(Listing)
+  | labeled(sets: u64, id: u64, count: u64, attributes: Attributes)
   | refused(Refusal, request_number: u64)
   | goodbye(Problem)
 
@@ -93,6 +95,7 @@ fn read_request(edit input: Cursor) -> Request {
     0x09 => :end_table
     0x0a if input.is_at_end() => :list_collectors(none)
     0x0a => :list_collectors(read_name(edit input))
+    0x0b => :find_label(input.be32())
     else => fail Malformed {}
   }
 }
@@ -174,6 +177,13 @@ pub fn Reply.encode(self) -> List<u8> {
         body.put_be64(listed.stale)
       }
     }
+    :labeled(sets, id, count, stored) => {
+      body.push(0x8c)
+      body.put_be64(sets)
+      body.put_be64(id)
+      body.put_be64(count)
+      body.extend(stored.encode())
+    }
     :refused(refusal, number) => {
       body.extend([0x81, refusal.code])
       body.put_be64(number)
@@ -216,6 +226,7 @@ spec fn is_read_from(request: Request, frame: [u8]) -> Bool {
     :end_table => kind == 0x09 and body.size == 0
     :list_collectors(none) => kind == 0x0a and body.size == 0
     :list_collectors(some(name)) => kind == 0x0a and name == body
+    :find_label(label) => kind == 0x0b and body.size == 4 and label == big_endian(body)
   }
 }
 
@@ -253,6 +264,8 @@ spec fn Reply.body(self) -> List<u8> {
     :table_ended(stale) => [0x8a] + long(stale)
     :collectors(listing) =>
       [0x8b, if listing.has_more { 1 } else { 0 }] + listing.collectors.flat_map(listed_bytes)
+    :labeled(sets, id, count, stored) =>
+      [0x8c] + long(sets) + long(id) + long(count) + stored.as_sent().bytes()
     :goodbye(problem) => [0xff, problem.code]
   }
 }

@@ -1,7 +1,7 @@
 // The state that all connections share. Each operation runs whole, with no other task in between.
 import idmap { Id }
 import tasks
-import ./attributes { Attributes }
+import ./attributes { Attributes, Label }
 import ./changes { Page, Position, Version }
 import ./holds { is_due }
 import ./names { Name, Names }
@@ -493,6 +493,7 @@ fn State.reply_to(self, client: Collector, request: Request) -> Reply? {
     :get_set(id) => @describe(@id_from(id))
     :find_set(attributes) => @describe(@table.sets.find(attributes))
     :get_route(prefix) => @describe(@table.set_of(client, prefix))
+    :find_label(label) => @describe_label(label)
     :get_changes(bookmark) => @changes_since(bookmark)
     :list_collectors(after) => :collectors(@listing(after))
     :name(_) => :goodbye(:malformed)  // One that comes first goes to take_name.
@@ -587,6 +588,12 @@ fn State.describe(self, found: SetId?) -> Reply {
   proof @table.count_is_true(id)
   attributes = @table.sets.attributes_of(id) else return :not_found
   :set(@number_of(id), u64(@table.sets.count_of(id)), attributes)
+}
+
+fn State.describe_label(self, label: Label) -> Reply {
+  labeled = @table.sets.find_label(label) else return :not_found
+  :set(id, count, attributes) = @describe(labeled.oldest) else never
+  :labeled(u64(labeled.sets), id, count, attributes)
 }
 
 // The reply is the log's next page after the bookmark, and changes.stet says why that misses

@@ -22,7 +22,7 @@ pub fn tagged(communities: [u32]) -> List<u8> {
 }
 
 // Each number stands for the prefix `number`.0.0.0/8.
-fn prefixes(networks: [u8]) -> List<u8> { networks.flat_map(number => [4, 8, number]) }
+pub fn prefixes(networks: [u8]) -> List<u8> { networks.flat_map(number => [4, 8, number]) }
 
 pub fn announce(communities: [u32], networks: [u8]) -> List<u8> {
   frame(0x01, tagged(communities) + prefixes(networks))
@@ -62,6 +62,12 @@ pub fn listed(collector: [u8], is_connected: Bool, routes: u64, stale: u64) -> L
 
 pub fn listing(collectors: [List<u8>], has_more: Bool = false) -> List<u8> {
   frame(0x8b, concat([[u8(Int(has_more))], collectors.join([])]))
+}
+
+pub fn find_label(label: u32) -> List<u8> { frame(0x0b, label.be_bytes()) }
+
+pub fn labeled(sets: u64, id: u64, count: u64, attributes: [u8]) -> List<u8> {
+  frame(0x8c, concat([sets.be_bytes(), id.be_bytes(), count.be_bytes(), attributes]))
 }
 
 pub fn status_reply(own: u64 = 0, routes: u64 = 0, sets: u64 = 0, clients: u64 = 1) -> List<u8> {
