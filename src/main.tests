@@ -1,4 +1,5 @@
 // These tests run the real main on a simulated network and clock.
+import crc
 import server/scenarios { checkpoint, close, kill, send_sigterm, start, wait, write_bytes }
 import ./samples { twin }
 import ./wire { hex }
@@ -698,6 +699,17 @@ fn expect_same_sets(model: Model) -> Map<u64, u64> {
   counts
 }
 
+// Asks for the label of every set that a step can announce, whether or not it's stored.
+fn expect_same_labels(model: Model) {
+  for members in 0..8 {
+    communities = [u32(0), 1, 2].filter(tag => ((members >> tag) & 1) == 1)
+    set = wire.tagged(communities)
+    count = u64(model.count((_, other) => other == communities))
+    label = crc.crc32(0, set)
+    if count > 0 { expect_label(label, set, count) } else { expect_no_label(label) }
+  }
+}
+
 test "the server agrees with a plain model, and so does an analyst who follows the changes" (
   steps: Steps,
 ) {
@@ -718,6 +730,7 @@ test "the server agrees with a plain model, and so does an analyst who follows t
       }
 
       counts = expect_same_sets(model)
+      expect_same_labels(model)
 
       page = changes_since(bookmark)
       expect Map.of_pairs(page.changes).size == page.changes.size

@@ -2,14 +2,14 @@ import cli
 import net
 import sim
 import server/scenarios { close, wait, write_bytes }
-import ./samples { at, colliding_hasher, network, real_hasher, tagged }
+import ./samples { at, colliding_hasher, network, real_hasher, tagged, twin }
 import ./talk
 import ./wire
 
 const networks: List<u8> = [10, 11, 12]
 
 // Counts the routes afresh, and compares that with each set's count. A freed set's count is 0, so
-// this is also false if a route has lost its set.
+// this is also false if a route has lost its set. The labels have to tell of just those sets.
 fn counts_match_routes(table: RouteTable, last_client: Collector) -> Bool {
   var users = Map<SetId, Int>()
   for client in 1..=last_client {
@@ -18,7 +18,12 @@ fn counts_match_routes(table: RouteTable, last_client: Collector) -> Bool {
     }
   }
 
-  users.size == table.sets.size() and users.all((id, count) => table.sets.count_of(id) == count)
+  users.size == table.sets.size()
+    and users.all((id, count) => table.sets.count_of(id) == count)
+    and [tagged([1]), tagged([2]), tagged([3]), tagged([1, 2])].all(set => {
+      table.sets.find_label(set.label()).map(found => (found.sets, found.oldest))
+        == table.sets.find(set).map(id => (Size(1), id))
+    })
 }
 
 data Options is cli.Cli { listen: net.Address }
@@ -127,6 +132,14 @@ test "when memory is short, a collector can fill the room of the routes that it 
   expect state.answer(who, 7, request, has_memory: false) == expected
 }
 
+test "a label is found even when memory is short" {
+  var state = State(real_hasher, run: 5, max_routes: 1, hold: 4s)
+  client = state.join()
+  state.table.announce(client, tagged([1]), [network(10)])
+  expect state.answer(client, 2, :find_label(tagged([1]).label()), has_memory: false)
+    is some(:labeled(1, _, 1, _))
+}
+
 test "departed collectors take turns, and one that leaves twice is swept once" {
   var state = State(real_hasher, run: 5, max_routes: 9, hold: 4s)
   clients = List.filled_by(3, _ => state.join())
@@ -222,6 +235,7 @@ type Step =
   | sweep
 
 // Returns every reply to the steps of three clients, who ask every kind of question after each.
+// Their sets all have the same label.
 fn replies_under(hasher: Hasher, steps: [(Few, Step)]) -> List<Reply?> {
   var state = State(hasher, run: 5, max_routes: 2, hold: 4s)
   var clients = List.filled_by(3, _ => state.join()), replies = List<Reply?>()
@@ -229,7 +243,7 @@ fn replies_under(hasher: Hasher, steps: [(Few, Step)]) -> List<Reply?> {
     var requests = List<Request>(), has_memory = true
     match step {
       :announce(tag, numbers, is_roomy) => {
-        requests.push(:announce(tagged([tag]), numbers.map(number => network(number))))
+        requests.push(:announce(twin(0, tag), numbers.map(number => network(number))))
         has_memory = is_roomy
       }
       :withdraw(numbers) => requests.push(:withdraw(numbers.map(number => network(number))))
@@ -253,9 +267,10 @@ fn replies_under(hasher: Hasher, steps: [(Few, Step)]) -> List<Reply?> {
       :get_changes(none),
       :get_changes(first_bookmark),
       :list_collectors(none),
+      :find_label(twin(0, 0).label()),
     ])
     for few in u8(0)..3 {
-      requests.extend([:find_set(tagged([few])), :get_route(network(few)), :get_set(u64(few) ^ 5)])
+      requests.extend([:find_set(twin(0, few)), :get_route(network(few)), :get_set(u64(few) ^ 5)])
     }
 
     for request in requests {
