@@ -1,4 +1,5 @@
 // Starts the built server and talks to it, for the scripts in this folder.
+import crc
 import exec
 import net
 import tasks
@@ -19,6 +20,13 @@ pub fn attributes(communities: [u32]) -> List<u8> {
   bytes.put_be16(u16(communities.size))
   for community in communities { bytes.put_be32(community) }
   bytes + [0, 0]
+}
+
+// Ends a set with other attributes that give it the same label as every other set from here. Bytes
+// that are followed by their own CRC-32, low byte first, always have the same CRC-32.
+pub fn with_shared_label(start: [u8]) -> List<u8> {
+  bytes = concat([start, [0, 4]])
+  concat([bytes, crc.crc32(0, bytes).le_bytes()])
 }
 
 pub fn host_prefix(number: Int) -> List<u8> { concat([[4, 32], u32(number).be_bytes()]) }

@@ -5,7 +5,7 @@ import settings
 import server/listener { Connection }
 import ./client {
   as_named, ask, attributes, check, frame, greet, host_prefix, max_request_size, number_at,
-  read_reply, wait_until_empty, with_server,
+  read_reply, wait_until_empty, with_server, with_shared_label,
 }
 
 // Tables double, so this range tries memory running out at each stage of a table's growth.
@@ -26,7 +26,7 @@ fn update(edit connection: Connection, frames: [u8]) -> Outcome {
 }
 
 // What fills the memory: routes that share a set, or routes that each have their own.
-type Load = routes | small_sets | large_sets
+type Load = routes | small_sets | large_sets | sets_with_one_label
 
 // Announces the collector's next routes.
 fn Load.announcements(self, first: Int) -> List<u8> {
@@ -34,6 +34,7 @@ fn Load.announcements(self, first: Int) -> List<u8> {
     :routes => frame(0x01, attributes([]) + host_prefixes(first, 10_000))
     :small_sets => own_sets(first, 500, other_size: 0)
     :large_sets => own_sets(first, 20, other_size: 65_000)
+    :sets_with_one_label => List.filled_by(500, index => twin_announcement(first + index)).join([])
   }
 }
 
@@ -50,6 +51,11 @@ fn own_sets(first: Int, count: Int, other_size: u16) -> List<u8> {
   }
 
   frames
+}
+
+fn twin_announcement(route: Int) -> List<u8> {
+  set = with_shared_label(concat([[0, 4], u32(route).be_bytes(), [u8(0)].repeat(6)]))
+  frame(0x01, set + host_prefix(route))
 }
 
 // Announces routes until one is refused, and returns how many the collector has.
