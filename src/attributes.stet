@@ -148,7 +148,11 @@ pub fn Attributes.encode(self) -> List<u8> {
   out
 }
 
-pub fn Attributes.label(self) -> Label { crc.crc32(0, @encode()) }
+pub fn Attributes.label(self) -> Label {
+  claim result == @checksum()
+
+  crc.crc32(0, @encode())
+}
 
 fn put_optional(edit out: List<u8>, value: u32?) {
   claim out == old out + optional_bytes(value)
@@ -218,6 +222,9 @@ pub spec fn Attributes.as_sent(self) -> Sent {
     other: @other,
   }
 }
+
+// The CRC-32 of the bytes that a reply gives for the set.
+pub spec fn Attributes.checksum(self) -> u32 { crc.crc32_of(0, @as_sent().bytes()) }
 
 spec fn origin_bytes(origin: Origin) -> List<u8> {
   match origin {

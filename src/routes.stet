@@ -612,6 +612,7 @@ fn unlink(
     }
   }
 
+  claim routes.size <= (old routes).size
   claim if prefixes.is_empty() { result.is_empty() }
   claim leaves_the_rest(routes, sets, old routes, old sets)
   claim every other: SetId {

@@ -2,7 +2,7 @@
 import idmap { Id, IdMap }
 import siphash
 import ./attributes { Attributes, Label }
-import ./labels { LabelIndex, Labeled, Serial }
+import ./labels { LabelIndex, Labeled, Member, Serial }
 import ./sparse
 
 // An IdMap never shrinks, so each set is in a Box, whose memory is freed along with the set.
@@ -51,13 +51,52 @@ pub type SetTable {
     every id in bucket { @stored.get(id) is some(set) and set.hash == hash }
   }
   claim every method { @hasher == old @hasher }
+  // The index of labels has the stored sets, and no others.
+  claim every id: SetId {
+    if @stored.get(id) is some(set) {
+      set.label == set.attributes.checksum()
+        and @labels.member(id) == Member { label: set.label, serial: set.serial }
+    } else {
+      @labels.member(id) is none
+    }
+  }
+  claim every label: Label { @labels.count_of(label) == count_with_label(@stored, label) }
+  // A set keeps its place for as long as it's stored, and a new one comes after all the others.
+  claim every method {
+    every a: SetId {
+      every b: SetId {
+        if (old self).count_of(a) > 0 and @count_of(a) > 0 and @count_of(b) > 0 {
+          @is_older(a, b) == ((old self).count_of(b) == 0 or (old self).is_older(a, b))
+        }
+      }
+    }
+  }
+
+pub spec fn SetTable.is_older(self, a: SetId, b: SetId) -> Bool {
+  @stored.get(a) is some(first) and @stored.get(b) is some(second) and first.serial < second.serial
+}
+
+// How many stored sets have the label. This looks at the sets, and not at the index.
+pub spec fn SetTable.with_label(self, label: Label) -> Int { count_with_label(@stored, label) }
+
+spec fn count_with_label(stored: IdMap<Box<StoredSet>>, label: Label) -> Int {
+  stored.values.count(set => set.attributes.checksum() == label)
+}
+
+// The set has the label, and has been stored longer than any other that does.
+pub spec fn SetTable.is_oldest_with(self, id: SetId, label: Label) -> Bool {
+  @attributes_of(id)?.checksum() == label and every other: SetId {
+    if @attributes_of(other)?.checksum() == label { other == id or @is_older(id, other) }
+  }
+}
 
 // Only proofs can see the secret from outside this module.
 pub spec fn SetTable.keyed_by(self) -> Hasher { @hasher }
 
-// The tables hold the same sets under the same ids, whatever their secrets and hashes are.
+// The tables hold the same sets under the same ids and stored them in the same order, whatever
+// their secrets and hashes are.
 pub spec fn SetTable.looks_like(self, other: SetTable) -> Bool {
-  @size() == other.size() and every id: SetId {
+  @size() == other.size() and identical(@labels, other.labels) and every id: SetId {
     @attributes_of(id) == other.attributes_of(id) and @count_of(id) == other.count_of(id)
   }
 }
@@ -99,7 +138,17 @@ pub fn SetTable.find(self, attributes: Attributes) -> SetId? {
   none
 }
 
-pub fn SetTable.find_label(self, label: Label) -> Labeled? { @labels.find(label) }
+pub fn SetTable.find_label(self, label: Label) -> Labeled? {
+  claim if result is some(found) {
+    found.sets == @with_label(label) and @is_oldest_with(found.oldest, label)
+  }
+
+  claim if result is none {
+    every id: SetId { @attributes_of(id)?.checksum() != label }
+  }
+
+  @labels.find(label)
+}
 
 // Adds a reference to the set with these attributes, which is stored if it's new.
 pub fn SetTable.acquire(edit self, attributes: Attributes) -> SetId {
@@ -157,5 +206,16 @@ pub fn SetTable.release(edit self, id: SetId) {
   bucket.retain(other => other != id)
   if bucket.is_empty() { @buckets.swap_remove(hash) }
   sparse.shrink(edit @buckets, edit @peak_buckets)
-  _ = @stored.remove(id)
+  free(edit @stored, id)
+}
+
+fn free(edit stored: IdMap<Box<StoredSet>>, id: SetId) {
+  proved require stored.has(id)
+  claim every label: Label {
+    count_with_label(stored, label)
+      == count_with_label(old stored, label)
+        - Int((old stored).at(id).attributes.checksum() == label)
+  }
+
+  _ = stored.remove(id)
 }

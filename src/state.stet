@@ -456,6 +456,10 @@ fn State.answer(
     result is some(reply) and @tells_of(reply, @set_numbered(id))
   }
 
+  claim if is_connected and request is :find_label(label) {
+    result is some(reply) and @tells_of_label(reply, label)
+  }
+
   claim if is_connected and request is :get_changes(bookmark) {
     result is some(reply) and @tells_changes(reply, bookmark)
   }
@@ -590,7 +594,23 @@ fn State.describe(self, found: SetId?) -> Reply {
   :set(@number_of(id), u64(@table.sets.count_of(id)), attributes)
 }
 
+// The reply counts the stored sets that have the label, and is the truth about the oldest. It's
+// `not_found` only if no route has such a set.
+spec fn State.tells_of_label(self, reply: Reply, label: Label) -> Bool {
+  match reply {
+    :labeled(sets, id, count, attributes) => sets == @table.sets.with_label(label)
+      and @table.sets.is_oldest_with(@id_from(id), label)
+      and @tells_of(:set(id, count, attributes), attributes)
+    :not_found => every who: Collector {
+      every prefix: Prefix { @table.route(who, prefix)?.checksum() != label }
+    }
+    else => false
+  }
+}
+
 fn State.describe_label(self, label: Label) -> Reply {
+  claim @tells_of_label(result, label)
+
   labeled = @table.sets.find_label(label) else return :not_found
   :set(id, count, attributes) = @describe(labeled.oldest) else never
   :labeled(u64(labeled.sets), id, count, attributes)
