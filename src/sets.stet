@@ -209,6 +209,7 @@ pub fn SetTable.release(edit self, id: SetId) {
   free(edit @stored, id)
 }
 
+// This is a function of its own so that the prover can follow the counts through the removal.
 fn free(edit stored: IdMap<Box<StoredSet>>, id: SetId) {
   proved require stored.has(id)
   claim every label: Label {
