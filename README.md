@@ -3,7 +3,8 @@
 Route collectors stream updates to this server over TCP. It stores each distinct set of path
 attributes once, and every route refers to the set that it uses. Analysts ask how many routes share
 a set, and which sets changed. A collector that takes a name keeps its routes across a break.
-Everything is in memory, names included, so a restart begins empty.
+Everything is in memory, names included, so a restart begins empty. A set's id doesn't outlast that,
+but its label does.
 
 **There's no sign-in. Anyone who can connect can take any name,** which cuts off the collector that
 had it and gives them its routes to change or withdraw. So listen only where nobody but your
@@ -20,14 +21,16 @@ long a named collector's stale routes are kept (0 to 86,400, and 300 by default)
 `STET_MEMORY=2G` limits the server's memory, which should be at least 32M. Memory is short once the
 data takes 55% of that, since its tables need room to grow. One client can connect for each 2M, and
 any more are told that the server is busy. A route takes about 50 bytes, or 60 if its collector is
-named, and a name takes about 500. One core applied about 800,000 single-route updates a second from
-eight collectors, and over 4 million routes a second in large frames. A named collector's break
-holds the server up for about 2 ms for each million of its routes.
+named. A small set takes about 400, and a name about 500. One core applied about 800,000 single-route
+updates a second from eight collectors, and over 4 million routes a second in large frames. It
+answered 10,000 lookups by label in about 15 ms, with a thousand sets stored or a million. A named
+collector's break holds the server up for about 2 ms for each million of its routes.
 
-This client announces two routes whose communities are written differently, and asks about their set:
+This client announces two routes whose communities are written differently, and asks about their set,
+first by its attributes and then by its label:
 
 ```python
-import socket, struct
+import socket, struct, zlib
 
 def attributes(*communities):  # IGP, next hop 192.0.2.1, no MED or local preference, path 65000
     start = bytes([0, 4, 192, 0, 2, 1, 0, 0]) + struct.pack(">HI", 1, 65000)
@@ -37,12 +40,22 @@ def frame(kind, body):
     return struct.pack(">IB", len(body) + 1, kind) + body
 
 server = socket.create_connection(("127.0.0.1", 9000))
+replies = server.makefile("rb")
 server.sendall(b"\xa5SI\x01")
 server.sendall(frame(0x01, attributes(7, 3, 7) + bytes([4, 8, 10])))        # 10.0.0.0/8
 server.sendall(frame(0x01, attributes(3, 7) + bytes([4, 24, 192, 0, 2])))   # 192.0.2.0/24
 server.sendall(frame(0x05, attributes(7, 3)))
-length, kind, set_id, count = struct.unpack(">IBQQ", server.makefile("rb").read(21))
+length, kind, set_id, count = struct.unpack(">IBQQ", replies.read(21))
+stored = replies.read(length - 17)
 print(count)  # 2
+
+label = zlib.crc32(attributes(*sorted({7, 3, 7})))  # the same as zlib.crc32(stored)
+print(f"{label:08x}")  # 4fafcf4a
+server.sendall(frame(0x0b, struct.pack(">I", label)))
+length, kind = struct.unpack(">IB", replies.read(5))
+if kind == 0x8c:  # It's 0x85 if no stored set has the label.
+    sets, set_id, count = struct.unpack(">QQQ", replies.read(24))
+    print(sets, count, replies.read(length - 25) == stored)  # 1 2 True
 ```
 
 ## The protocol
@@ -67,6 +80,7 @@ ask for the status now and then. It's also closed if it leaves its replies unrea
 | `08` name | 1 to 64 bytes, compared exactly | `89` |
 | `09` end of table | | `8a` |
 | `0a` list collectors | nothing, or a name to start after | `8b` |
+| `0b` find by label | u32 label | `8c` or `85` |
 
 | Reply | Body |
 |-|-|
@@ -79,6 +93,7 @@ ask for the status now and then. It's also closed if it leaves its replies unrea
 | `89` named | u64 routes taken over |
 | `8a` table ended | u64 routes that were stale |
 | `8b` collectors | u8 that's 1 if there are more, and up to 500 named collectors in byte order of name. Each is a u8 length, the name, a u8 that's 1 if it's connected, u64 routes, and u64 stale routes among those |
+| `8c` labeled | u64 number of stored sets that have the label, and then the one that has been stored longest, as in `84` |
 | `ff` goodbye, and the connection closes | u8 reason (1 malformed, 2 too long, 3 busy, 4 replaced) |
 
 A **prefix** is a u8 family (4 or 6), a u8 length in bits, and just enough bytes to hold those bits.
@@ -94,6 +109,13 @@ A **prefix** is a u8 family (4 or 6), a u8 length in bits, and just enough bytes
 | AS path | u16 count, then a u32 for each |
 | communities | u16 count, then a u32 for each |
 | other attributes | u16 size, then bytes that are compared exactly |
+
+**A set's label** is the CRC-32 of its attributes exactly as `84` gives them, so with its communities
+in ascending order and without duplicates. That's the checksum of gzip and PNG, for which the text
+`123456789` gives `cbf43926`. A set has the same label on every server and in every run, so quote
+that in a report, and not its id. Different sets can share a label, by chance or by design, and `8c`
+says how many of those that are stored do. To be sure that you have the set you meant, compare its
+attributes.
 
 **To follow the changes,** ask with no bookmark, which lists every stored set, and from then on send
 the latest bookmark that you got, on any connection. Each set that has changed is listed once, with
@@ -163,6 +185,14 @@ src/state.stet)
   requests change nothing and get goodbye 4, and its leaving touches no route.
 - A name is kept while its collector is connected or has routes, and no longer.
 
+**Labels** (src/attributes.stet, src/labels.stet, src/sets.stet, src/state.stet)
+- A set's label is the CRC-32 of the bytes that a reply gives for it, and depends on nothing else.
+- A lookup gives the number of stored sets that have the label, and the one that was stored first,
+  with its true count and an id that finds it. That set always has a live route. The reply is "not
+  found" only if no live route's set has the label.
+- A lookup changes nothing, and any client that hasn't been replaced gets its answer, however short
+  memory is.
+
 **The changes** (src/changes.stet, src/routes.stet, src/state.stet)
 - An analyst who starts with no bookmark, and applies each page in order, knows every set's count
   whenever a page says that there are no more, whatever happened between its requests. The proof
@@ -173,17 +203,18 @@ src/state.stet)
 **The secret** (src/main.stet, src/sets.stet, src/state.stet)
 - The server's table is keyed by 16 bytes that it draws at random when it starts, for as long as it
   runs. A set's bucket is the whole SipHash of all its bytes under that key.
-- Two servers that hold the same data under different secrets give the same reply to any request.
-  That an update leaves them holding the same data is only tested, and timing isn't covered.
+- Two servers that hold the same data, stored in the same order, under different secrets give the
+  same reply to any request. That an update leaves them holding the same data is only tested, and
+  timing isn't covered.
 
 **The bytes** (src/prefix.stet, src/attributes.stet, src/protocol.stet)
 - A prefix is accepted exactly when it's well formed. Two are the same route exactly when they were
   sent with the same family, length and bits.
 - Well-formed attributes are accepted, and every field is read as it was sent, apart from the order
   and repeats of the communities.
-- A decoded request has the kind, attributes, prefixes, id, bookmark or name that its frame had, and
-  a reply's frame has the reply's own numbers, attributes and names. That every valid frame is
-  accepted, and that malformed attributes are refused, is only tested.
+- A decoded request has the kind, attributes, prefixes, id, bookmark, name or label that its frame
+  had, and a reply's frame has the reply's own numbers, attributes and names. That every valid frame
+  is accepted, and that malformed attributes are refused, is only tested.
 
 The server's own code is also proved not to index out of range or overflow. The exceptions are
 checked at run time, and end the connection or the process: counters that would have to pass 2^56,
@@ -201,6 +232,7 @@ Besides what's marked above:
   set's id isn't used again
 - that a bookmark or an id from before a restart is refused or finds nothing, which rests on two
   random 64-bit numbers being different
+- that a lookup by label stays quick with a million sets, even if they all share the label
 - the 60 s limits, the largest frame, the default quota, and reading `--hold`
 - noticing in time that memory is short, and giving memory back
 - the "busy" goodbye, and that the clients who were let in fit beside the data
@@ -212,6 +244,7 @@ at every step of simulations in which several collectors act at once or race for
 the holds with a plain model, and compares the replies under different secrets. src/talk.tests acts
 between the batches of an end of table. test/run.stet sends the built server five million updates,
 the largest frames and a full quota, and has an analyst fall 100,000 freed sets behind, and then one
-more. test/named.stet brings back tables of one and ten million routes. test/memory.stet fills its
+more. test/named.stet brings back tables of one and ten million routes. test/labels.stet looks up
+labels among a million sets, and frees a million that share one. test/memory.stet fills the server's
 memory in several ways, under limits from 32M to 72M, and checks that no connection is cut off, that
 a named collector can come back, and that the room can be used again.
