@@ -125,6 +125,7 @@ pub fn ChangeLog.read(self, from: Position, limit: Size) -> Page? {
 
   var changes = List<Change>(), next = from
   for entry in @entries.iter().greater_than(from.seen) {
+    // The position only moves forward, and the page stays within its limit.
     invariant next.began == from.began
       and from.seen <= next.seen <= @newest
       and changes.size <= limit
