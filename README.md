@@ -143,7 +143,10 @@ table, and then `09`. Analysts see only the routes that really changed.
 
 ## What's proved
 
-These hold whatever requests arrive, and whichever hashes collide.
+These hold whatever requests arrive, and whichever hashes collide. They say what the server does with
+a request once it has read it. **It isn't proved that a connection stays open to get its answer.** A
+server whose memory is full can cut a client off, even for a withdrawal, and an unnamed collector then
+loses its routes. REVIEWS.md has a case.
 
 **Sets and routes** (src/communities.stet, src/sets.stet, src/routes.stet)
 - Two lists of communities match exactly when they have the same members.
@@ -161,12 +164,11 @@ These hold whatever requests arrive, and whichever hashes collide.
 - An announcement is refused exactly when it would take its collector past the quota, or would need
   more memory while that's short. It needs more for a new set, or for more routes than its collector
   has room for. A withdrawal is never refused. A refusal changes nothing, and nor does a question.
-- A withdrawal leaves its collector the same room, unless that's now less than an eighth full. That
-  filling the room again takes no memory is only tested.
-- An unnamed client that leaves joins a line. Each batch withdraws a full batch of the first one's
-  routes, or all that it has left, and it stays in line until it has none. No connected or named
-  client loses a route that way. That the server notices a connection's end, and keeps running
-  batches, is only tested.
+- A collector has room for as many routes as it has had at once. It keeps that room when it withdraws
+  routes, until it's using less than an eighth. That filling the room again takes no memory is only
+  tested.
+- When an unnamed collector leaves, its routes are withdrawn a batch at a time until it has none. No
+  connected or named collector loses a route that way.
 
 **Named collectors** (src/names.stet, src/holds.stet, src/schedule.stet, src/routes.stet,
 src/state.stet)
@@ -176,13 +178,11 @@ src/state.stet)
   list no set as changed. Such an announcement is never refused.
 - An announcement that's applied makes just its own routes fresh. An end of table makes just its
   collector's stale routes due.
-- A batch withdraws no route that's fresh or not yet due.
-- Every stale route's collector has a turn that comes by the time that the route is due. While any
-  route is due, each batch withdraws a full batch from a collector whose turn has come, or finishes
-  with that collector. That the server runs those batches on time, and that collectors take turns,
-  is only tested.
+- The server never withdraws a named collector's route by itself while it's fresh or not yet due.
+- No stale route is forgotten: a batch is scheduled for its collector by the time that it's due. While
+  any route is due, each batch makes progress.
 - A name belongs to one client at a time. Once it's taken over, the old client has no routes, its
-  requests change nothing and get goodbye 4, and its leaving touches no route.
+  requests change nothing and are answered "replaced", and its leaving touches no route.
 - A name is kept while its collector is connected or has routes, and no longer.
 
 **Labels** (src/attributes.stet, src/labels.stet, src/sets.stet, src/state.stet)
@@ -190,15 +190,14 @@ src/state.stet)
 - A lookup gives the number of stored sets that have the label, and the one that was stored first,
   with its true count and an id that finds it. That set always has a live route. The reply is "not
   found" only if no live route's set has the label.
-- A lookup changes nothing, and any client that hasn't been replaced gets its answer, however short
-  memory is.
+- A lookup changes nothing. It's never refused, unless its client has been replaced.
 
 **The changes** (src/changes.stet, src/routes.stet, src/state.stet)
 - An analyst who starts with no bookmark, and applies each page in order, knows every set's count
   whenever a page says that there are no more, whatever happened between its requests. The proof
   covers the start, each page and each update, and the rule follows by repeating those steps.
-- The only other answer is "start over". That takes a bookmark that can't be from this run, or one
-  since which the log has dropped a change to make room for 100,000 later freed sets.
+- The only other answer is "start over". An analyst gets that only if its bookmark can't be from this
+  run, or if it has fallen at least 100,000 freed sets behind.
 
 **The secret** (src/main.stet, src/sets.stet, src/state.stet)
 - The server's table is keyed by 16 bytes that it draws at random when it starts, for as long as it
@@ -214,7 +213,8 @@ src/state.stet)
   and repeats of the communities.
 - A decoded request has the kind, attributes, prefixes, id, bookmark, name or label that its frame
   had, and a reply's frame has the reply's own numbers, attributes and names. That every valid frame
-  is accepted, and that malformed attributes are refused, is only tested.
+  is accepted and every malformed one refused is only tested, as are the reason codes in `81` and
+  `ff`.
 
 The server's own code is also proved not to index out of range or overflow. The exceptions are
 checked at run time, and end the connection or the process: counters that would have to pass 2^56,
@@ -225,6 +225,8 @@ and a few assumptions (search for `panic`). The proofs take Stet's libraries at 
 Besides what's marked above:
 - cutting a connection's bytes into frames, and passing each request on with the right client and
   request number and time (src/talk.stet)
+- that the server notices a connection's end, that it runs the batches of withdrawals promptly and
+  gives them the right time, and that collectors take turns at them
 - that only a first request can take a name, that the reply to an end of table waits for its routes
   to go, and that a replaced connection is closed
 - the numbers in a status, and what a listing of collectors holds
@@ -235,7 +237,8 @@ Besides what's marked above:
 - that a lookup by label stays quick with a million sets, even if they all share the label
 - the 60 s limits, the largest frame, the default quota, and reading `--hold`
 - noticing in time that memory is short, and giving memory back
-- the "busy" goodbye, and that the clients who were let in fit beside the data
+- the "busy" goodbye, and that the clients who were let in fit beside the data while they send large
+  frames. They don't always fit while they leave replies unread (see REVIEWS.md).
 - that sets which were crafted to collide under one secret scatter under another, which rests on
   SipHash-2-4
 
