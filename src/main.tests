@@ -324,6 +324,33 @@ test "a connection that was replaced, and stays silent, is told when its time is
   })
 }
 
+test "a connection can't take a name from one that was opened after it" {
+  with_server(() => {
+    for client in ["analyst", "x"] { connect(client) }
+    connect_as("y", "rrc00", 0)
+    expect send("y", wire.announce([1], [1, 2]) + wire.end_table()) == wire.table_ended(0)
+    stays = each(true, false)
+    if not stays { close("y") }
+
+    expect_goodbye("x", wire.name("rrc00") + wire.announce([0], [1]) + wire.end_table(), 4)
+    expect_listed([wire.listed("rrc00", stays, routes: 2, stale: if stays { 0 } else { 2 })])
+    expect (count_of([0]), count_of([1])) == (0, 2)
+    if stays {
+      expect send("y", wire.status()) == wire.status_reply(own: 2, routes: 2, sets: 1, clients: 2)
+    }
+  })
+}
+
+test "an earlier connection can take a name once that has been forgotten" {
+  with_server(() => {
+    connect("x")
+    connect_as("y", "rrc00", 0)
+    close("y")
+    wait(1s)
+    expect send("x", wire.name("rrc00")) == wire.named(0)
+  })
+}
+
 test "a name is malformed unless it comes first and has 1 to 64 bytes" {
   with_server(() => {
     connect_as("longest", "n".repeat(64), 0)

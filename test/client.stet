@@ -31,11 +31,21 @@ pub fn with_shared_label(start: [u8]) -> List<u8> {
 
 pub fn host_prefix(number: Int) -> List<u8> { concat([[4, 32], u32(number).be_bytes()]) }
 
+// Announces these hosts with a set that differs from the others from here only in its MED.
+pub fn announce_hosts(med: Int, hosts: [Int]) -> List<u8> {
+  var body: List<u8> = [0, 4, 192, 0, 2, 1, 1]
+  body.put_be32(u32(med))
+  body.extend([0, 0, 1, 0, 0, 0xfd, 0xe8, 0, 2, 0, 0, 0, 3, 0, 0, 0, 7, 0, 0])
+  for host in hosts { body.extend(host_prefix(host)) }
+  frame(0x01, body)
+}
+
 pub fn number_at(bytes: [u8], at: Int) -> Int { Int(bytes.be64(at) else panic("a reply is short")) }
 
-pub fn greet(socket: net.Conn) -> Connection {
+// Sends the opening bytes, together with any first requests.
+pub fn greet(socket: net.Conn, requests: [u8] = []) -> Connection {
   var connection = listener.wrap_outgoing(socket.id(), 60s)
-  connection.send([0xa5, 'S', 'I', 1])
+  connection.send(concat([[0xa5, 'S', 'I', 1], requests]))
   connection
 }
 

@@ -1,0 +1,59 @@
+// Tries collectors that come straight back, on the built server. It has the program's path in
+// PROGRAM and a free port in PORT.
+import net
+import settings
+import tasks
+import server/listener
+import ./client { announce_hosts, ask, check, frame, greet, number_at, read_reply, with_server }
+
+// Runs `work` while this many collectors, which connect together, send all that they can.
+fn while_streaming<E>(port: net.Port, collectors: Int, work: fn() fails E) {
+  updates = List.filled_by(20_000, host => announce_hosts(host % 3000, [host])).join([])
+  tasks.cancel_when(work, () => {
+    tasks.each_index(collectors, _ => {
+      stream(port, updates) catch _ { check(tasks.is_canceled(), "a stream that ended") }
+    })
+
+    _ = tasks.sleep(forever)
+  })
+}
+
+fn stream(port: net.Port, updates: [u8]) {
+  socket = net.connect("127.0.0.1", port)
+  var collector = greet(socket)
+  while tasks.yield_now() { collector.send(updates) }
+}
+
+// Opens a connection that sends a whole table, and reads nothing yet.
+fn send_table(port: net.Port, name: Str, med: Int, hosts: [Int]) -> net.Conn {
+  socket = net.connect("127.0.0.1", port)
+  _ = greet(socket, frame(0x08, name) + announce_hosts(med, hosts) + frame(0x09, []))
+  socket
+}
+
+// Each collector sends a table and closes, and is back with a newer one before that has been read.
+fn try_newer_tables(port: net.Port) {
+  for round in 0..100 {
+    names = List.filled_by(20, index => "{round}-{index}")
+    for name in names { _ = send_table(port, name, 0, [1]) }
+    sockets = names.map(name => send_table(port, name, 1, [1, 2]))
+    var collectors = sockets.map(socket => listener.wrap_outgoing(socket.id(), 60s))
+    for edit collector in collectors {
+      check(read_reply(edit collector)[0] == 0x89, "the reply to a new connection's name")
+      check(read_reply(edit collector)[0] == 0x8a, "the reply to its end of table")
+    }
+
+    _ = tasks.sleep(20ms)
+    for edit collector in collectors {
+      status = ask(edit collector, frame(0x03, []))
+      check(status[0] == 0x83 and number_at(status, 1) == 2, "a new connection's table")
+    }
+  }
+}
+
+fn main() {
+  port = settings.port("PORT") else panic("PORT isn't set")
+  for others in 0..2 {
+    with_server(port, "1G", _ => while_streaming(port, others, () => try_newer_tables(port)))
+  }
+}
