@@ -790,3 +790,54 @@ test "prefixes that nearly match are different routes" {
       == if first == second { wire.set_reply(wire.id_in(found), 1, [1]) } else { wire.not_found() }
   })
 }
+
+// ## Which connection gets a name
+
+type Four = u8 where it < 4
+
+// Which connection sends the name next, whether it sends a route too, and whether it then closes.
+data Attempt { opened: Four, has_route: Bool, closes: Bool }
+
+test "a name goes to the connection that was opened last, in whatever order they speak" (
+  greetings: List<Four>,
+  attempts: List<Attempt>,
+) {
+  with_server(() => {
+    connect("analyst")
+    for opened in 0..4 { update("{opened}", []) }
+    for opened in Set.of(greetings + [0, 1, 2, 3]) { connect("{opened}") }
+
+    var have_tried = Set<Four>(), holder: Attempt? = none, route: Four? = none
+    for attempt in attempts {
+      if not have_tried.add(attempt.opened) { continue }
+      client = "{attempt.opened}"
+      table = if attempt.has_route { wire.announce([attempt.opened], [1]) } else { [] }
+      if holder is some(last) and last.opened > attempt.opened {
+        expect_goodbye(client, wire.name("rrc00") + table, 4)
+      } else {
+        expect send(client, wire.name("rrc00") + table) == wire.named(u64(Int(route is not none)))
+        if attempt.has_route { route = attempt.opened }
+        holder = if attempt.closes and route is none { none } else { attempt }
+      }
+
+      if attempt.closes { close(client) }
+      for opened in u8(0)..4 { expect count_of([opened]) == u64(Int(route == opened)) }
+    }
+
+    if holder is some(last) and not last.closes {
+      expect send("{last.opened}", wire.end_table())[4] == 0x8a
+    }
+  })
+}
+
+test "the last connection wins, however the server's tasks take turns" {
+  with_server(() => {
+    clients = ["a", "b", "c"]
+    simulate(only: [], () => {
+      for client in clients { _ = write_bytes(client, [], 0s) }
+      _ = tasks.map(clients, client => send(client, wire.preamble() + wire.name("rrc00")))
+    })
+
+    expect send("c", wire.status()) == wire.status_reply()
+  })
+}
