@@ -22,6 +22,7 @@ None.
     written.
 12. A lookup by label tells of the sets that are stored now: it overlooks none, and never gives one
     that was freed.
+13. A connection never takes a name from one that was opened after it.
 
 ## Other rules
 - There's no sign-in. Anyone who can reach the port may connect, and may take any name.
@@ -42,7 +43,8 @@ None.
 - A departed collector's routes, and those that are due, are withdrawn in batches, and collectors
   take turns. Each route stays live, and counts, until its batch, so counts fall over a second or so
   for a collector with millions.
-- A new connection that takes a name in use wins, and that's a break. The old one stops counting as
+- Connections are "opened" in the order that the server accepts them, whenever they first speak.
+- A later connection that takes a name in use wins, and that's a break. The old one stops counting as
   a connected client at once. It's told at its next request, even a malformed one, or when its 60 s
   of silence are up. If it's waiting for an end of table, it's told then, in place of that reply.
 - A connection that ends while it waits for an end of table counts as connected until the wait is
@@ -65,4 +67,5 @@ None.
 - The spare bits in a prefix's last byte are ignored.
 - At its quota, a collector can still replace its routes. When memory is short, it can still move
   them to sets that are already stored, and give such sets new routes in place of those that it
-  withdrew. Withdrawals are never refused, and nor is a name, or a route that's announced unchanged.
+  withdrew. Withdrawals are never refused, and nor is a route that's announced unchanged. Memory
+  never keeps a connection from taking a name.

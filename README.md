@@ -126,8 +126,8 @@ sets behind.
 **To keep your routes across a break,** send `08` as each connection's first request, then your
 table, and then `09`. Analysts see only the routes that really changed.
 
-- `08` is malformed unless it comes first, and is never refused otherwise. The connection becomes
-  that collector, with whatever routes it still has.
+- `08` is malformed unless it comes first. The connection becomes that collector, with whatever
+  routes it still has.
 - When a named connection ends, for any reason, its routes become **stale**. A stale route is still
   live: it counts in its set, the status and the quota, `06` finds it and `02` withdraws it.
   Announcing it again, with any attributes, makes it fresh, unless that's refused. Announcing it
@@ -137,8 +137,11 @@ table, and then `09`. Analysts see only the routes that really changed.
   one that's announced again before its batch stays.
 - `09` makes all of your stale routes due at once, even if the connection then ends. Its reply comes
   when they've gone, and your later requests wait for that. An unnamed connection gets 0.
-- If the name is in use, the new connection wins, and that's a break like any other. None of the old
-  one's requests is applied or answered from then on. It gets goodbye 4, no later than its next one.
+- Of two connections with one name, the one that was opened later wins, whichever `08` is read first.
+  If the old one had the name, that's a break like any other. None of its requests is applied or
+  answered from then on. It gets goodbye 4, no later than its next one.
+- If a later connection has already taken the name, `08` gets goodbye 4 in place of `89`, and nothing
+  is applied. That's so even after the later one has ended, for as long as the name is kept.
 - A name with no connection and no routes is forgotten.
 
 ## What's proved

@@ -1,19 +1,23 @@
 // Which collector has each name.
 import sorted { SortedMap }
+import ./door { Arrival }
 import ./routes { Collector }
 import ./sparse
 
 pub type Name = List<u8> where 1 <= it.size <= 64
 
+// The last connection to take a name.
+data Holder { collector: Collector, arrival: Arrival }
+
 pub type Names {
-  by_name: SortedMap<List<u8>, Collector> = SortedMap.new(),
+  by_name: SortedMap<List<u8>, Holder> = SortedMap.new(),
   by_collector: Map<Collector, Name> = Map(),
   peak: Size = 0,
 }
   claim @by_name.is_valid()
   // No two collectors have the same name.
-  claim every who, name in @by_collector { @by_name.get(name) == who }
-  claim every entry in @by_name.entries() { @by_collector.get(entry.value) == entry.key }
+  claim every who, name in @by_collector { @by_name.get(name)?.collector == who }
+  claim every entry in @by_name.entries() { @by_collector.get(entry.value.collector) == entry.key }
 
 pub fn Names.new() -> Names {
   claim every who: Collector { result.name_of(who) is none }
@@ -23,8 +27,18 @@ pub fn Names.new() -> Names {
 
 pub fn Names.name_of(self, collector: Collector) -> read Name? { @by_collector.get(collector) }
 
+// When the connection that last took the name was opened, or none if the name isn't kept.
+pub fn Names.arrival_of(self, name: Name) -> Arrival? {
+  claim result is none or any who: Collector { @name_of(who) == name }
+  claim every who: Collector {
+    if @name_of(who) == name { result is not none }
+  }
+
+  @by_name.get(name)?.arrival
+}
+
 // Returns the collector that had the name, and now has none.
-pub fn Names.give(edit self, name: Name, collector: Collector) -> Collector? {
+pub fn Names.give(edit self, name: Name, collector: Collector, arrival: Arrival) -> Collector? {
   proved require @name_of(collector) is none
   claim every who: Collector { (result == who) == ((old self).name_of(who) == name) }
   claim every who: Collector {
@@ -38,7 +52,11 @@ pub fn Names.give(edit self, name: Name, collector: Collector) -> Collector? {
       }
   }
 
-  earlier = @by_name.put(name, collector)
+  claim every other: Name {
+    @arrival_of(other) == if other == name { some(arrival) } else { (old self).arrival_of(other) }
+  }
+
+  earlier = @by_name.put(name, Holder { collector, arrival })?.collector
   if earlier is some(other) { @by_collector.swap_remove(other) }
   @by_collector[collector] = name
   earlier
@@ -47,6 +65,10 @@ pub fn Names.give(edit self, name: Name, collector: Collector) -> Collector? {
 pub fn Names.forget(edit self, collector: Collector) {
   claim every who: Collector {
     @name_of(who) == if who == collector { none } else { (old self).name_of(who) }
+  }
+
+  claim every name: Name {
+    @arrival_of(name) is none or @arrival_of(name) == (old self).arrival_of(name)
   }
 
   name = @by_collector.swap_remove(collector) else return
@@ -59,7 +81,7 @@ pub fn Names.list(self, after: Name?, limit: Size) -> List<(Name, Collector)> {
   var found = List<(Name, Collector)>()
   for entry in @by_name.iter().greater_than(after else []) {
     if found.size == limit { break }
-    found.push((entry.key, entry.value))
+    found.push((entry.key, entry.value.collector))
   }
 
   found

@@ -3,6 +3,7 @@ import idmap { Id }
 import tasks
 import ./attributes { Attributes, Label }
 import ./changes { Page, Position, Version }
+import ./door { Arrival }
 import ./holds { is_due }
 import ./names { Name, Names }
 import ./prefix { Prefix }
@@ -81,6 +82,14 @@ pub type State {
       }
     }
   }
+  // For as long as a name is kept, it never goes to a connection that was opened earlier.
+  claim every method {
+    every name: Name {
+      if (old @names).arrival_of(name) is some(before) and @names.arrival_of(name) is some(after) {
+        before <= after
+      }
+    }
+  }
   // A client that was replaced never acts again.
   claim every method {
     @last_client >= old @last_client
@@ -112,14 +121,30 @@ fn State.join(edit self) -> Collector {
 fn State.is_connected(self, client: Collector) -> Bool { @clients.has(client) }
 
 // This has to be the client's first request. It takes over the routes of the last client to have
-// the name, and returns how many there are.
-fn State.take_name(edit self, client: Collector, name: Name, now: MonotonicTime) -> Size {
-  claim @names.name_of(client) == name and @clients.has(client) and result == @table.size_of(client)
+// the name, and returns how many there are. If that one was opened later, this one has been
+// replaced already, and gets none.
+fn State.take_name(
+  edit self,
+  client: Collector,
+  arrival: Arrival,
+  name: Name,
+  now: MonotonicTime,
+) -> Size? {
+  claim (result is none) == ((old @names).arrival_of(name) is some(last) and last > arrival)
+  claim if result is some(routes) {
+    @names.name_of(client) == name
+      and @names.arrival_of(name) == arrival
+      and @clients.has(client)
+      and routes == @table.size_of(client)
+  } else {
+    not @clients.has(client) and identical(self, State { ..old self, clients: @clients })
+  }
+
   claim @table.has_sets_of(old @table)
 
-  // Whoever had the name can no longer act, and that's a break. Nobody else is touched.
+  // Whoever lost the name can no longer act, and that's a break. Nobody else is touched.
   claim every who: Collector {
-    if (old @names).name_of(who) == name {
+    if result is not none and (old @names).name_of(who) == name {
       not @clients.has(who) and @table.size_of(who) == 0 and @has_held(client, old self, who, now)
     } else if who != client {
       @clients.has(who) == (old @clients).has(who)
@@ -128,11 +153,16 @@ fn State.take_name(edit self, client: Collector, name: Name, now: MonotonicTime)
     }
   }
 
-  claim result == 0 or any who: Collector { (old @names).name_of(who) == name }
+  claim (result else 0) == 0 or any who: Collector { (old @names).name_of(who) == name }
 
   if not @clients.has(client) or @table.has(client) { panic("this is the client's first request") }
 
-  if @names.give(name, client) is some(earlier) {
+  if @names.arrival_of(name) is some(last) and last > arrival {
+    @clients.swap_remove(client)
+    return none
+  }
+
+  if @names.give(name, client, arrival) is some(earlier) {
     @clients.swap_remove(earlier)
     @table.hand_over(earlier, client)
     if @schedule.remove(earlier) is some(turn) { @schedule.add(client, turn) }

@@ -157,10 +157,15 @@ test "departed collectors take turns, and one that leaves twice is swept once" {
   expect not state.has_departed()
 }
 
+// Takes a name for a client whose connection was opened just as it joined.
+fn State.take_in_turn(edit self, client: Collector, name: Name, now: MonotonicTime) -> Size {
+  @take_name(client, Size(client), name, now) else panic("no later client has the name")
+}
+
 // Joins under a name of its own, announces three routes and leaves. They're due 4 s later.
 fn State.add_stale(edit self, name: u8, seconds: Int) -> Collector {
   client = @join()
-  _ = @take_name(client, [name], at(seconds))
+  _ = @take_in_turn(client, [name], at(seconds))
   @table.announce(client, tagged([]), networks.map(number => network(number)))
   @leave(client, at(seconds))
   client
@@ -192,7 +197,7 @@ test "a due route stays if it's announced before its batch, even when memory is 
   var state = State(real_hasher, run: 5, max_routes: 3, hold: 4s)
   _ = state.add_stale('a', 0)
   client = state.join()
-  expect state.take_name(client, ['a'], at(3)) == 3
+  expect state.take_in_turn(client, ['a'], at(3)) == 3
   state.expire(at(4), 1)
 
   left = networks
@@ -208,7 +213,7 @@ test "an end of table outlasts its connection, and spares the routes that were f
   var state = State(real_hasher, run: 5, max_routes: 9, hold: 4s)
   _ = state.add_stale('a', 0)
   var client = state.join()
-  _ = state.take_name(client, ['a'], at(0))
+  _ = state.take_in_turn(client, ['a'], at(0))
   state.table.announce(client, tagged([]), [network(11)])
   expect state.answer(client, 3, :end_table, has_memory: true) == Reply.table_ended(2)
 
@@ -216,7 +221,7 @@ test "an end of table outlasts its connection, and spares the routes that were f
     state.leave(client, at(0))
   } else {
     client = state.join()
-    _ = state.take_name(client, ['a'], at(0))
+    _ = state.take_in_turn(client, ['a'], at(0))
   }
 
   state.expire(at(0), 9)
@@ -251,7 +256,7 @@ fn replies_under(hasher: Hasher, steps: [(Few, Step)]) -> List<Reply?> {
         state.leave(clients[who], at(0))
         clients[who] = state.join()
         if name is some(byte) {
-          replies.push(Reply.named(u64(state.take_name(clients[who], [byte], at(0)))))
+          replies.push(Reply.named(u64(state.take_in_turn(clients[who], [byte], at(0)))))
         }
       }
       :end_table => requests.push(:end_table)
@@ -343,7 +348,7 @@ fn Trial.apply(edit self, event: Event) {
   match event {
     :connect(name) => {
       client = @state.join()
-      expect @state.take_name(client, [name], at(@now)) == @count(name)
+      expect @state.take_in_turn(client, [name], at(@now)) == @count(name)
       @note_break(name)
       @connected.add(name)
       earlier = @owners.put(name, client) else return

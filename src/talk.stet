@@ -1,9 +1,11 @@
 // Listens, and handles each connection: it reads each frame, decodes it, and sends any reply.
 import net
 import runtime
+import serving
 import tasks
 import server/config
 import server/listener
+import ./door { Arrival, Arrivals, Door }
 import ./protocol { Problem, Reply }
 import ./routes { Collector }
 import ./state { BatchSize, Shared }
@@ -23,15 +25,32 @@ fn leave(client: Collector) { Shared.leave(client, Clock.monotonic()) }
 
 // Serves until a shutdown. Returns false if it couldn't listen.
 pub fn serve(address: net.Address, sweep_batch_size: BatchSize = 1000) -> Bool {
-  listener.serve(
-    address.host,
-    address.port,
-    options,
-    port => Console.line("listening on {address.line_with_port(port)}"),
-    connection => handle_connection(edit connection),
-    send_goodbye,
-    background: () => sweep(sweep_batch_size),
-  )
+  _serving = serving.begin()
+  socket = match take Net.listen(address.host, address.port) {
+    :ok(socket) => socket
+    :failed(why) => {
+      Log.line("listener: can't listen on port {address.port}: {why}")
+      return false
+    }
+  }
+
+  port = net.LocalPort.of_conn(socket) else panic("it's listening on a port")
+  Console.line("listening on {address.line_with_port(port)}")
+  serve_on(socket, () => sweep(sweep_batch_size))
+  true
+}
+
+fn serve_on(socket: net.Conn, background: concurrent fn()) {
+  with Door = Arrivals() {
+    listener.serve_on(
+      socket,
+      options,
+      () => door.accept(socket),
+      connection => handle_connection(edit connection),
+      send_goodbye,
+      background,
+    )
+  }
 }
 
 fn sweep(batch_size: BatchSize) {
@@ -39,6 +58,7 @@ fn sweep(batch_size: BatchSize) {
 }
 
 fn handle_connection(edit connection: listener.Connection) {
+  arrival = Door.enter(connection.socket)
   if connection.read_exact(protocol.preamble.size) != protocol.preamble {
     return connection.send(goodbye(:malformed))
   }
@@ -53,7 +73,7 @@ fn handle_connection(edit connection: listener.Connection) {
     }
 
     number += 1
-    reply = respond(client.number, number, frame) else continue
+    reply = respond(client.number, arrival, number, frame) else continue
 
     // The reply to an end of table waits until the stale routes have gone, and so do later
     // requests.
@@ -68,12 +88,19 @@ fn handle_connection(edit connection: listener.Connection) {
   }
 }
 
-fn respond(client: Collector, number: Size, frame: [u8]) -> Reply? {
+fn respond(client: Collector, arrival: Arrival, number: Size, frame: [u8]) -> Reply? {
   match protocol.decode_request(frame) {
     // After a bad frame, the rest of the stream can't be trusted.
     none => :goodbye(if Shared.is_connected(client) { :malformed } else { :replaced })
-    some(:name(name)) if number == 1 =>
-      :named(u64(Shared.take_name(client, name, Clock.monotonic())))
+    some(:name(name)) if number == 1 => match Shared.take_name(
+      client,
+      arrival,
+      name,
+      Clock.monotonic(),
+    ) {
+      some(routes) => :named(u64(routes))
+      none => :goodbye(:replaced)
+    }
     some(request) => Shared.answer(client, number, request, has_memory())
   }
 }

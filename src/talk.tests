@@ -7,15 +7,9 @@ import ./wire
 with scenarios, Shared = State(real_hasher, run: 5, max_routes: 9, hold: 300s)
 
 fn serve_unswept() -> u8 {
-  has_listened = listener.serve(
-    "127.0.0.1",
-    8090,
-    options,
-    _ => {},
-    connection => handle_connection(edit connection),
-    send_goodbye,
-  )
-  if has_listened { 0 } else { 1 }
+  socket = net.listen("127.0.0.1", 8090) catch _ { return 1 }
+  serve_on(socket, listener.no_background)
+  0
 }
 
 fn send(client: Str, bytes: [u8]) -> List<u8> { copy write_bytes(client, bytes, 1s).bytes() }

@@ -1,0 +1,33 @@
+// Numbers the connections in the order that they were opened. That has to be done as they're
+// accepted, since their tasks may start, and read, in any order.
+import net
+
+// A connection that was opened later has a greater one.
+pub type Arrival = Size
+
+pub shared port Door = Arrivals { arrive, enter }
+
+pub type Arrivals {
+  last: Arrival = 0,
+  waiting: List<(net.ConnId, Arrival)> = [],  // accepted, but their tasks haven't started
+}
+
+pub fn Arrivals.new() -> Arrivals { Arrivals {} }
+
+fn Arrivals.arrive(edit self, socket: net.ConnId) {
+  // One that was told "busy" never enters.
+  @waiting.retain(((other, _)) => Net.is_open(other))
+  @last += 1
+  @waiting.push((socket, @last))
+}
+
+fn Arrivals.enter(edit self, socket: net.ConnId) -> Arrival {
+  at = @waiting.find_where(((other, _)) => other == socket) else panic("it was accepted here")
+  @waiting.swap_remove(at).1
+}
+
+pub fn accept(listening: net.Conn) -> Net.accept {
+  accepted = Net.accept(listening)
+  if accepted is :ok(socket) { Door.arrive(socket.id()) }
+  accepted
+}
