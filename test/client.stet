@@ -89,8 +89,17 @@ pub fn wait_until_empty(edit analyst: Connection) {
 
 // Starts a server, and gives `work` a connection to it.
 pub fn with_server<E>(port: net.Port, memory: Setting, work: fn(edit Connection) fails E) {
+  with_hold(port, memory, 300, work)
+}
+
+pub fn with_hold<E>(
+  port: net.Port,
+  memory: Setting,
+  seconds: Int,
+  work: fn(edit Connection) fails E,
+) {
   program = Env.get("PROGRAM") else panic("PROGRAM isn't set")
-  command = exec.any_program(program, ["--listen", "127.0.0.1:{port}"])
+  command = exec.any_program(program, ["--listen", "127.0.0.1:{port}", "--hold", "{seconds}"])
   start = exec.Start {
     output: :pipe,
     error: :inherit,

@@ -4,7 +4,10 @@ import net
 import settings
 import tasks
 import server/listener
-import ./client { announce_hosts, ask, check, frame, greet, number_at, read_reply, with_server }
+import ./client {
+  announce_hosts, as_named, ask, check, frame, greet, number_at, read_reply, totals, with_hold,
+  with_server,
+}
 
 // Runs `work` while this many collectors, which connect together, send all that they can.
 fn while_streaming<E>(port: net.Port, collectors: Int, work: fn() fails E) {
@@ -51,9 +54,29 @@ fn try_newer_tables(port: net.Port) {
   }
 }
 
+// A collector has a break a second after a crowd has connected, and is back at once.
+fn try_coming_back_in_a_crowd(port: net.Port) {
+  socket = net.connect("127.0.0.1", port)
+  var collector = greet(socket)
+  _ = ask(edit collector, frame(0x08, "rrc00"))
+  for host in 0..1000 { collector.send(announce_hosts(host, [host])) }
+  _ = totals(edit collector)
+
+  while_streaming(port, 100, () => {
+    _ = tasks.sleep(1s)
+    Net.close(socket)
+    start = Clock.monotonic()
+    as_named(port, "rrc00", 1000, _ => {
+      check(Clock.monotonic() - start < 2s, "the time that a name took")
+    })
+  })
+}
+
 fn main() {
   port = settings.port("PORT") else panic("PORT isn't set")
   for others in 0..2 {
     with_server(port, "1G", _ => while_streaming(port, others, () => try_newer_tables(port)))
   }
+
+  with_hold(port, "1G", 10, _ => try_coming_back_in_a_crowd(port))
 }
