@@ -9,11 +9,15 @@ import ./client {
   with_server,
 }
 
-// Runs `work` while this many collectors, which connect together, send all that they can.
-fn while_streaming<E>(port: net.Port, collectors: Int, work: fn() fails E) {
-  updates = List.filled_by(20_000, host => announce_hosts(host % 3000, [host])).join([])
+// Collectors that connect together, and send all that they can.
+data Crowd { collectors: Int, routes_per_frame: Int = 1 }
+
+fn while_streaming<E>(port: net.Port, crowd: Crowd, work: fn() fails E) {
+  hosts = List.filled_by(20_000, host => host)
+  updates =
+    hosts.chunks(crowd.routes_per_frame).map(part => announce_hosts(part[0] % 3000, part)).join([])
   tasks.cancel_when(work, () => {
-    tasks.each_index(collectors, _ => {
+    tasks.each_index(crowd.collectors, _ => {
       stream(port, updates) catch _ { check(tasks.is_canceled(), "a stream that ended") }
     })
 
@@ -62,7 +66,7 @@ fn try_coming_back_in_a_crowd(port: net.Port) {
   for host in 0..1000 { collector.send(announce_hosts(host, [host])) }
   _ = totals(edit collector)
 
-  while_streaming(port, 100, () => {
+  while_streaming(port, Crowd { collectors: 100 }, () => {
     _ = tasks.sleep(1s)
     Net.close(socket)
     start = Clock.monotonic()
@@ -72,11 +76,34 @@ fn try_coming_back_in_a_crowd(port: net.Port) {
   })
 }
 
+// Whatever a crowd sends, and whenever a client arrives among it, that one is answered promptly.
+fn try_newcomers(port: net.Port, crowd: Crowd) {
+  while_streaming(port, crowd, () => {
+    for number in 0..5 {
+      start = Clock.monotonic()
+      as_named(port, "{number}", 0, _ => {
+        check(Clock.monotonic() - start < 2s, "the time that a newcomer waited")
+      })
+
+      _ = tasks.sleep(100ms)
+    }
+  })
+}
+
 fn main() {
   port = settings.port("PORT") else panic("PORT isn't set")
-  for others in 0..2 {
-    with_server(port, "1G", _ => while_streaming(port, others, () => try_newer_tables(port)))
+  for collectors in 0..2 {
+    with_server(
+      port,
+      "1G",
+      _ => while_streaming(port, Crowd { collectors }, () => try_newer_tables(port)),
+    )
   }
 
   with_hold(port, "1G", 10, _ => try_coming_back_in_a_crowd(port))
+  for collectors in [10, 40, 100] {
+    for routes_per_frame in [1, 100, 10_000] {
+      with_server(port, "1G", _ => try_newcomers(port, Crowd { collectors, routes_per_frame }))
+    }
+  }
 }
