@@ -24,7 +24,9 @@ any more are told that the server is busy. A route takes about 50 bytes, or 60 i
 named. A small set takes about 400, and a name about 500. One core applied about 800,000 single-route
 updates a second from eight collectors, and over 4 million routes a second in large frames. It
 answered 10,000 lookups by label in about 15 ms, with a thousand sets stored or a million. A named
-collector's break holds the server up for about 2 ms for each million of its routes.
+collector's break holds the server up for about 2 ms for each million of its routes. A new connection
+takes its turn with the others from the start, so one that arrives among 100 streaming collectors is
+answered well within two seconds.
 
 This client announces two routes whose communities are written differently, and asks about their set,
 first by its attributes and then by its label:

@@ -15,7 +15,10 @@ const options: listener.Options = listener.Options {
   files_per_connection: 0,
   // Once it's decoded, a frame of the shortest prefixes takes many times its own size.
   memory_per_connection: 16 * protocol.max_request_size,
-  limits: tasks.Limits { cpu: :per_slice(10s), memory: 8 << 20 },
+  // A collector's stream is never done, so a client that waited in line behind some could wait
+  // until its hold had run out.
+  queues_new_callers: false,
+  limits: tasks.Limits { cpu: :per_slice(10s), memory: 8 << 20, queues_new_callers: false },
 }
 
 // However a connection ends, its client leaves. Its routes are then withdrawn, or become stale.
