@@ -3,7 +3,7 @@
 import net
 import settings
 import tasks
-import server/listener
+import server/listener { Connection }
 import ./client {
   announce_hosts, as_named, ask, check, frame, greet, number_at, read_reply, totals, with_hold,
   with_server,
@@ -90,6 +90,32 @@ fn try_newcomers(port: net.Port, crowd: Crowd) {
   })
 }
 
+// A collector connects 100 times, and leaves each old connection open, as a dead link would.
+fn try_dead_links(port: net.Port, edit observer: Connection) {
+  var sockets = List<net.Conn>(), links = List<Connection>()
+  for _ in 0..100 {
+    socket = net.connect("127.0.0.1", port)
+    var link = greet(socket, frame(0x08, "rrc00"))
+    check(read_reply(edit link)[0] == 0x89, "the reply to a collector that has dead links")
+    sockets.push(socket)
+    links.push(link)
+    _ = tasks.sleep(100ms)
+  }
+
+  check(number_at(ask(edit observer, frame(0x03, [])), 25) == 2, "the clients that are connected")
+  _ = tasks.sleep(1s)
+  for edit link in links[..99] {
+    link.idle_timeout = 1s
+    check(read_reply(edit link) == [0xff, 4], "a dead link's goodbye")
+    check(has_ended(edit link), "what follows the goodbye")
+  }
+}
+
+fn has_ended(edit connection: Connection) -> Bool {
+  _ = connection.read_some(1) catch reason { return reason is :closed }
+  false
+}
+
 fn main() {
   port = settings.port("PORT") else panic("PORT isn't set")
   for collectors in 0..2 {
@@ -101,6 +127,7 @@ fn main() {
   }
 
   with_hold(port, "1G", 10, _ => try_coming_back_in_a_crowd(port))
+  with_server(port, "32M", observer => try_dead_links(port, edit observer))
   for collectors in [10, 40, 100] {
     for routes_per_frame in [1, 100, 10_000] {
       with_server(port, "1G", _ => try_newcomers(port, Crowd { collectors, routes_per_frame }))
