@@ -315,12 +315,29 @@ test "a connection that was replaced is told so, and nothing that it does counts
   })
 }
 
-test "a connection that was replaced, and stays silent, is told when its time is up" {
+test "a connection that's replaced is told at once, however much of a frame it has sent" {
   with_server(() => {
     connect_as("old", "rrc00", 0)
+    request = wire.announce([1], [10])
+    update("old", request[..each(0..request.size)])
     connect_as("new", "rrc00", 0)
-    wait(61s)
     expect_goodbye("old", [], 4)
+  })
+}
+
+test "a connection that's replaced while it isn't reading gets whole replies, and then a goodbye" {
+  with_server(() => {
+    connect_as("old", "rrc00", 0)
+    var replies = copy write_bytes("old", wire.status().repeat(8000), 0s).bytes()
+    wait(1s)
+    connect_as("new", "rrc00", 0)
+    wait(10s)
+
+    rest = write_bytes("old", [], 1s)
+    replies.extend(rest.bytes())
+    count = replies.size / wire.status_reply().size
+    expect count < 8000 and rest.is_closed()
+    expect replies == wire.status_reply().repeat(count) + wire.goodbye(4)
   })
 }
 

@@ -78,6 +78,19 @@ pub fn as_named<E>(port: net.Port, name: Str, routes: Int, work: fn(edit Connect
   _ = totals(edit collector)
 }
 
+// Connects clients until the server says that it's busy, and returns those that it let in.
+pub fn crowd(port: net.Port) -> List<net.Conn> {
+  var sockets = List<net.Conn>()
+  loop {
+    socket = net.connect("127.0.0.1", port)
+    var peer = greet(socket)
+    reply = ask(edit peer, frame(0x03, []))
+    if reply == [0xff, 3] { return sockets }
+    check(reply[0] == 0x83, "the reply to a new client")
+    sockets.push(socket)
+  }
+}
+
 // Waits for the routes of the collectors that have left to be withdrawn.
 pub fn wait_until_empty(edit analyst: Connection) {
   deadline = Clock.monotonic() + 60s

@@ -4,7 +4,7 @@ import net
 import settings
 import server/listener { Connection }
 import ./client {
-  as_named, ask, attributes, check, frame, greet, host_prefix, max_request_size, number_at,
+  as_named, ask, attributes, check, crowd, frame, greet, host_prefix, max_request_size, number_at,
   read_reply, wait_until_empty, with_server, with_shared_label,
 }
 
@@ -96,19 +96,6 @@ fn try_largest_frames(port: net.Port, edit collector: Connection, load: Load) {
   slash_16s = List.filled_by(16_000, number => concat([[4, 16], u16(number).be_bytes()])).join([])
   added = update(edit collector, frame(0x01, attributes([]) + slash_16s))
   check(added.own_routes == routes + if added.refused == 0 { 16_000 } else { 0 }, "more routes")
-}
-
-// Connects clients until the server says that it's busy, and returns those that it let in.
-fn crowd(port: net.Port) -> List<net.Conn> {
-  var sockets = List<net.Conn>()
-  loop {
-    socket = net.connect("127.0.0.1", port)
-    var peer = greet(socket)
-    reply = ask(edit peer, frame(0x03, []))
-    if reply == [0xff, 3] { return sockets }
-    check(reply[0] == 0x83, "the reply to a new client")
-    sockets.push(socket)
-  }
 }
 
 // A full server has room for every client that it lets in to be partway through the largest frame.

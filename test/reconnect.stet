@@ -5,8 +5,8 @@ import settings
 import tasks
 import server/listener { Connection }
 import ./client {
-  announce_hosts, as_named, ask, check, frame, greet, number_at, read_reply, totals, with_hold,
-  with_server,
+  announce_hosts, as_named, ask, check, crowd, frame, greet, number_at, read_reply, totals,
+  with_hold, with_server,
 }
 
 // Collectors that connect together, and send all that they can.
@@ -111,6 +111,38 @@ fn try_dead_links(port: net.Port, edit observer: Connection) {
   }
 }
 
+// Whatever its old connections were doing, a collector needs only one place to come back to.
+fn try_last_places(port: net.Port, edit observer: Connection) {
+  for host in 0..4000 { observer.send(announce_hosts(host, [host])) }
+  _ = totals(edit observer)
+  var others = crowd(port)
+  others.truncate(others.size - 2)
+  _ = tasks.sleep(100ms)
+
+  large = announce_hosts(0, List.filled_by(10_000, host => host))
+  last_words: List<List<u8>> = [
+    [],
+    copy large[..2],
+    copy large[..100],
+    copy large[..large.size - 1],
+    large + frame(0x09, []),
+    frame(0x07, []),
+    frame(0x07, []).repeat(200),
+    [],
+  ]
+  var sockets = List<net.Conn>()
+  for words in last_words.repeat(2) {
+    socket = net.connect("127.0.0.1", port)
+    var link = greet(socket, frame(0x08, "rrc00"))
+    check(read_reply(edit link)[0] == 0x89, "the reply to a collector with one place to spare")
+    link.send(words)
+    sockets.push(socket)
+    _ = tasks.sleep(300ms)
+  }
+
+  check(crowd(port).size == 1, "the places that are left")
+}
+
 fn has_ended(edit connection: Connection) -> Bool {
   _ = connection.read_some(1) catch reason { return reason is :closed }
   false
@@ -128,6 +160,7 @@ fn main() {
 
   with_hold(port, "1G", 10, _ => try_coming_back_in_a_crowd(port))
   with_server(port, "32M", observer => try_dead_links(port, edit observer))
+  with_server(port, "32M", observer => try_last_places(port, edit observer))
   for collectors in [10, 40, 100] {
     for routes_per_frame in [1, 100, 10_000] {
       with_server(port, "1G", _ => try_newcomers(port, Crowd { collectors, routes_per_frame }))
