@@ -44,9 +44,8 @@ None.
   take turns. Each route stays live, and counts, until its batch, so counts fall over a second or so
   for a collector with millions.
 - Connections are "opened" in the order that the server accepts them, whenever they first speak.
-- A later connection that takes a name in use wins, and that's a break. The old one stops counting as
-  a connected client at once. It's told at its next request, even a malformed one, or when its 60 s
-  of silence are up. If it's waiting for an end of table, it's told then, in place of that reply.
+- A replaced connection stops counting as a connected client at once. Any frame that it had begun is
+  dropped. If it's waiting for an end of table, it gets its goodbye in place of that reply.
 - A connection that ends while it waits for an end of table counts as connected until the wait is
   over, since it may only have closed its sending side.
 - A name with no connection and no routes is forgotten.

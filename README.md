@@ -141,7 +141,9 @@ table, and then `09`. Analysts see only the routes that really changed.
   when they've gone, and your later requests wait for that. An unnamed connection gets 0.
 - Of two connections with one name, the one that was opened later wins, whichever `08` is read first.
   If the old one had the name, that's a break like any other. None of its requests is applied or
-  answered from then on. It gets goodbye 4, no later than its next one.
+  answered from then on. It's sent goodbye 4 at once, and gives up its place among the clients. If it
+  has left so many replies unread that the goodbye can't be sent, it may go on reading them until the
+  server's last place is taken, and is then cut off.
 - If a later connection has already taken the name, `08` gets goodbye 4 in place of `89`, and nothing
   is applied. That's so even after the later one has ended, for as long as the name is kept.
 - A name with no connection and no routes is forgotten.

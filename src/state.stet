@@ -30,6 +30,10 @@ pub shared port Shared = State {
 const departure = tasks.Notify.new()
 const new_turn = tasks.Notify.new()
 const none_stale = tasks.Notify.new()
+const replacements = tasks.Notify.new()
+
+// This is woken when a later connection takes the client's name.
+pub fn replacement_of(client: Collector) -> tasks.Notify { replacements.derive(client) }
 
 // A batch of no routes would never finish a withdrawal.
 pub type BatchSize = Size where it > 0
@@ -167,6 +171,7 @@ fn State.take_name(
     @table.hand_over(earlier, client)
     if @schedule.remove(earlier) is some(turn) { @schedule.add(client, turn) }
     start_hold(edit @table, edit @schedule, client, now + @hold)
+    replacement_of(earlier).wake_all()
     none_stale.wake_all()  // The earlier client may be waiting, and now has no routes.
   } else {
     @table.add_named(client)

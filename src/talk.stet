@@ -21,6 +21,8 @@ const options: listener.Options = listener.Options {
   limits: tasks.Limits { cpu: :per_slice(10s), memory: 8 << 20, queues_new_callers: false },
 }
 
+unique type Place { arrival: Arrival } cleanup Door.exit(arrival)
+
 // However a connection ends, its client leaves. Its routes are then withdrawn, or become stale.
 unique type Client { number: Int } cleanup leave(number)
 
@@ -61,29 +63,47 @@ fn sweep(batch_size: BatchSize) {
 }
 
 fn handle_connection(edit connection: listener.Connection) {
-  arrival = Door.enter(connection.socket)
+  place = Place { arrival: Door.enter(connection.socket) }
   if connection.read_exact(protocol.preamble.size) != protocol.preamble {
     return connection.send(goodbye(:malformed))
   }
 
   client = Client { number: Shared.join() }
+  tasks.cancel_when(
+    () => {
+      answer_requests(edit connection, client.number, place.arrival)
+      connection.flush()
+    },
+    () => wait_to_evict(client.number),
+  )
+}
+
+// A client that's replaced is sent its goodbye at once, but that waits behind any replies that it
+// has left unread. It may take its time over those only while the server has other places free.
+fn wait_to_evict(client: Collector) {
+  _ = state.replacement_of(client).wait_until(forever, () => not Shared.is_connected(client))
+  door.wait_until_full(options.effective_max_connections())
+  _ = tasks.sleep(20ms)  // This lets a goodbye go out that has nothing to wait for.
+}
+
+fn answer_requests(edit connection: listener.Connection, client: Collector, arrival: Arrival) {
   var number: Size = 0
   loop {
     connection.mark_idle()  // A shutdown doesn't wait for a connection that is between requests.
-    frame = read_frame(edit connection) catch reason {
-      if reason is :aborted or Shared.is_connected(client.number) { fail reason }
+    frame = next_frame(edit connection, client) catch reason {
+      if reason is :aborted or Shared.is_connected(client) { fail reason }
       return connection.send(goodbye(:replaced))
     }
 
     number += 1
-    reply = respond(client.number, arrival, number, frame) else continue
+    reply = respond(client, arrival, number, frame) else continue
 
     // The reply to an end of table waits until the stale routes have gone, and so do later
     // requests.
     if reply is :table_ended(stale) and stale > 0 {
       connection.flush()
-      if not state.wait_for_stale(client.number) { fail listener.EndReason.aborted }
-      if not Shared.is_connected(client.number) { return connection.send(goodbye(:replaced)) }
+      if not state.wait_for_stale(client) { fail listener.EndReason.aborted }
+      if not Shared.is_connected(client) { return connection.send(goodbye(:replaced)) }
     }
 
     connection.send(reply.encode())
@@ -114,6 +134,19 @@ fn respond(client: Collector, arrival: Arrival, number: Size, frame: [u8]) -> Re
 fn has_memory() -> Bool {
   limit = runtime.read(:memory_limit) else return true
   config.has_memory_for_growth(limit / 100 * 15)
+}
+
+// Reads a frame, but doesn't wait for one once the client has been replaced.
+fn next_frame(edit connection: listener.Connection, client: Collector) -> List<u8> {
+  input = connection.buffered()
+  if input.be32(0) is some(length) and length <= input.size - 4 {
+    return read_frame(edit connection)
+  }
+
+  // The read would do this too, but could be interrupted halfway through a reply.
+  connection.flush()
+  if not Shared.is_connected(client) { fail listener.EndReason.closed }
+  tasks.cancel_on_wake(state.replacement_of(client), () => read_frame(edit connection))
 }
 
 fn read_frame(edit connection: listener.Connection) -> List<u8> {
