@@ -67,6 +67,36 @@ pub fn totals(edit connection: Connection) -> (Int, Int) {
   (number_at(reply, 9), number_at(reply, 17))
 }
 
+// What became of some updates, and how many routes their sender has now.
+pub data Outcome { refused: Int, own_routes: Int }
+
+pub fn update(edit connection: Connection, frames: [u8]) -> Outcome {
+  connection.send(concat([frames, frame(0x03, [])]))
+  var refused = 0
+  loop {
+    reply = read_reply(edit connection)
+    if reply[0] == 0x83 { return Outcome { refused, own_routes: number_at(reply, 1) } }
+    check(reply[..2] == [0x81, 2], "the reason for a refusal")
+    refused += 1
+  }
+}
+
+// Announces hosts from this one on with one set, until it's refused. Returns the collector's
+// routes.
+pub fn fill_with_hosts(edit collector: Connection, first: Int) -> Int {
+  var next = first
+  loop {
+    outcome = update(edit collector, announce_hosts(0, List.filled_by(1000, index => next + index)))
+    if outcome.refused > 0 { return outcome.own_routes }
+    next += 1000
+  }
+}
+
+// Announces each of these hosts with a set of its own.
+pub fn own_meds(first: Int, end: Int) -> List<u8> {
+  List.filled_by(end - first, index => announce_hosts(first + index, [first + index])).join([])
+}
+
 // Runs `work` on a new connection with this name, which has to come with this many routes. The
 // connection ends once its requests have been handled.
 pub fn as_named<E>(port: net.Port, name: Str, routes: Int, work: fn(edit Connection) fails E) {

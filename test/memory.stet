@@ -4,26 +4,12 @@ import net
 import settings
 import server/listener { Connection }
 import ./client {
-  as_named, ask, attributes, check, crowd, frame, greet, host_prefix, max_request_size, number_at,
-  read_reply, wait_until_empty, with_server, with_shared_label,
+  Outcome, as_named, ask, attributes, check, crowd, frame, greet, host_prefix, max_request_size,
+  number_at, update, wait_until_empty, with_server, with_shared_label,
 }
 
 // Tables double, so this range tries memory running out at each stage of a table's growth.
 const limits: List<Setting> = ["32M", "36M", "40M", "44M", "48M", "52M", "56M", "60M", "64M", "72M"]
-
-// What became of some updates, and how many routes their sender has now.
-data Outcome { refused: Int, own_routes: Int }
-
-fn update(edit connection: Connection, frames: [u8]) -> Outcome {
-  connection.send(concat([frames, frame(0x03, [])]))
-  var refused = 0
-  loop {
-    reply = read_reply(edit connection)
-    if reply[0] == 0x83 { return Outcome { refused, own_routes: number_at(reply, 1) } }
-    check(reply[..2] == [0x81, 2], "the reason for a refusal")
-    refused += 1
-  }
-}
 
 // What fills the memory: routes that share a set, or routes that each have their own.
 type Load = routes | small_sets | large_sets | sets_with_one_label

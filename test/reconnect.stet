@@ -5,8 +5,8 @@ import settings
 import tasks
 import server/listener { Connection }
 import ./client {
-  announce_hosts, as_named, ask, check, crowd, frame, greet, number_at, read_reply, totals,
-  with_hold, with_server,
+  announce_hosts, as_named, ask, check, crowd, frame, greet, number_at, own_meds, read_reply,
+  totals, with_hold, with_server,
 }
 
 // Collectors that connect together, and send all that they can.
@@ -63,7 +63,7 @@ fn try_coming_back_in_a_crowd(port: net.Port) {
   socket = net.connect("127.0.0.1", port)
   var collector = greet(socket)
   _ = ask(edit collector, frame(0x08, "rrc00"))
-  for host in 0..1000 { collector.send(announce_hosts(host, [host])) }
+  collector.send(own_meds(0, 1000))
   _ = totals(edit collector)
 
   while_streaming(port, Crowd { collectors: 100 }, () => {
@@ -113,7 +113,7 @@ fn try_dead_links(port: net.Port, edit observer: Connection) {
 
 // Whatever its old connections were doing, a collector needs only one place to come back to.
 fn try_last_places(port: net.Port, edit observer: Connection) {
-  for host in 0..4000 { observer.send(announce_hosts(host, [host])) }
+  observer.send(own_meds(0, 4000))
   _ = totals(edit observer)
   var others = crowd(port)
   others.truncate(others.size - 2)

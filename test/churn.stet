@@ -1,0 +1,60 @@
+// Tries a small built server on which sets come and go. It has the program's path in PROGRAM and a
+// free port in PORT.
+import net
+import random
+import settings
+import server/listener { Connection }
+import ./client {
+  announce_hosts, ask, check, fill_with_hosts, frame, greet, own_meds, totals, update,
+  wait_until_empty, with_server,
+}
+
+// Runs `work` on a new collector, which then leaves.
+fn visit<E>(port: net.Port, work: fn(edit Connection) fails E) {
+  socket = net.connect("127.0.0.1", port)
+  var collector = greet(socket)
+  work(edit collector)
+}
+
+// One route has a new set each time, while another moves among 3,000 that stay.
+fn churn(edit collector: Connection, edit analyst: Connection) {
+  check(update(edit collector, own_meds(0, 3000)).refused == 0, "the first routes")
+  moves = List.filled_by(3000, med => announce_hosts(med, [3000]))
+  var rng = random.new(1), bookmark = List<u8>()
+  for first in 0..150_000 by 1000 {
+    if first == 60_000 { bookmark = copy ask(edit analyst, frame(0x07, []))[1..25] }
+    var frames = List<u8>()
+    for number in first..first + 1000 {
+      frames.extend(announce_hosts(3000 + number, [3001]))
+      for _ in 0..30 { frames.extend(moves[rng.below(3000)]) }
+    }
+
+    check(update(edit collector, frames).refused == 0, "a new set on a server that holds little")
+    check(totals(edit analyst) == (3002, 3001), "what the server holds")
+  }
+
+  check(ask(edit analyst, frame(0x07, bookmark))[0] == 0x87, "an analyst who is 90,000 sets behind")
+}
+
+fn try_churn(port: net.Port, memory: Setting) {
+  var room = 0
+  with_server(port, memory, collector => { room = fill_with_hosts(edit collector, 0) })
+  with_server(port, memory, analyst => {
+    visit(port, collector => churn(edit collector, edit analyst))
+    wait_until_empty(edit analyst)
+    visit(port, collector => {
+      check(update(edit collector, own_meds(0, 3000)).refused == 0, "the first routes again")
+    })
+
+    wait_until_empty(edit analyst)
+    visit(port, collector => {
+      check(2 * fill_with_hosts(edit collector, 0) >= room, "the room after churn")
+    })
+  })
+}
+
+fn main() {
+  port = settings.port("PORT") else panic("PORT isn't set")
+  limits: List<Setting> = ["32M", "40M", "64M"]
+  for memory in limits { try_churn(port, memory) }
+}
