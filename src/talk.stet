@@ -139,8 +139,9 @@ fn has_memory() -> Bool {
 // Reads a frame, but doesn't wait for one once the client has been replaced.
 fn next_frame(edit connection: listener.Connection, client: Collector) -> List<u8> {
   input = connection.buffered()
-  if input.be32(0) is some(length) and length <= input.size - 4 {
-    return read_frame(edit connection)
+  if input.be32(0) is some(length) and length <= min(input.size - 4, protocol.max_request_size) {
+    connection.skip(4)
+    return connection.read_exact(length)
   }
 
   // The read would do this too, but could be interrupted halfway through a reply.
