@@ -23,6 +23,7 @@ None.
 12. A lookup by label tells of the sets that are stored now: it overlooks none, and never gives one
     that was freed.
 13. A connection never takes a name from one that was opened after it.
+14. The memory that's kept for sets that have gone stays small, in whatever order they came and went.
 
 ## Other rules
 - There's no sign-in. Anyone who can reach the port may connect, and may take any name.

@@ -21,7 +21,8 @@ long a named collector's stale routes are kept (0 to 86,400, and 300 by default)
 `STET_MEMORY=2G` limits the server's memory, which should be at least 32M. Memory is short once the
 data takes 55% of that, since its tables need room to grow. One client can connect for each 2M, and
 any more are told that the server is busy. A route takes about 50 bytes, or 60 if its collector is
-named. A small set takes about 400, and a name about 500. One core applied about 800,000 single-route
+named. A small set takes about 400, and a name about 500. Remembering the last 100,000 freed sets for
+analysts takes up to 6M, in whatever order they went. One core applied about 800,000 single-route
 updates a second from eight collectors, and over 4 million routes a second in large frames. It
 answered 10,000 lookups by label in about 15 ms, with a thousand sets stored or a million. A named
 collector's break holds the server up for about 2 ms for each million of its routes. A new connection

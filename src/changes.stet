@@ -20,6 +20,7 @@ pub type ChangeLog {
   pub readonly max_freed: Size,
   newest: Version = 0,
   entries: SortedMap<Version, Change> = SortedMap.new(),
+  removed: Size = 0,                    // from `entries`, since it was last repacked
   stored: Map<SetId, Version> = Map(),  // where each stored set is in `entries`
   peak_stored: Size = 0,
   freed: Deque<Version> = Deque(),  // where the freed ones are, oldest first
@@ -80,7 +81,11 @@ pub fn ChangeLog.record(edit self, change: Change) {
   @newest += 1
   @history =
     proof_only(@history.with_entry(change.id, Latest { version: @newest, count: change.count }))
-  if @stored.put(change.id, @newest) is some(earlier) { _ = @entries.remove(earlier) }
+  if @stored.put(change.id, @newest) is some(earlier) {
+    _ = @entries.remove(earlier)
+    sparse.repack(edit @entries, edit @removed)
+  }
+
   _ = @entries.put(@newest, change)
   if change.count > 0 { return }
 
@@ -101,6 +106,7 @@ fn ChangeLog.forget_oldest(edit self) {
   prove oldest == (old @freed)[0]
   prove every i in 0..@freed.size { @freed[i] == (old @freed)[i + 1] }
   _ = @entries.remove(oldest)
+  sparse.repack(edit @entries, edit @removed)
   @forgotten = oldest
 }
 

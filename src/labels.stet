@@ -15,6 +15,7 @@ pub type LabelIndex {
   by_label: Map<Label, Labeled> = Map(),
   peak: Size = 0,
   younger: SortedMap<(Label, Serial), SetId> = SortedMap.new(),  // all but each label's oldest
+  removed: Size = 0,  // from `younger`, since it was last repacked
   pub readonly last_serial: Serial = 0,
   members: ProofOnly<SpecMap<SetId, Member>> = proof_only(SpecMap<SetId, Member>()),
 }
@@ -105,11 +106,16 @@ pub fn LabelIndex.remove(edit self, id: SetId, label: Label, serial: Serial) {
   if labeled.sets == 0 {
     @by_label.swap_remove(label)
     sparse.shrink(edit @by_label, edit @peak)
-  } else if labeled.oldest == id {
+    return
+  }
+
+  if labeled.oldest == id {
     next = copy (@younger.iter().at_least((label, 0)).first() else never)
     labeled.oldest = next.value
     _ = @younger.remove(next.key)
   } else {
     _ = @younger.remove((label, serial))
   }
+
+  sparse.repack(edit @younger, edit @removed)
 }

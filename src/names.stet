@@ -11,6 +11,7 @@ data Holder { collector: Collector, arrival: Arrival }
 
 pub type Names {
   by_name: SortedMap<List<u8>, Holder> = SortedMap.new(),
+  removed: Size = 0,  // from `by_name`, since it was last repacked
   by_collector: Map<Collector, Name> = Map(),
   peak: Size = 0,
 }
@@ -74,6 +75,7 @@ pub fn Names.forget(edit self, collector: Collector) {
   name = @by_collector.swap_remove(collector) else return
   sparse.shrink(edit @by_collector, edit @peak)
   _ = @by_name.remove(name)
+  sparse.repack(edit @by_name, edit @removed)
 }
 
 // Returns up to `limit` names in byte order, starting after the given one, with their collectors.

@@ -7,6 +7,7 @@ pub type Schedule {
   turns: Map<Collector, MonotonicTime> = Map(),
   peak: Size = 0,
   in_order: SortedMap<(MonotonicTime, Collector), ()> = SortedMap.new(),
+  removed: Size = 0,  // from `in_order`, since it was last repacked
   // The latest time that `pop_due` was given.
   pub readonly clock: MonotonicTime = MonotonicTime.distant_past(),
 }
@@ -59,6 +60,7 @@ pub fn Schedule.remove(edit self, collector: Collector) -> ignorable MonotonicTi
   turn = try @turns.swap_remove(collector)
   sparse.shrink(edit @turns, edit @peak)
   _ = @in_order.remove((turn, collector))
+  sparse.repack(edit @in_order, edit @removed)
   turn
 }
 

@@ -1,8 +1,9 @@
-// Tries a small built server on which sets come and go. It has the program's path in PROGRAM and a
-// free port in PORT.
+// Tries a small built server on which sets come and go. It has the program's path in PROGRAM and
+// the first of three free ports in PORT.
 import net
 import random
 import settings
+import tasks
 import server/listener { Connection }
 import ./client {
   announce_hosts, ask, check, fill_with_hosts, frame, greet, own_meds, totals, update,
@@ -56,5 +57,5 @@ fn try_churn(port: net.Port, memory: Setting) {
 fn main() {
   port = settings.port("PORT") else panic("PORT isn't set")
   limits: List<Setting> = ["32M", "40M", "64M"]
-  for memory in limits { try_churn(port, memory) }
+  tasks.each_index(limits.size, index => try_churn(net.Port(Int(port) + index), limits[index]))
 }
