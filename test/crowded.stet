@@ -1,13 +1,13 @@
 // Tries the built server when its memory is full, and so are its places, with clients that are slow
 // to read. It has the program's path in PROGRAM and a free port in PORT.
 import net
-import random
+import random { Rng }
 import settings
 import tasks
 import server/listener { Connection }
 import ./client {
-  announce_hosts, check, crowd, fill_with_hosts, frame, greet, own_meds, read_reply, update,
-  with_server,
+  announce_hosts, ask, check, crowd, fill_with_hosts, frame, greet, host_prefix, own_meds,
+  read_reply, totals, update, with_server,
 }
 
 // Announces hosts that each have their own set, until it's refused. Returns how many there are.
@@ -65,8 +65,126 @@ fn try_withdrawal_after_moves(port: net.Port) {
   try_slow_analysts(port, edit collector, routes, slash_24s.join([]))
 }
 
+// Every client pauses for a few seconds, this far into a frame.
+fn try_pauses(port: net.Port, edit collector: Connection, sent: Size) {
+  _ = fill_with_hosts(edit collector, 0)
+  sockets = crowd(port)
+  var peers = sockets.map(socket => listener.wrap_outgoing(socket.id(), 60s))
+  request = frame(0x02, host_prefix(0))
+  for edit peer in peers { peer.send(request[..sent]) }
+  _ = tasks.sleep(2s)
+  for edit peer in peers { _ = update(edit peer, request[sent..]) }
+}
+
+// ## Drawn loads
+
+// The smallest limits leave the least to spare, and the others are where tables grow the most.
+const limits: List<Setting> = ["32M", "33M", "35M", "50M", "52M", "60M"]
+
+// A set that almost fills a frame.
+fn large_set(number: Int) -> List<u8> {
+  start = concat([[0, 4], u32(number).be_bytes(), [u8(0)].repeat(6)])
+  concat([start, u16(65_000).be_bytes(), [u8(7)].repeat(65_000)])
+}
+
+// Tables grow most as they pass a power of two. This takes one to such a size, brings the server to
+// the brink with large sets, and only then lets the table grow.
+fn overfill(edit rng: Rng, edit collector: Connection, edit other: Connection) {
+  has_own_sets = rng.chance(0.4)
+  size = (if has_own_sets { 1 << 15 } else { 1 << 18 }) << rng.below(2)
+  _ = update(edit other, frame(0x01, large_set(0) + host_prefix(0)))
+  _ = update(edit collector, own_meds(0, 4096))
+  for first in 4096..size - 1024 by 1024 {
+    hosts = List.filled_by(1024, index => first + index)
+    _ = update(
+      edit collector,
+      if has_own_sets { own_meds(first, first + 1024) } else { announce_hosts(0, hosts) },
+    )
+  }
+
+  var large = 1
+  while update(edit other, frame(0x01, large_set(large) + host_prefix(large))).refused == 0 {
+    large += 1
+  }
+
+  for number in max(large - 8, 1)..large { other.send(frame(0x02, host_prefix(number))) }
+  _ = totals(edit other)
+  _ = if has_own_sets {
+    update(edit collector, own_meds(size - 1024, size + 1000))
+  } else {
+    update(edit collector, announce_hosts(0, List.filled_by(2000, index => size - 1024 + index)))
+  }
+
+  move_about(edit collector, if has_own_sets { size / 2 } else { 4096 }, 30_000)
+}
+
+// Some requests, and the kind of each reply that they get.
+data Batch { frames: List<u8>, replies: List<u8> = [] }
+
+// These take the most memory to read, to decode or to answer.
+fn batches() -> List<Batch> {
+  [
+    Batch { frames: frame(0x02, [u8(4), 0].repeat(32_767)) },
+    Batch { frames: frame(0x07, []), replies: [0x87] },
+    Batch { frames: frame(0x05, large_set(0)), replies: [0x84] },
+    Batch { frames: frame(0x03, []).repeat(1700), replies: [u8(0x83)].repeat(1700) },
+  ]
+}
+
+// The client sends all of this at once, but for its last byte, and reads nothing for a second.
+fn be_slow(socket: net.Conn, batch: Batch) {
+  var writer = listener.wrap_outgoing(socket.id(), 60s)
+  tasks.all(
+    () => {
+      writer.send(batch.frames[..batch.frames.size - 1])
+      _ = tasks.sleep(1s)
+      writer.send(batch.frames[batch.frames.size - 1..] + frame(0x09, []))
+    },
+    () => {
+      _ = tasks.sleep(1s)
+      var reader = listener.wrap_outgoing(socket.id(), 60s)
+      for kind in batch.replies + [0x8a] {
+        check(read_reply(edit reader)[0] == kind, "a slow client's reply")
+      }
+    },
+  )
+}
+
+// Nobody is cut off, however the memory was filled and whatever the clients send.
+fn try_drawn_load(port: net.Port, seed: Int) {
+  var rng = random.new(seed)
+  with_server(port, limits[seed % limits.size], other => {
+    socket = net.connect("127.0.0.1", port)
+    var collector = greet(socket)
+    if rng.chance(0.5) { _ = ask(edit collector, frame(0x08, "rrc00")) }
+    overfill(edit rng, edit collector, edit other)
+    routes = update(edit collector, []).own_routes
+
+    chosen = rng.sample(batches(), 1 + rng.below(4)).repeat(12)
+    load = Batch {
+      frames: chosen.flat_map(batch => batch.frames),
+      replies: chosen.flat_map(batch => batch.replies),
+    }
+
+    sockets = crowd(port)
+    tasks.all(
+      () => {
+        _ = tasks.sleep(700ms)
+        withdrawal = batches()[0].frames
+        check(update(edit collector, withdrawal).own_routes == routes, "the routes that stay")
+      },
+      () => tasks.each_index(sockets.size, index => be_slow(sockets[index], load)),
+    )
+  })
+}
+
 fn main() {
   port = settings.port("PORT") else panic("PORT isn't set")
   with_server(port, "42M", _ => try_largest_withdrawal(port))
   with_server(port, "52M", _ => try_withdrawal_after_moves(port))
+  for sent in [2, 6] {
+    with_server(port, "32M", collector => try_pauses(port, edit collector, sent))
+  }
+
+  for seed in 0..12 { try_drawn_load(port, seed) }
 }
