@@ -24,6 +24,8 @@ None.
     that was freed.
 13. A connection never takes a name from one that was opened after it.
 14. The memory that's kept for sets that have gone stays small, in whatever order they came and went.
+15. A client that was let in and keeps to the protocol is never cut off for lack of memory, at any
+    limit from 32M up, whatever the others do.
 
 ## Other rules
 - There's no sign-in. Anyone who can reach the port may connect, and may take any name.

@@ -19,8 +19,12 @@ collectors and analysts can reach the server.
 long a named collector's stale routes are kept (0 to 86,400, and 300 by default).
 
 `STET_MEMORY=2G` limits the server's memory, which should be at least 32M. Memory is short once the
-data takes 55% of that, since its tables need room to grow. One client can connect for each 2M, and
-any more are told that the server is busy. A route takes about 50 bytes, or 60 if its collector is
+data takes 52% of that, since its tables need room to grow and its clients need theirs. One client
+can connect for each 2M, and any more are told that the server is busy. A client that was let in is
+never cut off for lack of memory, however slow the others are to send or read.
+
+32M holds about 295,000 routes that share a set, or 32,000 that each have their own. 64M holds about
+590,000, or 65,000. A route takes about 50 bytes, or 60 if its collector is
 named. A small set takes about 400, and a name about 500. Remembering the last 100,000 freed sets for
 analysts takes up to 6M, in whatever order they went. One core applied about 800,000 single-route
 updates a second from eight collectors, and over 4 million routes a second in large frames. It

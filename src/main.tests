@@ -213,9 +213,12 @@ fn expect_clients_after(duration: Duration, clients: u64) {
 test "a client is dropped after 60 s of silence, or of leaving its replies unread" {
   with_server(() => {
     for client in ["analyst", "a"] { connect(client) }
-    if each("is silent", "doesn't read") == "doesn't read" {
+    match each("is silent", "stops in a length", "stops in a body", "doesn't read") {
+      "stops in a length" => update("a", wire.withdraw([10])[..2])
+      "stops in a body" => update("a", wire.withdraw([10])[..6])
       // The server is still sending the replies to these when the client stops reading.
-      _ = write_bytes("a", wire.status().repeat(8000), 0s)
+      "doesn't read" => _ = write_bytes("a", wire.status().repeat(8000), 0s)
+      else => {}
     }
 
     expect_clients_after(56s, 2)

@@ -13,13 +13,17 @@ import ./state { BatchSize, Shared }
 const options: listener.Options = listener.Options {
   shutdown_timeout: 4s,
   files_per_connection: 0,
-  // Once it's decoded, a frame of the shortest prefixes takes many times its own size.
-  memory_per_connection: 16 * protocol.max_request_size,
+  // This lets in one client for each 2M. Each holds up to about 180 KB, but the listener would give
+  // them half of the memory, and the data needs that.
+  memory_per_connection: 1 << 20,
   // A collector's stream is never done, so a client that waited in line behind some could wait
   // until its hold had run out.
   queues_new_callers: false,
   limits: tasks.Limits { cpu: :per_slice(10s), memory: 8 << 20, queues_new_callers: false },
 }
+
+// Replies to requests that arrived together are sent together, up to this many bytes.
+const max_held_back = 8192
 
 unique type Place { arrival: Arrival } cleanup Door.exit(arrival)
 
@@ -87,7 +91,7 @@ fn wait_to_evict(client: Collector) {
 }
 
 fn answer_requests(edit connection: listener.Connection, client: Collector, arrival: Arrival) {
-  var number: Size = 0
+  var number: Size = 0, held_back: Size = 0
   loop {
     connection.mark_idle()  // A shutdown doesn't wait for a connection that is between requests.
     frame = next_frame(edit connection, client) catch reason {
@@ -96,44 +100,63 @@ fn answer_requests(edit connection: listener.Connection, client: Collector, arri
     }
 
     number += 1
-    reply = respond(client, arrival, number, frame) else continue
+    response = respond(client, arrival, number, frame) else continue
 
     // The reply to an end of table waits until the stale routes have gone, and so do later
     // requests.
-    if reply is :table_ended(stale) and stale > 0 {
+    if response.awaits_stale {
       connection.flush()
       if not state.wait_for_stale(client) { fail listener.EndReason.aborted }
       if not Shared.is_connected(client) { return connection.send(goodbye(:replaced)) }
     }
 
-    connection.send(reply.encode())
-    if reply is :goodbye(_) { return }
+    // By itself, `send` would hold back a copy of up to 64 KB for a client that isn't reading.
+    held_back += response.bytes.size
+    if held_back <= max_held_back {
+      connection.send(response.bytes)
+    } else {
+      connection.flush()
+      connection.send_while_reading(response.bytes, max_buffered: 0)
+      held_back = 0
+    }
+
+    if response.is_last { return }
   }
 }
 
-fn respond(client: Collector, arrival: Arrival, number: Size, frame: [u8]) -> Reply? {
+// A reply's bytes are all that's kept of a request while its client is slow to read.
+data Response { bytes: List<u8>, awaits_stale: Bool, is_last: Bool }
+
+// Decoding and encoding can take many times a frame's size. When memory is nearly full the runtime
+// stops a task that asks for so much, but it never stops an `atomic` block.
+fn respond(client: Collector, arrival: Arrival, number: Size, take frame: List<u8>) -> Response? {
+  atomic Shared {
+    reply_to(client, arrival, number, frame).map(reply => Response {
+      bytes: reply.encode(),
+      awaits_stale: reply is :table_ended(stale) and stale > 0,
+      is_last: reply is :goodbye(_),
+    })
+  }
+}
+
+fn reply_to(client: Collector, arrival: Arrival, number: Size, frame: [u8]) -> Reply? {
   match protocol.decode_request(frame) {
     // After a bad frame, the rest of the stream can't be trusted.
     none => :goodbye(if Shared.is_connected(client) { :malformed } else { :replaced })
-    some(:name(name)) if number == 1 => match Shared.take_name(
-      client,
-      arrival,
-      name,
-      Clock.monotonic(),
-    ) {
-      some(routes) => :named(u64(routes))
-      none => :goodbye(:replaced)
+    some(:name(name)) if number == 1 => {
+      taken = Shared.take_name(client, arrival, name, Clock.monotonic())
+      if taken is some(routes) { :named(u64(routes)) } else { :goodbye(:replaced) }
     }
     some(request) => Shared.answer(client, number, request, has_memory())
   }
 }
 
-// Data may take 70% of the memory limit, and from 75% the runtime stops connections that send large
-// frames. But one more route or set can make a table grow by nearly a third at once, so this stops
-// at 55%.
+// Data may take 70% of the memory limit, but this stops at 52%. One more route or set can make the
+// tables grow by nearly a third at once, and the clients can hold another 9%. The runtime begins to
+// stop even such small tasks as theirs at about 82%.
 fn has_memory() -> Bool {
   limit = runtime.read(:memory_limit) else return true
-  config.has_memory_for_growth(limit / 100 * 15)
+  config.has_memory_for_growth(limit / 100 * 18)
 }
 
 // Reads a frame, but doesn't wait for one once the client has been replaced.
@@ -151,9 +174,24 @@ fn next_frame(edit connection: listener.Connection, client: Collector) -> List<u
 }
 
 fn read_frame(edit connection: listener.Connection) -> List<u8> {
-  length = connection.read_exact(4).be32(0) else panic("four bytes were read")
+  length = read_bytes(edit connection, 4).be32(0) else panic("four bytes were read")
   if length > protocol.max_request_size { fail listener.EndReason.too_long }
-  connection.read_exact(length)
+  read_bytes(edit connection, length)
+}
+
+// This takes the bytes as they come. Once memory is half full, the listener cuts off clients that
+// pause while `read_exact` is holding part of a request.
+fn read_bytes(edit connection: listener.Connection, count: Size) -> List<u8> {
+  var bytes = List<u8>()
+  bytes.reserve(count)
+  while bytes.size < count {
+    if connection.buffered_size() == 0 { connection.fill_buffer() }
+    part = connection.buffered().first_items(count - bytes.size)
+    bytes.extend(part)
+    connection.skip(part.size)
+  }
+
+  bytes
 }
 
 // The listener calls this whenever a connection ends, unless handle_connection returned normally.
