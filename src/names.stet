@@ -35,7 +35,9 @@ pub fn Names.arrival_of(self, name: Name) -> Arrival? {
     if @name_of(who) == name { result is not none }
   }
 
-  @by_name.get(name)?.arrival
+  holder = try @by_name.get(name)
+  prove @name_of(holder.collector) == name
+  holder.arrival
 }
 
 // Returns the collector that had the name, and now has none.
@@ -82,6 +84,8 @@ pub fn Names.forget(edit self, collector: Collector) {
 pub fn Names.list(self, after: Name?, limit: Size) -> List<(Name, Collector)> {
   var found = List<(Name, Collector)>()
   for entry in @by_name.iter().greater_than(after else []) {
+    invariant every entry in _rest.entries() { @name_of(entry.value.collector) == entry.key }
+
     if found.size == limit { break }
     found.push((entry.key, entry.value.collector))
   }
