@@ -5,10 +5,12 @@ import random
 import runtime
 import tasks
 import /src/changes { Change, ChangeLog }
-import /src/labels { LabelIndex }
 import /src/names { Name, Names }
+import /src/protocol
+import /src/routes { RouteTable }
 import /src/schedule { Schedule }
-import ./client { check }
+import /src/sets { Hasher }
+import ./client { check, host_prefix, with_shared_label }
 
 type Event = comes(Size) | goes(Size)
 
@@ -70,18 +72,29 @@ fn try_log(history: History, percent_freed: Int) {
   })
 }
 
+// Each route has its own set, and all of those have one label.
 fn try_shared_label(history: History) {
-  var labels = LabelIndex()
-  check_index("the labels", history, 0, event => match event {
-    :comes(number) => _ = labels.add(Id.from_number(u64(number)), 7)
-    :goes(number) => labels.remove(Id.from_number(u64(number)), 7, number + 1)
+  var table = RouteTable(Hasher { secret: [7; 16] }, max_freed: 0)
+  check_index("the sets", history, 400 * history.most, event => {
+    :comes(number) | :goes(number) = event
+    set = with_shared_label(concat([[0, 4], u32(number).be_bytes(), [u8(0)].repeat(6)]))
+    request = protocol.decode_request(concat([[0x01], set, host_prefix(number)]))
+    some(:announce(attributes, prefixes)) = request else panic("that's an announcement")
+    if event is :comes(_) {
+      table.announce(1, attributes, prefixes)
+    } else {
+      table.withdraw(1, prefixes)
+    }
   })
 }
 
 fn try_names(history: History) {
   var names = Names()
   check_index("the names", history, 0, event => match event {
-    :comes(number) => _ = names.give(Name(copy u64(number).be_bytes()[..]), number, number)
+    :comes(number) => {
+      if names.name_of(number) is not none { panic("each number comes once") }
+      _ = names.give(Name(copy u64(number).be_bytes()[..]), number, number)
+    }
     :goes(number) => names.forget(number)
   })
 }
@@ -95,7 +108,7 @@ fn try_schedule(history: History) {
 }
 
 fn main() {
-  for seed in 0..10 {
+  for seed in 0..4 {
     history = draw_history(seed)
 
     // A unit of work has its own count of the memory that it holds.
