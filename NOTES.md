@@ -1,7 +1,10 @@
 # Notes
 
 ## Open questions
-None.
+- Does rule 14 overrule "a full server needn't regain room from partial withdrawals", below? It's
+  taken not to. While an eighth or more of the most sets that were stored remain, scattered among
+  those that went, little memory comes back. At 64M, a full server that was thinned to a seventh
+  still refused new sets. Thinned to a twentieth, it took as many as before.
 
 ## Rules that always hold
 1. A set is stored once. Two sets match if they're the same once their communities are sorted and

@@ -24,14 +24,15 @@ can connect for each 2M, and any more are told that the server is busy. A client
 never cut off for lack of memory, however slow the others are to send or read.
 
 32M holds about 295,000 routes that share a set, or 32,000 that each have their own. 64M holds about
-590,000, or 65,000. A route takes about 50 bytes, or 60 if its collector is
-named. A small set takes about 400, and a name about 500. Remembering the last 100,000 freed sets for
-analysts takes up to 6M, in whatever order they went. One core applied about 800,000 single-route
-updates a second from eight collectors, and over 4 million routes a second in large frames. It
-answered 10,000 lookups by label in about 15 ms, with a thousand sets stored or a million. A named
-collector's break holds the server up for about 2 ms for each million of its routes. A new connection
-takes its turn with the others from the start, so one that arrives among 100 streaming collectors is
-answered well within two seconds.
+590,000, or 65,000. A route takes about 50 bytes, or 60 if its collector is named. A small set takes
+400 to 600, and a name about 500. Remembering the last 100,000 freed sets for analysts takes up to
+6M, in whatever order they went. Memory that's freed can take a moment to count as free.
+
+One core applied about 800,000 single-route updates a second from eight collectors, and over 4
+million routes a second in large frames. It answered 10,000 lookups by label in about 15 ms, with a
+thousand sets stored or a million. A named collector's break holds the server up for about 2 ms for
+each million of its routes. A new connection doesn't wait behind busy ones, so one that arrives
+among 100 streaming collectors is answered well within two seconds.
 
 This client announces two routes whose communities are written differently, and asks about their set,
 first by its attributes and then by its label:
@@ -156,9 +157,8 @@ table, and then `09`. Analysts see only the routes that really changed.
 ## What's proved
 
 These hold whatever requests arrive, and whichever hashes collide. They say what the server does with
-a request once it has read it. **It isn't proved that a connection stays open to get its answer.** A
-server whose memory is full can cut a client off, even for a withdrawal, and an unnamed collector then
-loses its routes. REVIEWS.md has a case.
+a request once it has read it. **It isn't proved that a connection stays open to get its answer.**
+That a full server cuts nobody off is only tested.
 
 **Sets and routes** (src/communities.stet, src/sets.stet, src/routes.stet)
 - Two lists of communities match exactly when they have the same members.
@@ -195,6 +195,9 @@ src/state.stet)
   any route is due, each batch makes progress.
 - A name belongs to one client at a time. Once it's taken over, the old client has no routes, its
   requests change nothing and are answered "replaced", and its leaving touches no route.
+- While a name is kept, it never goes to a connection that was opened before the last one to take it.
+  An `08` is turned away in just that case, and then changes nothing, and nor do that client's later
+  requests. Numbering the connections in the order that they were opened is only tested.
 - A name is kept while its collector is connected or has routes, and no longer.
 
 **Labels** (src/attributes.stet, src/labels.stet, src/sets.stet, src/state.stet)
@@ -240,7 +243,7 @@ Besides what's marked above:
 - that the server notices a connection's end, that it runs the batches of withdrawals promptly and
   gives them the right time, and that collectors take turns at them
 - that only a first request can take a name, that the reply to an end of table waits for its routes
-  to go, and that a replaced connection is closed
+  to go, and that a replaced connection is closed and gives up its place
 - the numbers in a status, and what a listing of collectors holds
 - that a page lists a set only if it changed, only once, and with its count now, and that a freed
   set's id isn't used again
@@ -248,18 +251,25 @@ Besides what's marked above:
   random 64-bit numbers being different
 - that a lookup by label stays quick with a million sets, even if they all share the label
 - the 60 s limits, the largest frame, the default quota, and reading `--hold`
-- noticing in time that memory is short, and giving memory back
-- the "busy" goodbye, and that the clients who were let in fit beside the data while they send large
-  frames. They don't always fit while they leave replies unread (see REVIEWS.md).
+- noticing in time that memory is short, giving memory back, and how much is kept for sets that have
+  gone
+- that a new connection is answered promptly while others stream
+- the "busy" goodbye, and that the clients who were let in fit beside the data, whether they send large
+  frames, pause partway through one or leave their replies unread
 - that sets which were crafted to collide under one secret scatter under another, which rests on
   SipHash-2-4
 
-src/main.tests compares the running server with a plain model. src/state.tests recounts the routes
-at every step of simulations in which several collectors act at once or race for a name, compares
-the holds with a plain model, and compares the replies under different secrets. src/talk.tests acts
-between the batches of an end of table. test/run.stet sends the built server five million updates,
-the largest frames and a full quota, and has an analyst fall 100,000 freed sets behind, and then one
-more. test/named.stet brings back tables of one and ten million routes. test/labels.stet looks up
-labels among a million sets, and frees a million that share one. test/memory.stet fills the server's
-memory in several ways, under limits from 32M to 72M, and checks that no connection is cut off, that
-a named collector can come back, and that the room can be used again.
+src/main.tests compares the running server with a plain model, and has connections take a name in
+any order. src/state.tests recounts the routes at every step of simulations in which several
+collectors act at once or race for a name, compares the holds with a plain model, and compares the
+replies under different secrets. src/talk.tests acts between the batches of an end of table.
+test/run.stet sends the built server five million updates, the largest frames and a full quota, and
+has an analyst fall 100,000 freed sets behind, and then one more. test/named.stet brings back tables
+of one and ten million routes. test/labels.stet looks up labels among a million sets, and frees a
+million that share one. test/memory.stet fills the server's memory in several ways, under limits
+from 32M to 72M, and checks that no connection is cut off, that a named collector can come back, and
+that the room can be used again. test/crowded.stet fills its places too, with clients that are slow
+to send and to read. test/churn.stet passes 150,000 sets through a small server, and
+test/leftovers.stet measures what each index keeps when entries go in drawn orders.
+test/reconnect.stet brings collectors straight back: behind their own old connections, among 100
+that stream, and over links that have died.

@@ -1,5 +1,8 @@
 # Reviews
 
+The three bugs below have since been fixed, as have both matters that the second review left to the
+owner.
+
 ## 2027-01-07, at a784cd8
 
 One bug was found. The program wasn't changed.
