@@ -26,7 +26,8 @@
 12. A lookup by label tells of the sets that are stored now: it overlooks none, and never gives one
     that was freed.
 13. A connection never takes a name from one that was opened after it.
-14. The memory that's kept for sets that have gone stays small, in whatever order they came and went.
+14. The memory that's kept for sets that have gone stays small, in whatever order they came and
+    went.
 15. A client that was let in and keeps to the protocol is never cut off for lack of memory, at any
     limit from 32M up, whatever the others do.
 

@@ -145,13 +145,13 @@ table, and then `09`. Analysts see only the routes that really changed.
   one that's announced again before its batch stays.
 - `09` makes all of your stale routes due at once, even if the connection then ends. Its reply comes
   when they've gone, and your later requests wait for that. An unnamed connection gets 0.
-- Of two connections with one name, the one that was opened later wins, whichever `08` is read first.
-  If the old one had the name, that's a break like any other. None of its requests is applied or
-  answered from then on. It's sent goodbye 4 at once, and gives up its place among the clients. If it
-  has left so many replies unread that the goodbye can't be sent, it may go on reading them until the
-  server's last place is taken, and is then cut off.
-- If a later connection has already taken the name, `08` gets goodbye 4 in place of `89`, and nothing
-  is applied. That's so even after the later one has ended, for as long as the name is kept.
+- Of two connections with one name, the one that was opened later wins, whichever `08` is read
+  first. If the old one had the name, that's a break like any other. None of its requests is applied
+  or answered from then on. It's sent goodbye 4 at once, and gives up its place among the clients.
+  If it has left so many replies unread that the goodbye can't be sent, it may go on reading them
+  until the server's last place is taken, and is then cut off.
+- If a later connection has already taken the name, `08` gets goodbye 4 in place of `89`, and
+  nothing is applied. That's so even after the later one has ended, for as long as the name is kept.
 - A name with no connection and no routes is forgotten.
 
 ## What's proved
@@ -195,9 +195,10 @@ src/state.stet)
   any route is due, each batch makes progress.
 - A name belongs to one client at a time. Once it's taken over, the old client has no routes, its
   requests change nothing and are answered "replaced", and its leaving touches no route.
-- While a name is kept, it never goes to a connection that was opened before the last one to take it.
-  An `08` is turned away in just that case, and then changes nothing, and nor do that client's later
-  requests. Numbering the connections in the order that they were opened is only tested.
+- While a name is kept, it never goes to a connection that was opened before the last one to take
+  it. An `08` is turned away in just that case, and then changes no name or route, and nor do that
+  client's later requests. Numbering the connections in the order that they were opened is only
+  tested.
 - A name is kept while its collector is connected or has routes, and no longer.
 
 **Labels** (src/attributes.stet, src/labels.stet, src/sets.stet, src/state.stet)
@@ -254,8 +255,8 @@ Besides what's marked above:
 - noticing in time that memory is short, giving memory back, and how much is kept for sets that have
   gone
 - that a new connection is answered promptly while others stream
-- the "busy" goodbye, and that the clients who were let in fit beside the data, whether they send large
-  frames, pause partway through one or leave their replies unread
+- the "busy" goodbye, and that the clients who were let in fit beside the data, whether they send
+  large frames, pause partway through one or leave their replies unread
 - that sets which were crafted to collide under one secret scatter under another, which rests on
   SipHash-2-4
 
