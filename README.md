@@ -28,6 +28,12 @@ never cut off for lack of memory, however slow the others are to send or read.
 400 to 600, and a name about 500. Remembering the last 100,000 freed sets for analysts takes up to
 6M, in whatever order they went. Memory that's freed can take a moment to count as free.
 
+A full server may not get room back from a partial withdrawal. A collector keeps the room of the
+routes that it withdraws until it's using less than an eighth of it, or is gone. Freed sets give back
+little while an eighth or more of the most that were stored remain, scattered among them. At 64M, a
+full server that was thinned to a seventh of its sets still refused new ones. Thinned to a twentieth,
+it took as many as before.
+
 One core applied about 800,000 single-route updates a second from eight collectors, and over 4
 million routes a second in large frames. It answered 10,000 lookups by label in about 15 ms, with a
 thousand sets stored or a million. A named collector's break holds the server up for about 2 ms for
