@@ -160,6 +160,14 @@ table, and then `09`. Analysts see only the routes that really changed.
   nothing is applied. That's so even after the later one has ended, for as long as the name is kept.
 - A name with no connection and no routes is forgotten.
 
+**If you're writing a collector,** take care over two things that can lose routes.
+
+- **Check for an `81` before you send `09`.** A frame is refused whole, so the stale routes in it stay
+  stale, and `09` then withdraws them. Send `03` after your table, and read up to its `83`. Any `81`
+  comes before that.
+- **Don't close with a reply unread,** even the `89`. TCP then resets the connection, which can lose
+  the end of what you sent. Read the replies first, or close only the sending side.
+
 ## What's proved
 
 These hold whatever requests arrive, and whichever hashes collide. They say what the server does with
