@@ -6,9 +6,9 @@ import settings
 import tasks
 import server/listener { Connection }
 import ./client {
-  announce_hosts, ask, check, fill_with_hosts, frame, greet, own_meds, totals, update,
-  wait_until_empty, with_server,
+  ask, check, fill_with_hosts, greet, totals, update, wait_until_empty, with_server,
 }
+import ./requests { announce, announce_each, get_changes, host, with_med }
 
 // Runs `work` on a new collector, which then leaves.
 fn visit<E>(port: net.Port, work: fn(edit Connection) fails E) {
@@ -19,14 +19,14 @@ fn visit<E>(port: net.Port, work: fn(edit Connection) fails E) {
 
 // One route has a new set each time, while another moves among 3,000 that stay.
 fn churn(edit collector: Connection, edit analyst: Connection) {
-  check(update(edit collector, own_meds(0, 3000)).refused == 0, "the first routes")
-  moves = List.filled_by(3000, med => announce_hosts(med, [3000]))
+  check(update(edit collector, announce_each(0, 3000, with_med)).refused == 0, "the first routes")
+  moves = List.filled_by(3000, med => announce(with_med(med), host(3000)))
   var rng = random.new(1), bookmark = List<u8>()
   for first in 0..150_000 by 1000 {
-    if first == 60_000 { bookmark = copy ask(edit analyst, frame(0x07, []))[1..25] }
+    if first == 60_000 { bookmark = copy ask(edit analyst, get_changes())[1..25] }
     var frames = List<u8>()
     for number in first..first + 1000 {
-      frames.extend(announce_hosts(3000 + number, [3001]))
+      frames.extend(announce(with_med(3000 + number), host(3001)))
       for _ in 0..30 { frames.extend(moves[rng.below(3000)]) }
     }
 
@@ -34,7 +34,7 @@ fn churn(edit collector: Connection, edit analyst: Connection) {
     check(totals(edit analyst) == (3002, 3001), "what the server holds")
   }
 
-  check(ask(edit analyst, frame(0x07, bookmark))[0] == 0x87, "an analyst who is 90,000 sets behind")
+  check(ask(edit analyst, get_changes(bookmark))[0] == 0x87, "an analyst who is 90,000 sets behind")
 }
 
 fn try_churn(port: net.Port, memory: Setting) {
@@ -44,7 +44,10 @@ fn try_churn(port: net.Port, memory: Setting) {
     visit(port, collector => churn(edit collector, edit analyst))
     wait_until_empty(edit analyst)
     visit(port, collector => {
-      check(update(edit collector, own_meds(0, 3000)).refused == 0, "the first routes again")
+      check(
+        update(edit collector, announce_each(0, 3000, with_med)).refused == 0,
+        "the first routes again",
+      )
     })
 
     wait_until_empty(edit analyst)

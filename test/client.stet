@@ -1,43 +1,12 @@
 // Starts the built server and talks to it, for the scripts in this folder.
-import crc
 import exec
 import net
 import tasks
 import server/listener { Connection }
-
-pub const max_request_size = 65_536
+import ./requests { announce, get_status, hosts, take_name, with_med }
 
 pub fn check(is_right: Bool, what: Str) {
   if not is_right { panic("wrong: {what}") }
-}
-
-pub fn frame(kind: u8, body: [u8]) -> List<u8> {
-  concat([u32(body.size + 1).be_bytes(), [kind], body])
-}
-
-pub fn attributes(communities: [u32]) -> List<u8> {
-  var bytes: List<u8> = [0, 4, 192, 0, 2, 1, 0, 0, 0, 1, 0, 0, 0xfd, 0xe8]
-  bytes.put_be16(u16(communities.size))
-  for community in communities { bytes.put_be32(community) }
-  bytes + [0, 0]
-}
-
-// Ends a set with other attributes that give it the same label as every other set from here. Bytes
-// that are followed by their own CRC-32, low byte first, always have the same CRC-32.
-pub fn with_shared_label(start: [u8]) -> List<u8> {
-  bytes = concat([start, [0, 4]])
-  concat([bytes, crc.crc32(0, bytes).le_bytes()])
-}
-
-pub fn host_prefix(number: Int) -> List<u8> { concat([[4, 32], u32(number).be_bytes()]) }
-
-// Announces these hosts with a set that differs from the others from here only in its MED.
-pub fn announce_hosts(med: Int, hosts: [Int]) -> List<u8> {
-  var body: List<u8> = [0, 4, 192, 0, 2, 1, 1]
-  body.put_be32(u32(med))
-  body.extend([0, 0, 1, 0, 0, 0xfd, 0xe8, 0, 2, 0, 0, 0, 3, 0, 0, 0, 7, 0, 0])
-  for host in hosts { body.extend(host_prefix(host)) }
-  frame(0x01, body)
 }
 
 pub fn number_at(bytes: [u8], at: Int) -> Int { Int(bytes.be64(at) else panic("a reply is short")) }
@@ -62,7 +31,7 @@ pub fn read_reply(edit connection: Connection) -> List<u8> {
 
 // Returns the numbers of all routes and of sets.
 pub fn totals(edit connection: Connection) -> (Int, Int) {
-  reply = ask(edit connection, frame(0x03, []))
+  reply = ask(edit connection, get_status())
   check(reply[0] == 0x83, "the reply to a status")
   (number_at(reply, 9), number_at(reply, 17))
 }
@@ -71,7 +40,7 @@ pub fn totals(edit connection: Connection) -> (Int, Int) {
 pub data Outcome { refused: Int, own_routes: Int }
 
 pub fn update(edit connection: Connection, frames: [u8]) -> Outcome {
-  connection.send(concat([frames, frame(0x03, [])]))
+  connection.send(concat([frames, get_status()]))
   var refused = 0
   loop {
     reply = read_reply(edit connection)
@@ -86,15 +55,10 @@ pub fn update(edit connection: Connection, frames: [u8]) -> Outcome {
 pub fn fill_with_hosts(edit collector: Connection, first: Int) -> Int {
   var next = first
   loop {
-    outcome = update(edit collector, announce_hosts(0, List.filled_by(1000, index => next + index)))
+    outcome = update(edit collector, announce(with_med(0), hosts(next, next + 1000)))
     if outcome.refused > 0 { return outcome.own_routes }
     next += 1000
   }
-}
-
-// Announces each of these hosts with a set of its own.
-pub fn own_meds(first: Int, end: Int) -> List<u8> {
-  List.filled_by(end - first, index => announce_hosts(first + index, [first + index])).join([])
 }
 
 // Runs `work` on a new connection with this name, which has to come with this many routes. The
@@ -102,7 +66,7 @@ pub fn own_meds(first: Int, end: Int) -> List<u8> {
 pub fn as_named<E>(port: net.Port, name: Str, routes: Int, work: fn(edit Connection) fails E) {
   socket = net.connect("127.0.0.1", port)
   var collector = greet(socket)
-  reply = ask(edit collector, frame(0x08, name))
+  reply = ask(edit collector, take_name(name))
   check(reply[0] == 0x89 and number_at(reply, 1) == routes, "the routes that were taken over")
   work(edit collector)
   _ = totals(edit collector)
@@ -114,7 +78,7 @@ pub fn crowd(port: net.Port) -> List<net.Conn> {
   loop {
     socket = net.connect("127.0.0.1", port)
     var peer = greet(socket)
-    reply = ask(edit peer, frame(0x03, []))
+    reply = ask(edit peer, get_status())
     if reply == [0xff, 3] { return sockets }
     check(reply[0] == 0x83, "the reply to a new client")
     sockets.push(socket)

@@ -6,15 +6,18 @@ import settings
 import tasks
 import server/listener { Connection }
 import ./client {
-  announce_hosts, ask, check, crowd, fill_with_hosts, frame, greet, host_prefix, own_meds,
-  read_reply, totals, update, with_server,
+  ask, check, crowd, fill_with_hosts, greet, read_reply, totals, update, with_server,
+}
+import ./requests {
+  announce, announce_each, end_table, find_set, get_changes, get_status, host, hosts, large_set,
+  largest_withdrawal, take_name, with_med, withdraw,
 }
 
 // Announces hosts that each have their own set, until it's refused. Returns how many there are.
 fn fill_with_sets(edit collector: Connection) -> Int {
   var first = 0
   loop {
-    outcome = update(edit collector, own_meds(first, first + 500))
+    outcome = update(edit collector, announce_each(first, first + 500, with_med))
     if outcome.refused > 0 { return outcome.own_routes }
     first += 500
   }
@@ -26,21 +29,21 @@ fn move_about(edit collector: Connection, sets: Int, moves: Int) {
   for _ in 0..moves by 1000 {
     _ = update(
       edit collector,
-      List.filled_by(1000, _ => announce_hosts(rng.below(sets), [0])).join([]),
+      List.filled_by(1000, _ => announce(with_med(rng.below(sets)), host(0))).join([]),
     )
   }
 }
 
 // Analysts take all of the places that are left, and leave their replies unread while the collector
 // withdraws routes that it doesn't have.
-fn try_slow_analysts(port: net.Port, edit collector: Connection, routes: Int, prefixes: [u8]) {
+fn try_slow_analysts(port: net.Port, edit collector: Connection, routes: Int, withdrawal: [u8]) {
   sockets = crowd(port)
   check(sockets.size >= 19, "the number of analysts that were let in")
   var analysts = sockets.map(socket => listener.wrap_outgoing(socket.id(), 60s))
-  for edit analyst in analysts { analyst.send(frame(0x07, []).repeat(20)) }
+  for edit analyst in analysts { analyst.send(get_changes().repeat(20)) }
   _ = tasks.sleep(2s)
 
-  check(update(edit collector, frame(0x02, prefixes)).own_routes == routes, "the routes that stay")
+  check(update(edit collector, withdrawal).own_routes == routes, "the routes that stay")
   for edit analyst in analysts {
     for _ in 0..20 {
       check(read_reply(edit analyst)[0] == 0x87, "a slow analyst's reply")
@@ -51,9 +54,9 @@ fn try_slow_analysts(port: net.Port, edit collector: Connection, routes: Int, pr
 fn try_largest_withdrawal(port: net.Port) {
   socket = net.connect("127.0.0.1", port)
   var collector = greet(socket)
-  _ = update(edit collector, own_meds(0, 4000))
+  _ = update(edit collector, announce_each(0, 4000, with_med))
   routes = fill_with_hosts(edit collector, 4000)
-  try_slow_analysts(port, edit collector, routes, [u8(4), 0].repeat(32_767))
+  try_slow_analysts(port, edit collector, routes, largest_withdrawal())
 }
 
 fn try_withdrawal_after_moves(port: net.Port) {
@@ -62,7 +65,7 @@ fn try_withdrawal_after_moves(port: net.Port) {
   routes = fill_with_sets(edit collector)
   move_about(edit collector, routes, 200_000)
   slash_24s = List.filled_by(13_000, number => concat([[4, 24, 10], u16(number).be_bytes()]))
-  try_slow_analysts(port, edit collector, routes, slash_24s.join([]))
+  try_slow_analysts(port, edit collector, routes, withdraw(slash_24s.join([])))
 }
 
 // Every client pauses for a few seconds, this far into a frame.
@@ -70,7 +73,7 @@ fn try_pauses(port: net.Port, edit collector: Connection, sent: Size) {
   _ = fill_with_hosts(edit collector, 0)
   sockets = crowd(port)
   var peers = sockets.map(socket => listener.wrap_outgoing(socket.id(), 60s))
-  request = frame(0x02, host_prefix(0))
+  request = withdraw(host(0))
   for edit peer in peers { peer.send(request[..sent]) }
   _ = tasks.sleep(2s)
   for edit peer in peers { _ = update(edit peer, request[sent..]) }
@@ -81,10 +84,12 @@ fn try_pauses(port: net.Port, edit collector: Connection, sent: Size) {
 // The smallest limits leave the least to spare, and the others are where tables grow the most.
 const limits: List<Setting> = ["32M", "33M", "35M", "50M", "52M", "60M"]
 
-// A set that almost fills a frame.
-fn large_set(number: Int) -> List<u8> {
-  start = concat([[0, 4], u32(number).be_bytes(), [u8(0)].repeat(6)])
-  concat([start, u16(65_000).be_bytes(), [u8(7)].repeat(65_000)])
+fn more_routes(has_own_sets: Bool, first: Int, end: Int) -> List<u8> {
+  if has_own_sets {
+    announce_each(first, end, with_med)
+  } else {
+    announce(with_med(0), hosts(first, end))
+  }
 }
 
 // Tables grow most as they pass a power of two. This takes one to such a size, brings the server to
@@ -92,29 +97,18 @@ fn large_set(number: Int) -> List<u8> {
 fn overfill(edit rng: Rng, edit collector: Connection, edit other: Connection) {
   has_own_sets = rng.chance(0.4)
   size = (if has_own_sets { 1 << 15 } else { 1 << 18 }) << rng.below(2)
-  _ = update(edit other, frame(0x01, large_set(0) + host_prefix(0)))
-  _ = update(edit collector, own_meds(0, 4096))
+  _ = update(edit other, announce(large_set(0), host(0)))
+  _ = update(edit collector, announce_each(0, 4096, with_med))
   for first in 4096..size - 1024 by 1024 {
-    hosts = List.filled_by(1024, index => first + index)
-    _ = update(
-      edit collector,
-      if has_own_sets { own_meds(first, first + 1024) } else { announce_hosts(0, hosts) },
-    )
+    _ = update(edit collector, more_routes(has_own_sets, first, first + 1024))
   }
 
   var large = 1
-  while update(edit other, frame(0x01, large_set(large) + host_prefix(large))).refused == 0 {
-    large += 1
-  }
+  while update(edit other, announce(large_set(large), host(large))).refused == 0 { large += 1 }
 
-  for number in max(large - 8, 1)..large { other.send(frame(0x02, host_prefix(number))) }
+  for number in max(large - 8, 1)..large { other.send(withdraw(host(number))) }
   _ = totals(edit other)
-  _ = if has_own_sets {
-    update(edit collector, own_meds(size - 1024, size + 1000))
-  } else {
-    update(edit collector, announce_hosts(0, List.filled_by(2000, index => size - 1024 + index)))
-  }
-
+  _ = update(edit collector, more_routes(has_own_sets, size - 1024, size + 1000))
   move_about(edit collector, if has_own_sets { size / 2 } else { 4096 }, 30_000)
 }
 
@@ -124,10 +118,10 @@ data Batch { frames: List<u8>, replies: List<u8> = [] }
 // These take the most memory to read, to decode or to answer.
 fn batches() -> List<Batch> {
   [
-    Batch { frames: frame(0x02, [u8(4), 0].repeat(32_767)) },
-    Batch { frames: frame(0x07, []), replies: [0x87] },
-    Batch { frames: frame(0x05, large_set(0)), replies: [0x84] },
-    Batch { frames: frame(0x03, []).repeat(1700), replies: [u8(0x83)].repeat(1700) },
+    Batch { frames: largest_withdrawal() },
+    Batch { frames: get_changes(), replies: [0x87] },
+    Batch { frames: find_set(large_set(0)), replies: [0x84] },
+    Batch { frames: get_status().repeat(1700), replies: [u8(0x83)].repeat(1700) },
   ]
 }
 
@@ -138,7 +132,7 @@ fn be_slow(socket: net.Conn, batch: Batch) {
     () => {
       writer.send(batch.frames[..batch.frames.size - 1])
       _ = tasks.sleep(1s)
-      writer.send(batch.frames[batch.frames.size - 1..] + frame(0x09, []))
+      writer.send(batch.frames[batch.frames.size - 1..] + end_table())
     },
     () => {
       _ = tasks.sleep(1s)
@@ -156,7 +150,7 @@ fn try_drawn_load(port: net.Port, seed: Int) {
   with_server(port, limits[seed % limits.size], other => {
     socket = net.connect("127.0.0.1", port)
     var collector = greet(socket)
-    if rng.chance(0.5) { _ = ask(edit collector, frame(0x08, "rrc00")) }
+    if rng.chance(0.5) { _ = ask(edit collector, take_name("rrc00")) }
     overfill(edit rng, edit collector, edit other)
     routes = update(edit collector, []).own_routes
 
@@ -170,8 +164,8 @@ fn try_drawn_load(port: net.Port, seed: Int) {
     tasks.all(
       () => {
         _ = tasks.sleep(700ms)
-        withdrawal = batches()[0].frames
-        check(update(edit collector, withdrawal).own_routes == routes, "the routes that stay")
+        outcome = update(edit collector, largest_withdrawal())
+        check(outcome.own_routes == routes, "the routes that stay")
       },
       () => tasks.each_index(sockets.size, index => be_slow(sockets[index], load)),
     )

@@ -4,14 +4,13 @@
 import crc
 import settings
 import server/listener { Connection }
-import ./client {
-  ask, attributes, check, frame, host_prefix, max_request_size, number_at, read_reply, totals,
-  with_server, with_shared_label,
+import ./client { ask, check, number_at, read_reply, totals, with_server }
+import ./requests {
+  announce, announce_each, default_route, find_label, host, max_request_size, plain_set, twin,
+  with_communities, with_med, withdraw,
 }
 
 const set_count = 1_000_000
-
-fn find_label(label: u32) -> List<u8> { frame(0x0b, label.be_bytes()) }
 
 // The reply says that this many sets have the label, and gives this one, which has one route.
 fn gives(reply: [u8], sets: Int, set: [u8]) -> Bool {
@@ -21,22 +20,9 @@ fn gives(reply: [u8], sets: Int, set: [u8]) -> Bool {
     and reply[25..] == set
 }
 
-fn with_med(med: Int) -> List<u8> {
-  plain = attributes([3, 7])
-  concat([plain[..6], [1], u32(med).be_bytes(), plain[7..]])
-}
-
-fn twin(number: Int) -> List<u8> {
-  plain = attributes([u32(number)])
-  with_shared_label(plain[..plain.size - 2])
-}
-
 // Gives each of a million routes a set of its own.
 fn announce_all(edit connection: Connection, set: fn(Int) -> List<u8>) {
-  for first in 0..set_count by 1000 {
-    batch = List.filled_by(1000, at => frame(0x01, set(first + at) + host_prefix(first + at)))
-    connection.send(batch.join([]))
-  }
+  for first in 0..set_count by 1000 { connection.send(announce_each(first, first + 1000, set)) }
 
   check(totals(edit connection) == (set_count, set_count), "the totals")
 }
@@ -71,18 +57,18 @@ fn try_one_label(edit connection: Connection) {
   request = find_label(crc.crc32(0, twin(0)))
   for freed in 1000..=set_count / 2 by 1000 {
     routes = List.filled_by(1000, at => freed - 1000 + at)
-    prefixes = routes.flat_map(route => host_prefix(route) + host_prefix(set_count - 1 - route))
-    reply = ask(edit connection, concat([frame(0x02, prefixes), request]))
+    prefixes = routes.flat_map(route => host(route) + host(set_count - 1 - route))
+    reply = ask(edit connection, withdraw(prefixes) + request)
     left = set_count - 2 * freed
     check(if left > 0 { gives(reply, left, twin(freed)) } else { reply == [0x85] }, "what's left")
   }
 }
 
 fn try_largest_set(edit connection: Connection) {
-  room = max_request_size - 1 - attributes([]).size - 2
+  room = max_request_size - 1 - plain_set.size - 2
   communities = List.filled_by(room / 4, index => u32(index))
-  connection.send(frame(0x01, attributes(communities.reversed()) + [4, 0]))
-  set = attributes(communities)
+  connection.send(announce(with_communities(communities.reversed()), default_route))
+  set = with_communities(communities)
   check(gives(ask(edit connection, find_label(crc.crc32(0, set))), 1, set), "the largest set")
 }
 

@@ -10,7 +10,8 @@ import /src/protocol
 import /src/routes { RouteTable }
 import /src/schedule { Schedule }
 import /src/sets { Hasher }
-import ./client { check, host_prefix, with_shared_label }
+import ./client { check }
+import ./requests { host, small_twin }
 
 type Event = comes(Size) | goes(Size)
 
@@ -77,8 +78,7 @@ fn try_shared_label(history: History) {
   var table = RouteTable(Hasher { secret: [7; 16] }, max_freed: 0)
   check_index("the sets", history, 400 * history.most, event => {
     :comes(number) | :goes(number) = event
-    set = with_shared_label(concat([[0, 4], u32(number).be_bytes(), [u8(0)].repeat(6)]))
-    request = protocol.decode_request(concat([[0x01], set, host_prefix(number)]))
+    request = protocol.decode_request(concat([[0x01], small_twin(number), host(number)]))
     some(:announce(attributes, prefixes)) = request else panic("that's an announcement")
     if event is :comes(_) {
       table.announce(1, attributes, prefixes)

@@ -4,8 +4,11 @@ import net
 import settings
 import server/listener { Connection }
 import ./client {
-  Outcome, as_named, ask, attributes, check, crowd, frame, greet, host_prefix, max_request_size,
-  number_at, update, wait_until_empty, with_server, with_shared_label,
+  Outcome, as_named, ask, check, crowd, greet, number_at, update, wait_until_empty, with_server,
+}
+import ./requests {
+  announce, announce_each, announce_hosts, default_route, end_table, hosts, large_set,
+  largest_withdrawal, list_collectors, max_request_size, plain_set, small_set, small_twin, withdraw,
 }
 
 // Tables double, so this range tries memory running out at each stage of a table's growth.
@@ -17,31 +20,11 @@ type Load = routes | small_sets | large_sets | sets_with_one_label
 // Announces the collector's next routes.
 fn Load.announcements(self, first: Int) -> List<u8> {
   match self {
-    :routes => frame(0x01, attributes([]) + host_prefixes(first, 10_000))
-    :small_sets => own_sets(first, 500, other_size: 0)
-    :large_sets => own_sets(first, 20, other_size: 65_000)
-    :sets_with_one_label => List.filled_by(500, index => twin_announcement(first + index)).join([])
+    :routes => announce_hosts(plain_set, first, first + 10_000)
+    :small_sets => announce_each(first, first + 500, small_set)
+    :large_sets => announce_each(first, first + 20, large_set)
+    :sets_with_one_label => announce_each(first, first + 500, small_twin)
   }
-}
-
-fn host_prefixes(first: Int, count: Int) -> List<u8> {
-  List.filled_by(count, index => host_prefix(first + index)).join([])
-}
-
-// The sets differ in their next hop, and have nothing else but their other attributes.
-fn own_sets(first: Int, count: Int, other_size: u16) -> List<u8> {
-  rest = concat([[u8(0)].repeat(6), other_size.be_bytes(), [u8(7)].repeat(other_size)])
-  var frames = List<u8>()
-  for route in first..first + count {
-    frames.extend(frame(0x01, concat([[0, 4], u32(route).be_bytes(), rest, host_prefix(route)])))
-  }
-
-  frames
-}
-
-fn twin_announcement(route: Int) -> List<u8> {
-  set = with_shared_label(concat([[0, 4], u32(route).be_bytes(), [u8(0)].repeat(6)]))
-  frame(0x01, set + host_prefix(route))
 }
 
 // Announces routes until one is refused, and returns how many the collector has.
@@ -54,33 +37,33 @@ fn fill(edit connection: Connection, load: Load) -> Int {
   }
 }
 
-fn withdraw(edit connection: Connection, first: Int, end: Int) {
+fn withdraw_hosts(edit connection: Connection, first: Int, end: Int) {
   for start in first..end by 10_000 {
-    connection.send(frame(0x02, host_prefixes(start, min(end - start, 10_000))))
+    connection.send(withdraw(hosts(start, min(start + 10_000, end))))
   }
 }
 
-// Returns a request that has as many copies of 0.0.0.0/0 as fit.
-fn most_prefixes(kind: u8, start: [u8]) -> List<u8> {
-  frame(kind, concat([start, [u8(4), 0].repeat((max_request_size - 1 - start.size) / 2)]))
+// This has as many prefixes as fit in a frame.
+fn largest_announcement(set: [u8]) -> List<u8> {
+  announce(set, default_route.repeat((max_request_size - 1 - set.size) / 2))
 }
 
 // A full server refuses what it has no room for, and ends no connection.
 fn try_largest_frames(port: net.Port, edit collector: Connection, load: Load) {
   socket = net.connect("127.0.0.1", port)
   var other = greet(socket)
-  check(update(edit other, frame(0x01, attributes([]) + [4, 0])).refused == 0, "a first route")
+  check(update(edit other, announce(plain_set, default_route)).refused == 0, "a first route")
 
   routes = fill(edit collector, load)
-  withdrawal = update(edit collector, most_prefixes(0x02, []))
+  withdrawal = update(edit collector, largest_withdrawal())
   check(withdrawal == Outcome { refused: 0, own_routes: routes }, "a withdrawal")
 
-  replacement = update(edit other, most_prefixes(0x01, attributes([])))
+  replacement = update(edit other, largest_announcement(plain_set))
   check(replacement == Outcome { refused: 0, own_routes: 1 }, "another collector's update")
 
   // As many different prefixes as fit in a frame.
   slash_16s = List.filled_by(16_000, number => concat([[4, 16], u16(number).be_bytes()])).join([])
-  added = update(edit collector, frame(0x01, attributes([]) + slash_16s))
+  added = update(edit collector, announce(plain_set, slash_16s))
   check(added.own_routes == routes + if added.refused == 0 { 16_000 } else { 0 }, "more routes")
 }
 
@@ -91,7 +74,7 @@ fn try_crowd(port: net.Port, edit collector: Connection, load: Load) {
   check(sockets.size >= 15, "the number of clients that were let in")
 
   var peers = sockets.map(socket => listener.wrap_outgoing(socket.id(), 60s))
-  request = most_prefixes(0x02, [])
+  request = largest_withdrawal()
   for edit peer in peers { peer.send(request[..request.size - 1]) }
   check(update(edit collector, request).own_routes == routes, "a withdrawal among a crowd")
   for edit peer in peers { _ = update(edit peer, request[request.size - 1..]) }
@@ -116,7 +99,7 @@ fn try_filling_again(port: net.Port, edit analyst: Connection, load: Load, endin
   match ending {
     :leaves => _ = fill_and_leave(port, load)
     // Memory can stop being short for a moment, so the last 500 announcements may have left gaps.
-    :withdraws => withdraw(edit analyst, 0, fill(edit analyst, load) + 500)
+    :withdraws => withdraw_hosts(edit analyst, 0, fill(edit analyst, load) + 500)
   }
 
   wait_until_empty(edit analyst)
@@ -126,14 +109,14 @@ fn try_filling_again(port: net.Port, edit analyst: Connection, load: Load, endin
 // Routes flap, and one that takes the place of another needs no more memory than that had.
 fn try_flapping(edit collector: Connection) {
   routes = fill(edit collector, :routes)
-  withdraw(edit collector, 0, routes / 2)
+  withdraw_hosts(edit collector, 0, routes / 2)
   back = update(edit collector, Load.routes.announcements(0))
   check(back.refused == 0, "routes that come back")
 
   // The table stays as full as it has ever been, while all of its prefixes change several times.
   for first in 10_000..3 * routes by 10_000 {
     if first >= routes {
-      withdraw(edit collector, first - routes, first - routes + 10_000)
+      withdraw_hosts(edit collector, first - routes, first - routes + 10_000)
     }
 
     outcome = update(edit collector, Load.routes.announcements(first))
@@ -151,8 +134,8 @@ fn try_coming_back(port: net.Port) {
       check(again == Outcome { refused: 0, own_routes: routes }, "routes that are announced again")
     }
 
-    check(update(edit collector, most_prefixes(0x02, [])).refused == 0, "a named withdrawal")
-    check(number_at(ask(edit collector, frame(0x09, [])), 1) == 0, "the routes that stayed stale")
+    check(update(edit collector, largest_withdrawal()).refused == 0, "a named withdrawal")
+    check(number_at(ask(edit collector, end_table()), 1) == 0, "the routes that stayed stale")
   })
 }
 
@@ -161,7 +144,7 @@ fn try_many_names(port: net.Port, edit analyst: Connection) {
   at_first = fill_and_leave(port, :routes)
   wait_until_empty(edit analyst)
 
-  announcement = frame(0x01, attributes([]) + host_prefixes(0, 50))
+  announcement = announce(plain_set, hosts(0, 50))
   var names = 0, is_full = false
   while not is_full {
     as_named(port, names.zero_pad(64), 0, collector => {
@@ -171,10 +154,10 @@ fn try_many_names(port: net.Port, edit analyst: Connection) {
     names += 1
   }
 
-  check(update(edit analyst, most_prefixes(0x02, [])).refused == 0, "a withdrawal among names")
-  check(ask(edit analyst, frame(0x0a, [])).size == 2 + 500 * 82, "the largest listing")
+  check(update(edit analyst, largest_withdrawal()).refused == 0, "a withdrawal among names")
+  check(ask(edit analyst, list_collectors()).size == 2 + 500 * 82, "the largest listing")
   for name in 0..names - 1 {
-    as_named(port, name.zero_pad(64), 50, collector => { _ = ask(edit collector, frame(0x09, [])) })
+    as_named(port, name.zero_pad(64), 50, collector => { _ = ask(edit collector, end_table()) })
   }
 
   check(fill_and_leave(port, :routes) >= at_first / 2, "the room after the names have gone")

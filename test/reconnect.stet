@@ -5,17 +5,21 @@ import settings
 import tasks
 import server/listener { Connection }
 import ./client {
-  announce_hosts, as_named, ask, check, crowd, frame, greet, number_at, own_meds, read_reply,
-  totals, with_hold, with_server,
+  as_named, ask, check, crowd, greet, number_at, read_reply, totals, with_hold, with_server,
+}
+import ./requests {
+  announce, announce_each, end_table, get_changes, get_status, host, hosts, take_name, with_med,
 }
 
 // Collectors that connect together, and send all that they can.
 data Crowd { collectors: Int, routes_per_frame: Int = 1 }
 
 fn while_streaming<E>(port: net.Port, crowd: Crowd, work: fn() fails E) {
-  hosts = List.filled_by(20_000, host => host)
-  updates =
-    hosts.chunks(crowd.routes_per_frame).map(part => announce_hosts(part[0] % 3000, part)).join([])
+  var updates = List<u8>()
+  for first in 0..20_000 by crowd.routes_per_frame {
+    updates.extend(announce(with_med(first % 3000), hosts(first, first + crowd.routes_per_frame)))
+  }
+
   tasks.cancel_when(work, () => {
     tasks.each_index(crowd.collectors, _ => {
       stream(port, updates) catch _ { check(tasks.is_canceled(), "a stream that ended") }
@@ -32,9 +36,9 @@ fn stream(port: net.Port, updates: [u8]) {
 }
 
 // Opens a connection that sends a whole table, and reads nothing yet.
-fn send_table(port: net.Port, name: Str, med: Int, hosts: [Int]) -> net.Conn {
+fn send_table(port: net.Port, name: Str, med: Int, prefixes: [u8]) -> net.Conn {
   socket = net.connect("127.0.0.1", port)
-  _ = greet(socket, frame(0x08, name) + announce_hosts(med, hosts) + frame(0x09, []))
+  _ = greet(socket, take_name(name) + announce(with_med(med), prefixes) + end_table())
   socket
 }
 
@@ -42,8 +46,8 @@ fn send_table(port: net.Port, name: Str, med: Int, hosts: [Int]) -> net.Conn {
 fn try_newer_tables(port: net.Port) {
   for round in 0..100 {
     names = List.filled_by(20, index => "{round}-{index}")
-    for name in names { _ = send_table(port, name, 0, [1]) }
-    sockets = names.map(name => send_table(port, name, 1, [1, 2]))
+    for name in names { _ = send_table(port, name, 0, host(1)) }
+    sockets = names.map(name => send_table(port, name, 1, host(1) + host(2)))
     var collectors = sockets.map(socket => listener.wrap_outgoing(socket.id(), 60s))
     for edit collector in collectors {
       check(read_reply(edit collector)[0] == 0x89, "the reply to a new connection's name")
@@ -52,7 +56,7 @@ fn try_newer_tables(port: net.Port) {
 
     _ = tasks.sleep(20ms)
     for edit collector in collectors {
-      status = ask(edit collector, frame(0x03, []))
+      status = ask(edit collector, get_status())
       check(status[0] == 0x83 and number_at(status, 1) == 2, "a new connection's table")
     }
   }
@@ -62,8 +66,8 @@ fn try_newer_tables(port: net.Port) {
 fn try_coming_back_in_a_crowd(port: net.Port) {
   socket = net.connect("127.0.0.1", port)
   var collector = greet(socket)
-  _ = ask(edit collector, frame(0x08, "rrc00"))
-  collector.send(own_meds(0, 1000))
+  _ = ask(edit collector, take_name("rrc00"))
+  collector.send(announce_each(0, 1000, with_med))
   _ = totals(edit collector)
 
   while_streaming(port, Crowd { collectors: 100 }, () => {
@@ -95,14 +99,14 @@ fn try_dead_links(port: net.Port, edit observer: Connection) {
   var sockets = List<net.Conn>(), links = List<Connection>()
   for _ in 0..100 {
     socket = net.connect("127.0.0.1", port)
-    var link = greet(socket, frame(0x08, "rrc00"))
+    var link = greet(socket, take_name("rrc00"))
     check(read_reply(edit link)[0] == 0x89, "the reply to a collector that has dead links")
     sockets.push(socket)
     links.push(link)
     _ = tasks.sleep(100ms)
   }
 
-  check(number_at(ask(edit observer, frame(0x03, [])), 25) == 2, "the clients that are connected")
+  check(number_at(ask(edit observer, get_status()), 25) == 2, "the clients that are connected")
   _ = tasks.sleep(1s)
   for edit link in links[..99] {
     link.idle_timeout = 1s
@@ -113,27 +117,27 @@ fn try_dead_links(port: net.Port, edit observer: Connection) {
 
 // Whatever its old connections were doing, a collector needs only one place to come back to.
 fn try_last_places(port: net.Port, edit observer: Connection) {
-  observer.send(own_meds(0, 4000))
+  observer.send(announce_each(0, 4000, with_med))
   _ = totals(edit observer)
   var others = crowd(port)
   others.truncate(others.size - 2)
   _ = tasks.sleep(100ms)
 
-  large = announce_hosts(0, List.filled_by(10_000, host => host))
+  large = announce(with_med(0), hosts(0, 10_000))
   last_words: List<List<u8>> = [
     [],
     copy large[..2],
     copy large[..100],
     copy large[..large.size - 1],
-    large + frame(0x09, []),
-    frame(0x07, []),
-    frame(0x07, []).repeat(200),
+    large + end_table(),
+    get_changes(),
+    get_changes().repeat(200),
     [],
   ]
   var sockets = List<net.Conn>()
   for words in last_words.repeat(2) {
     socket = net.connect("127.0.0.1", port)
-    var link = greet(socket, frame(0x08, "rrc00"))
+    var link = greet(socket, take_name("rrc00"))
     check(read_reply(edit link)[0] == 0x89, "the reply to a collector with one place to spare")
     link.send(words)
     sockets.push(socket)

@@ -5,9 +5,10 @@ import net
 import settings
 import tasks
 import server/listener { Connection }
-import ./client {
-  ask, attributes, check, frame, greet, host_prefix, max_request_size, number_at, read_reply,
-  totals, wait_until_empty, with_server,
+import ./client { ask, check, greet, number_at, read_reply, totals, wait_until_empty, with_server }
+import ./requests {
+  announce, default_route, get_changes, get_route, get_status, host, hosts, max_request_size,
+  plain_set, with_communities, withdraw,
 }
 
 const collectors = 8
@@ -18,7 +19,7 @@ const set_count = 5000  // more than fit in one page of changes
 fn follow(edit connection: Connection, edit bookmark: List<u8>) -> List<Int> {
   var found = List<Int>()
   loop {
-    page = ask(edit connection, frame(0x07, bookmark))
+    page = ask(edit connection, get_changes(bookmark))
     check(page[0] == 0x87, "the reply to a request for changes")
     changes = page[26..].chunks(16).map(change => number_at(change, 8))
     found.extend(changes)
@@ -49,7 +50,7 @@ fn stream(edit connection: Connection, update: fn(Int) -> List<u8>) {
 fn announcement(collector: Int, route: Int, set: Int) -> List<u8> {
   tag = u32(100 + set % set_count)
   communities: List<u32> = if collector % 2 == 0 { [1, tag] } else { [tag, 1, tag] }
-  frame(0x01, attributes(communities) + host_prefix(route))
+  announce(with_communities(communities), host(route))
 }
 
 fn try_many_updates(port: net.Port, edit analyst: Connection) {
@@ -70,15 +71,13 @@ fn try_many_updates(port: net.Port, edit analyst: Connection) {
   }
 
   // One collector withdraws its routes, and the rest just disconnect.
-  stream(edit connections[0], route => frame(0x02, host_prefix(route)))
+  stream(edit connections[0], route => withdraw(host(route)))
   check(totals(edit analyst) == ((collectors - 1) * routes_each, set_count), "a withdrawal")
 }
 
 // Stores a set and frees it again, `count` times.
 fn free_sets(edit connection: Connection, count: Int) {
-  for set in 0..count {
-    connection.send(announcement(0, 0, set) + frame(0x02, host_prefix(0)))
-  }
+  for set in 0..count { connection.send(announcement(0, 0, set) + withdraw(host(0))) }
 }
 
 // README.md lets an analyst fall 100,000 freed sets behind, and no more.
@@ -91,23 +90,26 @@ fn try_falling_behind(edit connection: Connection) {
   check(follow(edit connection, edit bookmark) == List.filled(100_000, 0), "the freed sets")
 
   free_sets(edit connection, 1)
-  check(ask(edit connection, frame(0x07, behind)) == [0x88], "an analyst who is too far behind")
+  check(ask(edit connection, get_changes(behind)) == [0x88], "an analyst who is too far behind")
   check(follow(edit connection, edit bookmark) == [0], "an analyst who kept up")
 }
 
 fn try_largest_frames(edit connection: Connection) {
-  room = max_request_size - 1 - attributes([]).size
+  room = max_request_size - 1 - plain_set.size
 
   // The most communities that fit, in the wrong order.
   communities = List.filled_by((room - 2) / 4, index => u32(index))
-  connection.send(frame(0x01, attributes(communities.reversed()) + [4, 0]))
-  reply = ask(edit connection, frame(0x06, [4, 0]))
-  check(number_at(reply, 9) == 1 and reply[17..] == attributes(communities), "the largest set")
+  connection.send(announce(with_communities(communities.reversed()), default_route))
+  reply = ask(edit connection, get_route(default_route))
+  check(
+    number_at(reply, 9) == 1 and reply[17..] == with_communities(communities),
+    "the largest set",
+  )
 
   // The most prefixes that fit, which fill the frame exactly.
-  announce = frame(0x01, concat([attributes([]), [4, 8, 10], [u8(4), 0].repeat((room - 3) / 2)]))
-  check(announce.size == 4 + max_request_size, "the test's own frame")
-  connection.send(announce)
+  largest = announce(plain_set, concat([[4, 8, 10], default_route.repeat((room - 3) / 2)]))
+  check(largest.size == 4 + max_request_size, "the test's own frame")
+  connection.send(largest)
   check(totals(edit connection) == (2, 1), "the most prefixes")
 }
 
@@ -115,16 +117,10 @@ fn try_largest_frames(edit connection: Connection) {
 fn try_default_quota(edit connection: Connection) {
   frames = 1000
   for index in 0..frames {
-    var body = attributes([])
-    for route in index * 10_000..(index + 1) * 10_000 {
-      body.extend([4, 32])
-      body.put_be32(u32(route))
-    }
-
-    connection.send(frame(0x01, body))
+    connection.send(announce(plain_set, hosts(index * 10_000, (index + 1) * 10_000)))
   }
 
-  reply = ask(edit connection, frame(0x01, attributes([]) + host_prefix(10_000_000)))
+  reply = ask(edit connection, announce(plain_set, host(10_000_000)))
   check(reply[..2] == [0x81, 1] and number_at(reply, 2) == frames + 1, "one route too many")
   check(totals(edit connection) == (10_000_000, 1), "a full quota")
 }
@@ -132,13 +128,10 @@ fn try_default_quota(edit connection: Connection) {
 // The server has 64 MB, which holds about 600,000 routes.
 fn try_running_out_of_memory(edit connection: Connection) {
   frames = 200
-  prefixes = List.filled_by(
-    frames,
-    index => List.filled_by(10_000, route => host_prefix(index * 10_000 + route)).join([]),
-  )
-  for batch in prefixes { connection.send(frame(0x01, attributes([]) + batch)) }
+  prefixes = List.filled_by(frames, index => hosts(index * 10_000, (index + 1) * 10_000))
+  for batch in prefixes { connection.send(announce(plain_set, batch)) }
 
-  var reply = ask(edit connection, frame(0x03, [])), refused = 0
+  var reply = ask(edit connection, get_status()), refused = 0
   while reply[0] == 0x81 {
     check(reply[1] == 2, "the reason for a refusal")
     refused += 1
@@ -148,8 +141,8 @@ fn try_running_out_of_memory(edit connection: Connection) {
   check(0 < refused < frames and number_at(reply, 1) == (frames - refused) * 10_000, "the refusals")
 
   // Withdrawing the routes makes room again.
-  for batch in prefixes { connection.send(frame(0x02, batch)) }
-  connection.send(frame(0x01, attributes([]) + prefixes[0]))
+  for batch in prefixes { connection.send(withdraw(batch)) }
+  connection.send(announce(plain_set, prefixes[0]))
   check(totals(edit connection) == (10_000, 1), "an announcement after a withdrawal")
 }
 
