@@ -6,7 +6,7 @@ import settings
 import tasks
 import server/listener { Connection }
 import ./client {
-  ask, check, fill_with_hosts, greet, totals, update, wait_until_empty, with_server,
+  ask, changes_since, check, fill_with_hosts, greet, totals, update, wait_until_empty, with_server,
 }
 import ./requests { announce, announce_each, get_changes, host, with_med }
 
@@ -23,7 +23,7 @@ fn churn(edit collector: Connection, edit analyst: Connection) {
   moves = List.filled_by(3000, med => announce(with_med(med), host(3000)))
   var rng = random.new(1), bookmark = List<u8>()
   for first in 0..150_000 by 1000 {
-    if first == 60_000 { bookmark = copy ask(edit analyst, get_changes())[1..25] }
+    if first == 60_000 { bookmark = changes_since(edit analyst, []).bookmark }
     var frames = List<u8>()
     for number in first..first + 1000 {
       frames.extend(announce(with_med(3000 + number), host(3001)))
@@ -34,7 +34,8 @@ fn churn(edit collector: Connection, edit analyst: Connection) {
     check(totals(edit analyst) == (3002, 3001), "what the server holds")
   }
 
-  check(ask(edit analyst, get_changes(bookmark))[0] == 0x87, "an analyst who is 90,000 sets behind")
+  reply = ask(edit analyst, get_changes(bookmark))
+  check(reply is :changes(_), "an analyst who is 90,000 sets behind")
 }
 
 fn try_churn(port: net.Port, memory: Setting) {

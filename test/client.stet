@@ -3,13 +3,12 @@ import exec
 import net
 import tasks
 import server/listener { Connection }
-import ./requests { announce, get_status, hosts, take_name, with_med }
+import ./replies { Page, Reply, Status, decode_reply }
+import ./requests { announce, get_changes, get_status, hosts, take_name, with_med }
 
 pub fn check(is_right: Bool, what: Str) {
   if not is_right { panic("wrong: {what}") }
 }
-
-pub fn number_at(bytes: [u8], at: Int) -> Int { Int(bytes.be64(at) else panic("a reply is short")) }
 
 // Sends the opening bytes, together with any first requests.
 pub fn greet(socket: net.Conn, requests: [u8] = []) -> Connection {
@@ -18,22 +17,38 @@ pub fn greet(socket: net.Conn, requests: [u8] = []) -> Connection {
   connection
 }
 
-pub fn ask(edit connection: Connection, request: [u8]) -> List<u8> {
+pub fn ask(edit connection: Connection, request: [u8]) -> Reply {
   connection.send(request)
   read_reply(edit connection)
 }
 
-// Returns the reply without its length.
-pub fn read_reply(edit connection: Connection) -> List<u8> {
+pub fn read_reply(edit connection: Connection) -> Reply {
+  decode_reply(read_frame(edit connection))
+}
+
+// Reads a reply, and returns just its kind.
+pub fn read_kind(edit connection: Connection) -> u8 { read_frame(edit connection)[0] }
+
+fn read_frame(edit connection: Connection) -> List<u8> {
   length = connection.read_exact(4).be32(0) else panic("four bytes were read")
   connection.read_exact(length)
 }
 
+pub fn status_of(edit connection: Connection) -> Status {
+  :status(status) = ask(edit connection, get_status()) else panic("wrong: the reply to a status")
+  status
+}
+
+pub fn changes_since(edit connection: Connection, bookmark: [u8]) -> Page {
+  reply = ask(edit connection, get_changes(bookmark))
+  :changes(page) = reply else panic("wrong: the reply to a request for changes")
+  page
+}
+
 // Returns the numbers of all routes and of sets.
 pub fn totals(edit connection: Connection) -> (Int, Int) {
-  reply = ask(edit connection, get_status())
-  check(reply[0] == 0x83, "the reply to a status")
-  (number_at(reply, 9), number_at(reply, 17))
+  status = status_of(edit connection)
+  (status.routes, status.sets)
 }
 
 // What became of some updates, and how many routes their sender has now.
@@ -44,8 +59,8 @@ pub fn update(edit connection: Connection, frames: [u8]) -> Outcome {
   var refused = 0
   loop {
     reply = read_reply(edit connection)
-    if reply[0] == 0x83 { return Outcome { refused, own_routes: number_at(reply, 1) } }
-    check(reply[..2] == [0x81, 2], "the reason for a refusal")
+    if reply is :status(status) { return Outcome { refused, own_routes: status.own_routes } }
+    check(reply is :refused(:out_of_memory, _), "the reason for a refusal")
     refused += 1
   }
 }
@@ -67,7 +82,7 @@ pub fn as_named<E>(port: net.Port, name: Str, routes: Int, work: fn(edit Connect
   socket = net.connect("127.0.0.1", port)
   var collector = greet(socket)
   reply = ask(edit collector, take_name(name))
-  check(reply[0] == 0x89 and number_at(reply, 1) == routes, "the routes that were taken over")
+  check(reply == :named(routes), "the routes that were taken over")
   work(edit collector)
   _ = totals(edit collector)
 }
@@ -79,8 +94,8 @@ pub fn crowd(port: net.Port) -> List<net.Conn> {
     socket = net.connect("127.0.0.1", port)
     var peer = greet(socket)
     reply = ask(edit peer, get_status())
-    if reply == [0xff, 3] { return sockets }
-    check(reply[0] == 0x83, "the reply to a new client")
+    if reply is :goodbye(:busy) { return sockets }
+    check(reply is :status(_), "the reply to a new client")
     sockets.push(socket)
   }
 }

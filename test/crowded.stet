@@ -6,7 +6,7 @@ import settings
 import tasks
 import server/listener { Connection }
 import ./client {
-  ask, check, crowd, fill_with_hosts, greet, read_reply, totals, update, with_server,
+  ask, check, crowd, fill_with_hosts, greet, read_kind, read_reply, totals, update, with_server,
 }
 import ./requests {
   announce, announce_each, end_table, find_set, get_changes, get_status, host, hosts, large_set,
@@ -46,7 +46,7 @@ fn try_slow_analysts(port: net.Port, edit collector: Connection, routes: Int, wi
   check(update(edit collector, withdrawal).own_routes == routes, "the routes that stay")
   for edit analyst in analysts {
     for _ in 0..20 {
-      check(read_reply(edit analyst)[0] == 0x87, "a slow analyst's reply")
+      check(read_reply(edit analyst) is :changes(_), "a slow analyst's reply")
     }
   }
 }
@@ -138,7 +138,7 @@ fn be_slow(socket: net.Conn, batch: Batch) {
       _ = tasks.sleep(1s)
       var reader = listener.wrap_outgoing(socket.id(), 60s)
       for kind in batch.replies + [0x8a] {
-        check(read_reply(edit reader)[0] == kind, "a slow client's reply")
+        check(read_kind(edit reader) == kind, "a slow client's reply")
       }
     },
   )

@@ -4,7 +4,8 @@
 import crc
 import settings
 import server/listener { Connection }
-import ./client { ask, check, number_at, read_reply, totals, with_server }
+import ./client { ask, check, read_reply, totals, with_server }
+import ./replies { Reply }
 import ./requests {
   announce, announce_each, default_route, find_label, host, max_request_size, plain_set, twin,
   with_communities, with_med, withdraw,
@@ -13,11 +14,9 @@ import ./requests {
 const set_count = 1_000_000
 
 // The reply says that this many sets have the label, and gives this one, which has one route.
-fn gives(reply: [u8], sets: Int, set: [u8]) -> Bool {
-  reply[0] == 0x8c
-    and number_at(reply, 1) == sets
-    and number_at(reply, 17) == 1
-    and reply[25..] == set
+fn gives(reply: Reply, sets: Int, set: [u8]) -> Bool {
+  :labeled(labeled, oldest) = reply else return false
+  labeled == sets and oldest.count == 1 and oldest.attributes == set
 }
 
 // Gives each of a million routes a set of its own.
@@ -45,7 +44,7 @@ fn try_different_labels(edit connection: Connection) {
   announce_all(edit connection, with_med)
   look_up_report(edit connection, 1, index => with_med(index * 100 + 7))
   check(gives(ask(edit connection, find_label(0x5a04_8a63)), 1, with_med(999_999)), "the last set")
-  check(ask(edit connection, find_label(0xe959_a17a)) == [0x85], "the set after the last")
+  check(ask(edit connection, find_label(0xe959_a17a)) is :not_found, "the set after the last")
 }
 
 // If storing, finding or freeing a set took a walk through the others, this would take minutes.
@@ -60,7 +59,10 @@ fn try_one_label(edit connection: Connection) {
     prefixes = routes.flat_map(route => host(route) + host(set_count - 1 - route))
     reply = ask(edit connection, withdraw(prefixes) + request)
     left = set_count - 2 * freed
-    check(if left > 0 { gives(reply, left, twin(freed)) } else { reply == [0x85] }, "what's left")
+    check(
+      if left > 0 { gives(reply, left, twin(freed)) } else { reply is :not_found },
+      "what's left",
+    )
   }
 }
 

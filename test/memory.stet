@@ -4,7 +4,7 @@ import net
 import settings
 import server/listener { Connection }
 import ./client {
-  Outcome, as_named, ask, check, crowd, greet, number_at, update, wait_until_empty, with_server,
+  Outcome, as_named, ask, check, crowd, greet, update, wait_until_empty, with_server,
 }
 import ./requests {
   announce, announce_each, announce_hosts, default_route, end_table, hosts, large_set,
@@ -135,7 +135,7 @@ fn try_coming_back(port: net.Port) {
     }
 
     check(update(edit collector, largest_withdrawal()).refused == 0, "a named withdrawal")
-    check(number_at(ask(edit collector, end_table()), 1) == 0, "the routes that stayed stale")
+    check(ask(edit collector, end_table()) == :table_ended(0), "the routes that stayed stale")
   })
 }
 
@@ -155,7 +155,8 @@ fn try_many_names(port: net.Port, edit analyst: Connection) {
   }
 
   check(update(edit analyst, largest_withdrawal()).refused == 0, "a withdrawal among names")
-  check(ask(edit analyst, list_collectors()).size == 2 + 500 * 82, "the largest listing")
+  :collectors(_, listed) = ask(edit analyst, list_collectors()) else panic("wrong: a listing")
+  check(listed.size == 500 and listed.all(one => one.name.size == 64), "the largest listing")
   for name in 0..names - 1 {
     as_named(port, name.zero_pad(64), 50, collector => { _ = ask(edit collector, end_table()) })
   }

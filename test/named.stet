@@ -5,16 +5,21 @@ import net
 import settings
 import tasks
 import server/listener { Connection }
-import ./client { as_named, ask, check, number_at, read_reply, totals, with_server }
+import ./client { as_named, ask, check, read_reply, status_of, totals, with_server }
+import ./replies { Listed, Reply, Status }
 import ./requests {
   announce, announce_hosts, end_table, get_route, get_status, host, list_collectors,
   with_communities,
 }
 
 // Returns a listing of these collectors, which have each left one route.
-fn listing(has_more: u8, names: [Text]) -> List<u8> {
-  one = u64(1).be_bytes()
-  [0x8b, has_more] + names.flat_map(name => concat([[u8(name.size)], name, [0], one, one]))
+fn listing(names: [Text], has_more: Bool) -> Reply {
+  :collectors(has_more, names.map(name => Listed {
+    name,
+    is_connected: false,
+    routes: 1,
+    stale: 1,
+  }))
 }
 
 fn try_many_names(port: net.Port, edit analyst: Connection) {
@@ -23,9 +28,11 @@ fn try_many_names(port: net.Port, edit analyst: Connection) {
     as_named(port, name, 0, collector => collector.send(announce(with_communities([1]), host(1))))
   }
 
-  while number_at(ask(edit analyst, get_status()), 25) > 1 { _ = tasks.sleep(10ms) }
-  check(ask(edit analyst, list_collectors()) == listing(1, names[..500]), "a full listing")
-  check(ask(edit analyst, list_collectors("c499")) == listing(0, names[500..]), "the rest of it")
+  while status_of(edit analyst).clients > 1 { _ = tasks.sleep(10ms) }
+  first = ask(edit analyst, list_collectors())
+  check(first == listing(names[..500], has_more: true), "a full listing")
+  rest = ask(edit analyst, list_collectors("c499"))
+  check(rest == listing(names[500..], has_more: false), "the rest of it")
 }
 
 fn try_large_table(port: net.Port) {
@@ -38,11 +45,11 @@ fn try_large_table(port: net.Port) {
   as_named(port, "big", 1_000_000, collector => {
     collector.send(announce_hosts(with_communities([2]), 300_000, 700_000))
     ended = ask(edit collector, end_table() + get_status())
-    check(ended[0] == 0x8a and number_at(ended, 1) == 600_000, "the end of table")
+    check(ended == :table_ended(600_000), "the end of table")
 
     status = read_reply(edit collector)
     check(
-      [1, 9, 17].map(at => number_at(status, at))[..] == [400_000, 400_501, 2],
+      status is :status(Status { own_routes: 400_000, routes: 400_501, sets: 2, .. }),
       "the status after it",
     )
   })
@@ -62,9 +69,9 @@ fn try_full_quota(port: net.Port) {
     check(totals(edit collector) == (quota, 1), "a table that came back")
 
     start = Clock.monotonic()
-    check(number_at(ask(edit collector, end_table()), 1) == 1, "the one stale route")
+    check(ask(edit collector, end_table()) == :table_ended(1), "the one stale route")
     check(Clock.monotonic() - start < 1s, "the time that it took to go")
-    check(ask(edit collector, get_route(host(0))) == [0x85], "which route went")
+    check(ask(edit collector, get_route(host(0))) is :not_found, "which route went")
     check(totals(edit collector) == (quota - 1, 1), "the routes that stayed")
   })
 }

@@ -5,10 +5,10 @@ import settings
 import tasks
 import server/listener { Connection }
 import ./client {
-  as_named, ask, check, crowd, greet, number_at, read_reply, totals, with_hold, with_server,
+  as_named, ask, check, crowd, greet, read_reply, status_of, totals, with_hold, with_server,
 }
 import ./requests {
-  announce, announce_each, end_table, get_changes, get_status, host, hosts, take_name, with_med,
+  announce, announce_each, end_table, get_changes, host, hosts, take_name, with_med,
 }
 
 // Collectors that connect together, and send all that they can.
@@ -50,14 +50,13 @@ fn try_newer_tables(port: net.Port) {
     sockets = names.map(name => send_table(port, name, 1, host(1) + host(2)))
     var collectors = sockets.map(socket => listener.wrap_outgoing(socket.id(), 60s))
     for edit collector in collectors {
-      check(read_reply(edit collector)[0] == 0x89, "the reply to a new connection's name")
-      check(read_reply(edit collector)[0] == 0x8a, "the reply to its end of table")
+      check(read_reply(edit collector) is :named(_), "the reply to a new connection's name")
+      check(read_reply(edit collector) is :table_ended(_), "the reply to its end of table")
     }
 
     _ = tasks.sleep(20ms)
     for edit collector in collectors {
-      status = ask(edit collector, get_status())
-      check(status[0] == 0x83 and number_at(status, 1) == 2, "a new connection's table")
+      check(status_of(edit collector).own_routes == 2, "a new connection's table")
     }
   }
 }
@@ -100,17 +99,17 @@ fn try_dead_links(port: net.Port, edit observer: Connection) {
   for _ in 0..100 {
     socket = net.connect("127.0.0.1", port)
     var link = greet(socket, take_name("rrc00"))
-    check(read_reply(edit link)[0] == 0x89, "the reply to a collector that has dead links")
+    check(read_reply(edit link) is :named(_), "the reply to a collector that has dead links")
     sockets.push(socket)
     links.push(link)
     _ = tasks.sleep(100ms)
   }
 
-  check(number_at(ask(edit observer, get_status()), 25) == 2, "the clients that are connected")
+  check(status_of(edit observer).clients == 2, "the clients that are connected")
   _ = tasks.sleep(1s)
   for edit link in links[..99] {
     link.idle_timeout = 1s
-    check(read_reply(edit link) == [0xff, 4], "a dead link's goodbye")
+    check(read_reply(edit link) is :goodbye(:replaced), "a dead link's goodbye")
     check(has_ended(edit link), "what follows the goodbye")
   }
 }
@@ -138,7 +137,7 @@ fn try_last_places(port: net.Port, edit observer: Connection) {
   for words in last_words.repeat(2) {
     socket = net.connect("127.0.0.1", port)
     var link = greet(socket, take_name("rrc00"))
-    check(read_reply(edit link)[0] == 0x89, "the reply to a collector with one place to spare")
+    check(read_reply(edit link) is :named(_), "the reply to a collector with one place to spare")
     link.send(words)
     sockets.push(socket)
     _ = tasks.sleep(300ms)

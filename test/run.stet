@@ -5,10 +5,10 @@ import net
 import settings
 import tasks
 import server/listener { Connection }
-import ./client { ask, check, greet, number_at, read_reply, totals, wait_until_empty, with_server }
+import ./client { ask, changes_since, check, greet, totals, update, wait_until_empty, with_server }
 import ./requests {
-  announce, default_route, get_changes, get_route, get_status, host, hosts, max_request_size,
-  plain_set, with_communities, withdraw,
+  announce, default_route, get_changes, get_route, host, hosts, max_request_size, plain_set,
+  with_communities, withdraw,
 }
 
 const collectors = 8
@@ -19,13 +19,12 @@ const set_count = 5000  // more than fit in one page of changes
 fn follow(edit connection: Connection, edit bookmark: List<u8>) -> List<Int> {
   var found = List<Int>()
   loop {
-    page = ask(edit connection, get_changes(bookmark))
-    check(page[0] == 0x87, "the reply to a request for changes")
-    changes = page[26..].chunks(16).map(change => number_at(change, 8))
-    found.extend(changes)
-    bookmark = copy page[1..25]
-    check(changes.size == 4000 or (changes.size < 4000 and page[25] == 0), "the size of a page")
-    if page[25] == 0 { return found }
+    page = changes_since(edit connection, bookmark)
+    found.extend(page.changes.map(change => change.count))
+    bookmark = page.bookmark
+    size = page.changes.size
+    check(size == 4000 or (size < 4000 and not page.has_more), "the size of a page")
+    if not page.has_more { return found }
   }
 }
 
@@ -90,7 +89,10 @@ fn try_falling_behind(edit connection: Connection) {
   check(follow(edit connection, edit bookmark) == List.filled(100_000, 0), "the freed sets")
 
   free_sets(edit connection, 1)
-  check(ask(edit connection, get_changes(behind)) == [0x88], "an analyst who is too far behind")
+  check(
+    ask(edit connection, get_changes(behind)) is :start_over,
+    "an analyst who is too far behind",
+  )
   check(follow(edit connection, edit bookmark) == [0], "an analyst who kept up")
 }
 
@@ -102,7 +104,7 @@ fn try_largest_frames(edit connection: Connection) {
   connection.send(announce(with_communities(communities.reversed()), default_route))
   reply = ask(edit connection, get_route(default_route))
   check(
-    number_at(reply, 9) == 1 and reply[17..] == with_communities(communities),
+    reply is :set(set) and set.count == 1 and set.attributes == with_communities(communities),
     "the largest set",
   )
 
@@ -121,7 +123,7 @@ fn try_default_quota(edit connection: Connection) {
   }
 
   reply = ask(edit connection, announce(plain_set, host(10_000_000)))
-  check(reply[..2] == [0x81, 1] and number_at(reply, 2) == frames + 1, "one route too many")
+  check(reply == :refused(:too_many_routes, frames + 1), "one route too many")
   check(totals(edit connection) == (10_000_000, 1), "a full quota")
 }
 
@@ -129,16 +131,9 @@ fn try_default_quota(edit connection: Connection) {
 fn try_running_out_of_memory(edit connection: Connection) {
   frames = 200
   prefixes = List.filled_by(frames, index => hosts(index * 10_000, (index + 1) * 10_000))
-  for batch in prefixes { connection.send(announce(plain_set, batch)) }
-
-  var reply = ask(edit connection, get_status()), refused = 0
-  while reply[0] == 0x81 {
-    check(reply[1] == 2, "the reason for a refusal")
-    refused += 1
-    reply = read_reply(edit connection)
-  }
-
-  check(0 < refused < frames and number_at(reply, 1) == (frames - refused) * 10_000, "the refusals")
+  outcome = update(edit connection, prefixes.flat_map(batch => announce(plain_set, batch)))
+  check(0 < outcome.refused < frames, "the refusals")
+  check(outcome.own_routes == (frames - outcome.refused) * 10_000, "the routes that were taken")
 
   // Withdrawing the routes makes room again.
   for batch in prefixes { connection.send(withdraw(batch)) }
