@@ -6,16 +6,9 @@ import settings
 import tasks
 import server/listener { Connection }
 import ./client {
-  ask, changes_since, check, fill_with_hosts, greet, totals, update, wait_until_empty, with_server,
+  ask, changes_since, check, fill, more_hosts, totals, update, visit, wait_until_empty, with_server,
 }
 import ./requests { announce, announce_each, get_changes, host, with_med }
-
-// Runs `work` on a new collector, which then leaves.
-fn visit<E>(port: net.Port, work: fn(edit Connection) fails E) {
-  socket = net.connect("127.0.0.1", port)
-  var collector = greet(socket)
-  work(edit collector)
-}
 
 // One route has a new set each time, while another moves among 3,000 that stay.
 fn churn(edit collector: Connection, edit analyst: Connection) {
@@ -40,7 +33,7 @@ fn churn(edit collector: Connection, edit analyst: Connection) {
 
 fn try_churn(port: net.Port, memory: Setting) {
   var room = 0
-  with_server(port, memory, collector => { room = fill_with_hosts(edit collector, 0) })
+  with_server(port, memory, collector => { room = fill(edit collector, more_hosts) })
   with_server(port, memory, analyst => {
     visit(port, collector => churn(edit collector, edit analyst))
     wait_until_empty(edit analyst)
@@ -53,7 +46,7 @@ fn try_churn(port: net.Port, memory: Setting) {
 
     wait_until_empty(edit analyst)
     visit(port, collector => {
-      check(2 * fill_with_hosts(edit collector, 0) >= room, "the room after churn")
+      check(2 * fill(edit collector, more_hosts) >= room, "the room after churn")
     })
   })
 }

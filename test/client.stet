@@ -4,15 +4,18 @@ import net
 import tasks
 import server/listener { Connection }
 import ./replies { Page, Reply, Status, decode_reply }
-import ./requests { announce, get_changes, get_status, hosts, take_name, with_med }
+import ./requests { announce_hosts, get_changes, get_status, take_name, with_med }
 
 pub fn check(is_right: Bool, what: Str) {
   if not is_right { panic("wrong: {what}") }
 }
 
+// Reads and writes through the socket, which has to stay open.
+pub fn wrap(socket: net.Conn) -> Connection { listener.wrap_outgoing(socket.id(), 60s) }
+
 // Sends the opening bytes, together with any first requests.
 pub fn greet(socket: net.Conn, requests: [u8] = []) -> Connection {
-  var connection = listener.wrap_outgoing(socket.id(), 60s)
+  var connection = wrap(socket)
   connection.send(concat([[0xa5, 'S', 'I', 1], requests]))
   connection
 }
@@ -65,26 +68,36 @@ pub fn update(edit connection: Connection, frames: [u8]) -> Outcome {
   }
 }
 
-// Announces hosts from this one on with one set, until it's refused. Returns the collector's
-// routes.
-pub fn fill_with_hosts(edit collector: Connection, first: Int) -> Int {
-  var next = first
+// Announces routes until some are refused, and returns how many the collector has. `next_routes` is
+// given the number that it has so far.
+pub fn fill(edit collector: Connection, next_routes: fn(Int) -> List<u8>) -> Int {
+  var routes = status_of(edit collector).own_routes
   loop {
-    outcome = update(edit collector, announce(with_med(0), hosts(next, next + 1000)))
-    if outcome.refused > 0 { return outcome.own_routes }
-    next += 1000
+    outcome = update(edit collector, next_routes(routes))
+    routes = outcome.own_routes
+    if outcome.refused > 0 { return routes }
   }
+}
+
+// Announces a thousand hosts with one set.
+pub fn more_hosts(first: Int) -> List<u8> { announce_hosts(with_med(0), first, first + 1000) }
+
+// Runs `work` on a new connection, which then ends.
+pub fn visit<R, E>(port: net.Port, work: fn(edit Connection) -> R fails E) -> R {
+  socket = net.connect("127.0.0.1", port)
+  var connection = greet(socket)
+  work(edit connection)
 }
 
 // Runs `work` on a new connection with this name, which has to come with this many routes. The
 // connection ends once its requests have been handled.
 pub fn as_named<E>(port: net.Port, name: Str, routes: Int, work: fn(edit Connection) fails E) {
-  socket = net.connect("127.0.0.1", port)
-  var collector = greet(socket)
-  reply = ask(edit collector, take_name(name))
-  check(reply == :named(routes), "the routes that were taken over")
-  work(edit collector)
-  _ = totals(edit collector)
+  visit(port, collector => {
+    reply = ask(edit collector, take_name(name))
+    check(reply == :named(routes), "the routes that were taken over")
+    work(edit collector)
+    _ = totals(edit collector)
+  })
 }
 
 // Connects clients until the server says that it's busy, and returns those that it let in.
@@ -131,8 +144,8 @@ pub fn with_hold<E>(
   :started(server) = exec.start(command, start) else panic("the server didn't start")
   if Exec.stream(server, :output)?.next() is none { panic("the server didn't start") }
 
-  socket = net.connect("127.0.0.1", port)
-  var connection = greet(socket)
-  work(edit connection)
-  check(exec.stop(server, :term, 10s) is :exited(0), "the shutdown")
+  visit(port, connection => {
+    work(edit connection)
+    check(exec.stop(server, :term, 10s) is :exited(0), "the shutdown")
+  })
 }

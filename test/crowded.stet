@@ -6,21 +6,12 @@ import settings
 import tasks
 import server/listener { Connection }
 import ./client {
-  ask, check, crowd, fill_with_hosts, greet, read_kind, read_reply, totals, update, with_server,
+  ask, check, crowd, fill, greet, more_hosts, read_kind, read_reply, totals, update, with_server,
+  wrap,
 }
 import ./requests {
   announce, announce_each, end_table, find_set, get_changes, get_status, host, hosts, large_set,
   largest_withdrawal, take_name, with_med, withdraw,
-}
-
-// Announces hosts that each have their own set, until it's refused. Returns how many there are.
-fn fill_with_sets(edit collector: Connection) -> Int {
-  var first = 0
-  loop {
-    outcome = update(edit collector, announce_each(first, first + 500, with_med))
-    if outcome.refused > 0 { return outcome.own_routes }
-    first += 500
-  }
 }
 
 // Moves a route among these sets at random.
@@ -39,7 +30,7 @@ fn move_about(edit collector: Connection, sets: Int, moves: Int) {
 fn try_slow_analysts(port: net.Port, edit collector: Connection, routes: Int, withdrawal: [u8]) {
   sockets = crowd(port)
   check(sockets.size >= 19, "the number of analysts that were let in")
-  var analysts = sockets.map(socket => listener.wrap_outgoing(socket.id(), 60s))
+  var analysts = sockets.map(socket => wrap(socket))
   for edit analyst in analysts { analyst.send(get_changes().repeat(20)) }
   _ = tasks.sleep(2s)
 
@@ -55,14 +46,14 @@ fn try_largest_withdrawal(port: net.Port) {
   socket = net.connect("127.0.0.1", port)
   var collector = greet(socket)
   _ = update(edit collector, announce_each(0, 4000, with_med))
-  routes = fill_with_hosts(edit collector, 4000)
+  routes = fill(edit collector, more_hosts)
   try_slow_analysts(port, edit collector, routes, largest_withdrawal())
 }
 
 fn try_withdrawal_after_moves(port: net.Port) {
   socket = net.connect("127.0.0.1", port)
   var collector = greet(socket)
-  routes = fill_with_sets(edit collector)
+  routes = fill(edit collector, first => announce_each(first, first + 500, with_med))
   move_about(edit collector, routes, 200_000)
   slash_24s = List.filled_by(13_000, number => concat([[4, 24, 10], u16(number).be_bytes()]))
   try_slow_analysts(port, edit collector, routes, withdraw(slash_24s.join([])))
@@ -70,9 +61,9 @@ fn try_withdrawal_after_moves(port: net.Port) {
 
 // Every client pauses for a few seconds, this far into a frame.
 fn try_pauses(port: net.Port, edit collector: Connection, sent: Size) {
-  _ = fill_with_hosts(edit collector, 0)
+  _ = fill(edit collector, more_hosts)
   sockets = crowd(port)
-  var peers = sockets.map(socket => listener.wrap_outgoing(socket.id(), 60s))
+  var peers = sockets.map(socket => wrap(socket))
   request = withdraw(host(0))
   for edit peer in peers { peer.send(request[..sent]) }
   _ = tasks.sleep(2s)
@@ -84,7 +75,7 @@ fn try_pauses(port: net.Port, edit collector: Connection, sent: Size) {
 // The smallest limits leave the least to spare, and the others are where tables grow the most.
 const limits: List<Setting> = ["32M", "33M", "35M", "50M", "52M", "60M"]
 
-fn more_routes(has_own_sets: Bool, first: Int, end: Int) -> List<u8> {
+fn announce_range(has_own_sets: Bool, first: Int, end: Int) -> List<u8> {
   if has_own_sets {
     announce_each(first, end, with_med)
   } else {
@@ -100,7 +91,7 @@ fn overfill(edit rng: Rng, edit collector: Connection, edit other: Connection) {
   _ = update(edit other, announce(large_set(0), host(0)))
   _ = update(edit collector, announce_each(0, 4096, with_med))
   for first in 4096..size - 1024 by 1024 {
-    _ = update(edit collector, more_routes(has_own_sets, first, first + 1024))
+    _ = update(edit collector, announce_range(has_own_sets, first, first + 1024))
   }
 
   var large = 1
@@ -108,7 +99,7 @@ fn overfill(edit rng: Rng, edit collector: Connection, edit other: Connection) {
 
   for number in max(large - 8, 1)..large { other.send(withdraw(host(number))) }
   _ = totals(edit other)
-  _ = update(edit collector, more_routes(has_own_sets, size - 1024, size + 1000))
+  _ = update(edit collector, announce_range(has_own_sets, size - 1024, size + 1000))
   move_about(edit collector, if has_own_sets { size / 2 } else { 4096 }, 30_000)
 }
 
@@ -127,7 +118,7 @@ fn batches() -> List<Batch> {
 
 // The client sends all of this at once, but for its last byte, and reads nothing for a second.
 fn be_slow(socket: net.Conn, batch: Batch) {
-  var writer = listener.wrap_outgoing(socket.id(), 60s)
+  var writer = wrap(socket)
   tasks.all(
     () => {
       writer.send(batch.frames[..batch.frames.size - 1])
@@ -136,7 +127,7 @@ fn be_slow(socket: net.Conn, batch: Batch) {
     },
     () => {
       _ = tasks.sleep(1s)
-      var reader = listener.wrap_outgoing(socket.id(), 60s)
+      var reader = wrap(socket)
       for kind in batch.replies + [0x8a] {
         check(read_kind(edit reader) == kind, "a slow client's reply")
       }

@@ -4,7 +4,8 @@ import net
 import settings
 import server/listener { Connection }
 import ./client {
-  Outcome, as_named, ask, check, crowd, greet, update, wait_until_empty, with_server,
+  Outcome, as_named, ask, check, crowd, fill, greet, update, visit, wait_until_empty, with_server,
+  wrap,
 }
 import ./requests {
   announce, announce_each, announce_hosts, default_route, end_table, hosts, large_set,
@@ -17,23 +18,15 @@ const limits: List<Setting> = ["32M", "36M", "40M", "44M", "48M", "52M", "56M", 
 // What fills the memory: routes that share a set, or routes that each have their own.
 type Load = routes | small_sets | large_sets | sets_with_one_label
 
+fn more_routes(first: Int) -> List<u8> { announce_hosts(plain_set, first, first + 10_000) }
+
 // Announces the collector's next routes.
 fn Load.announcements(self, first: Int) -> List<u8> {
   match self {
-    :routes => announce_hosts(plain_set, first, first + 10_000)
+    :routes => more_routes(first)
     :small_sets => announce_each(first, first + 500, small_set)
     :large_sets => announce_each(first, first + 20, large_set)
     :sets_with_one_label => announce_each(first, first + 500, small_twin)
-  }
-}
-
-// Announces routes until one is refused, and returns how many the collector has.
-fn fill(edit connection: Connection, load: Load) -> Int {
-  var routes = 0
-  loop {
-    outcome = update(edit connection, load.announcements(routes))
-    routes = outcome.own_routes
-    if outcome.refused > 0 { return routes }
   }
 }
 
@@ -54,7 +47,7 @@ fn try_largest_frames(port: net.Port, edit collector: Connection, load: Load) {
   var other = greet(socket)
   check(update(edit other, announce(plain_set, default_route)).refused == 0, "a first route")
 
-  routes = fill(edit collector, load)
+  routes = fill(edit collector, first => load.announcements(first))
   withdrawal = update(edit collector, largest_withdrawal())
   check(withdrawal == Outcome { refused: 0, own_routes: routes }, "a withdrawal")
 
@@ -69,22 +62,20 @@ fn try_largest_frames(port: net.Port, edit collector: Connection, load: Load) {
 
 // A full server has room for every client that it lets in to be partway through the largest frame.
 fn try_crowd(port: net.Port, edit collector: Connection, load: Load) {
-  routes = fill(edit collector, load)
+  routes = fill(edit collector, first => load.announcements(first))
   sockets = crowd(port)
   check(sockets.size >= 15, "the number of clients that were let in")
 
-  var peers = sockets.map(socket => listener.wrap_outgoing(socket.id(), 60s))
+  var peers = sockets.map(socket => wrap(socket))
   request = largest_withdrawal()
   for edit peer in peers { peer.send(request[..request.size - 1]) }
   check(update(edit collector, request).own_routes == routes, "a withdrawal among a crowd")
   for edit peer in peers { _ = update(edit peer, request[request.size - 1..]) }
 }
 
-// Fills the server from a new connection, which then leaves. Returns how many routes fitted.
-fn fill_and_leave(port: net.Port, load: Load) -> Int {
-  socket = net.connect("127.0.0.1", port)
-  var collector = greet(socket)
-  fill(edit collector, load)
+// How many routes that share a set a new collector can announce. It then leaves.
+fn room_for_routes(port: net.Port) -> Int {
+  visit(port, collector => fill(edit collector, more_routes))
 }
 
 // How a collector lets go of what it has stored.
@@ -93,24 +84,28 @@ type Ending = leaves | withdraws
 // Whatever a full server held, and however that went, at least half of its room comes back. The
 // rest may be held by the log of freed sets, and by the ids that have been given out.
 fn try_filling_again(port: net.Port, edit analyst: Connection, load: Load, ending: Ending) {
-  at_first = fill_and_leave(port, :routes)
+  at_first = room_for_routes(port)
   wait_until_empty(edit analyst)
 
   match ending {
-    :leaves => _ = fill_and_leave(port, load)
+    :leaves =>
+      _ = visit(port, collector => fill(edit collector, first => load.announcements(first)))
     // Memory can stop being short for a moment, so the last 500 announcements may have left gaps.
-    :withdraws => withdraw_hosts(edit analyst, 0, fill(edit analyst, load) + 500)
+    :withdraws => {
+      routes = fill(edit analyst, first => load.announcements(first))
+      withdraw_hosts(edit analyst, 0, routes + 500)
+    }
   }
 
   wait_until_empty(edit analyst)
-  check(fill_and_leave(port, :routes) >= at_first / 2, "the room in a server that's empty again")
+  check(room_for_routes(port) >= at_first / 2, "the room in a server that's empty again")
 }
 
 // Routes flap, and one that takes the place of another needs no more memory than that had.
 fn try_flapping(edit collector: Connection) {
-  routes = fill(edit collector, :routes)
+  routes = fill(edit collector, more_routes)
   withdraw_hosts(edit collector, 0, routes / 2)
-  back = update(edit collector, Load.routes.announcements(0))
+  back = update(edit collector, more_routes(0))
   check(back.refused == 0, "routes that come back")
 
   // The table stays as full as it has ever been, while all of its prefixes change several times.
@@ -119,7 +114,7 @@ fn try_flapping(edit collector: Connection) {
       withdraw_hosts(edit collector, first - routes, first - routes + 10_000)
     }
 
-    outcome = update(edit collector, Load.routes.announcements(first))
+    outcome = update(edit collector, more_routes(first))
     check(outcome.refused == 0, "routes that take the place of others")
   }
 }
@@ -127,10 +122,10 @@ fn try_flapping(edit collector: Connection) {
 // However full the server is, a named collector can come back and announce all that it had.
 fn try_coming_back(port: net.Port) {
   var routes = 0
-  as_named(port, "rrc00", 0, collector => { routes = fill(edit collector, :routes) })
+  as_named(port, "rrc00", 0, collector => { routes = fill(edit collector, more_routes) })
   as_named(port, "rrc00", routes, collector => {
     for first in 0..routes by 10_000 {
-      again = update(edit collector, Load.routes.announcements(first))
+      again = update(edit collector, more_routes(first))
       check(again == Outcome { refused: 0, own_routes: routes }, "routes that are announced again")
     }
 
@@ -141,7 +136,7 @@ fn try_coming_back(port: net.Port) {
 
 // Thousands of names fill the server, and its room comes back once they're forgotten.
 fn try_many_names(port: net.Port, edit analyst: Connection) {
-  at_first = fill_and_leave(port, :routes)
+  at_first = room_for_routes(port)
   wait_until_empty(edit analyst)
 
   announcement = announce(plain_set, hosts(0, 50))
@@ -161,7 +156,7 @@ fn try_many_names(port: net.Port, edit analyst: Connection) {
     as_named(port, name.zero_pad(64), 50, collector => { _ = ask(edit collector, end_table()) })
   }
 
-  check(fill_and_leave(port, :routes) >= at_first / 2, "the room after the names have gone")
+  check(room_for_routes(port) >= at_first / 2, "the room after the names have gone")
 }
 
 fn main() {

@@ -5,7 +5,7 @@ import settings
 import tasks
 import server/listener { Connection }
 import ./client {
-  as_named, ask, check, crowd, greet, read_reply, status_of, totals, with_hold, with_server,
+  as_named, ask, check, crowd, greet, read_reply, status_of, totals, with_hold, with_server, wrap,
 }
 import ./requests {
   announce, announce_each, end_table, get_changes, host, hosts, take_name, with_med,
@@ -48,7 +48,7 @@ fn try_newer_tables(port: net.Port) {
     names = List.filled_by(20, index => "{round}-{index}")
     for name in names { _ = send_table(port, name, 0, host(1)) }
     sockets = names.map(name => send_table(port, name, 1, host(1) + host(2)))
-    var collectors = sockets.map(socket => listener.wrap_outgoing(socket.id(), 60s))
+    var collectors = sockets.map(socket => wrap(socket))
     for edit collector in collectors {
       check(read_reply(edit collector) is :named(_), "the reply to a new connection's name")
       check(read_reply(edit collector) is :table_ended(_), "the reply to its end of table")
