@@ -278,7 +278,7 @@ src/main.tests compares the running server with a plain model, and has connectio
 any order. src/state.tests recounts the routes at every step of simulations in which several
 collectors act at once or race for a name, compares the holds with a plain model, and compares the
 replies under different secrets. src/talk.tests acts between the batches of an end of table.
-test/run.stet sends the built server five million updates, the largest frames and a full quota, and
+test/full_size.stet sends the built server five million updates, the largest frames and a full quota, and
 has an analyst fall 100,000 freed sets behind, and then one more. test/named.stet brings back tables
 of one and ten million routes. test/labels.stet looks up labels among a million sets, and frees a
 million that share one. test/memory.stet fills the server's memory in several ways, under limits

@@ -100,8 +100,8 @@ pub fn as_named<E>(port: net.Port, name: Str, routes: Int, work: fn(edit Connect
   })
 }
 
-// Connects clients until the server says that it's busy, and returns those that it let in.
-pub fn crowd(port: net.Port) -> List<net.Conn> {
+// Connects idle clients until the server says that it's busy, and returns those that it let in.
+pub fn take_free_places(port: net.Port) -> List<net.Conn> {
   var sockets = List<net.Conn>()
   loop {
     socket = net.connect("127.0.0.1", port)

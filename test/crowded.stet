@@ -6,8 +6,8 @@ import settings
 import tasks
 import server/listener { Connection }
 import ./client {
-  ask, check, crowd, fill, greet, more_hosts, read_kind, read_reply, totals, update, with_server,
-  wrap,
+  ask, check, fill, greet, more_hosts, read_kind, read_reply, take_free_places, totals, update,
+  with_server, wrap,
 }
 import ./requests {
   announce, announce_each, end_table, find_set, get_changes, get_status, host, hosts, large_set,
@@ -28,7 +28,7 @@ fn move_about(edit collector: Connection, sets: Int, moves: Int) {
 // Analysts take all of the places that are left, and leave their replies unread while the collector
 // withdraws routes that it doesn't have.
 fn try_slow_analysts(port: net.Port, edit collector: Connection, routes: Int, withdrawal: [u8]) {
-  sockets = crowd(port)
+  sockets = take_free_places(port)
   check(sockets.size >= 19, "the number of analysts that were let in")
   var analysts = sockets.map(socket => wrap(socket))
   for edit analyst in analysts { analyst.send(get_changes().repeat(20)) }
@@ -62,7 +62,7 @@ fn try_withdrawal_after_moves(port: net.Port) {
 // Every client pauses for a few seconds, this far into a frame.
 fn try_pauses(port: net.Port, edit collector: Connection, sent: Size) {
   _ = fill(edit collector, more_hosts)
-  sockets = crowd(port)
+  sockets = take_free_places(port)
   var peers = sockets.map(socket => wrap(socket))
   request = withdraw(host(0))
   for edit peer in peers { peer.send(request[..sent]) }
@@ -151,7 +151,7 @@ fn try_drawn_load(port: net.Port, seed: Int) {
       replies: chosen.flat_map(batch => batch.replies),
     }
 
-    sockets = crowd(port)
+    sockets = take_free_places(port)
     tasks.all(
       () => {
         _ = tasks.sleep(700ms)

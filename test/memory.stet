@@ -4,8 +4,8 @@ import net
 import settings
 import server/listener { Connection }
 import ./client {
-  Outcome, as_named, ask, check, crowd, fill, greet, update, visit, wait_until_empty, with_server,
-  wrap,
+  Outcome, as_named, ask, check, fill, greet, take_free_places, totals, update, visit,
+  wait_until_empty, with_server, wrap,
 }
 import ./requests {
   announce, announce_each, announce_hosts, default_route, end_table, hosts, large_set,
@@ -41,6 +41,20 @@ fn largest_announcement(set: [u8]) -> List<u8> {
   announce(set, default_route.repeat((max_request_size - 1 - set.size) / 2))
 }
 
+// The server has 64 MB, which holds about 600,000 routes.
+fn try_running_out_of_memory(edit connection: Connection) {
+  frames = 200
+  prefixes = List.filled_by(frames, index => hosts(index * 10_000, (index + 1) * 10_000))
+  outcome = update(edit connection, prefixes.flat_map(batch => announce(plain_set, batch)))
+  check(0 < outcome.refused < frames, "the refusals")
+  check(outcome.own_routes == (frames - outcome.refused) * 10_000, "the routes that were taken")
+
+  // Withdrawing the routes makes room again.
+  for batch in prefixes { connection.send(withdraw(batch)) }
+  connection.send(announce(plain_set, prefixes[0]))
+  check(totals(edit connection) == (10_000, 1), "an announcement after a withdrawal")
+}
+
 // A full server refuses what it has no room for, and ends no connection.
 fn try_largest_frames(port: net.Port, edit collector: Connection, load: Load) {
   socket = net.connect("127.0.0.1", port)
@@ -61,15 +75,15 @@ fn try_largest_frames(port: net.Port, edit collector: Connection, load: Load) {
 }
 
 // A full server has room for every client that it lets in to be partway through the largest frame.
-fn try_crowd(port: net.Port, edit collector: Connection, load: Load) {
+fn try_all_places(port: net.Port, edit collector: Connection, load: Load) {
   routes = fill(edit collector, first => load.announcements(first))
-  sockets = crowd(port)
+  sockets = take_free_places(port)
   check(sockets.size >= 15, "the number of clients that were let in")
 
   var peers = sockets.map(socket => wrap(socket))
   request = largest_withdrawal()
   for edit peer in peers { peer.send(request[..request.size - 1]) }
-  check(update(edit collector, request).own_routes == routes, "a withdrawal among a crowd")
+  check(update(edit collector, request).own_routes == routes, "a withdrawal among them")
   for edit peer in peers { _ = update(edit peer, request[request.size - 1..]) }
 }
 
@@ -164,7 +178,7 @@ fn main() {
   for limit in limits {
     for load in Load.all {
       with_server(port, limit, collector => try_largest_frames(port, edit collector, load))
-      with_server(port, limit, collector => try_crowd(port, edit collector, load))
+      with_server(port, limit, collector => try_all_places(port, edit collector, load))
     }
 
     with_server(port, limit, _ => try_coming_back(port))
@@ -177,6 +191,7 @@ fn main() {
     }
   }
 
+  with_server(port, "64M", connection => try_running_out_of_memory(edit connection))
   with_server(port, "64M", collector => try_flapping(edit collector))
   with_server(port, "32M", analyst => try_many_names(port, edit analyst))
 }

@@ -5,23 +5,26 @@ import settings
 import tasks
 import server/listener { Connection }
 import ./client {
-  as_named, ask, check, crowd, greet, read_reply, status_of, totals, with_hold, with_server, wrap,
+  as_named, ask, check, greet, read_reply, status_of, take_free_places, totals, with_hold,
+  with_server, wrap,
 }
 import ./requests {
   announce, announce_each, end_table, get_changes, host, hosts, take_name, with_med,
 }
 
 // Collectors that connect together, and send all that they can.
-data Crowd { collectors: Int, routes_per_frame: Int = 1 }
+data Streamers { collectors: Int, routes_per_frame: Int = 1 }
 
-fn while_streaming<E>(port: net.Port, crowd: Crowd, work: fn() fails E) {
+fn while_streaming<E>(port: net.Port, streamers: Streamers, work: fn() fails E) {
   var updates = List<u8>()
-  for first in 0..20_000 by crowd.routes_per_frame {
-    updates.extend(announce(with_med(first % 3000), hosts(first, first + crowd.routes_per_frame)))
+  for first in 0..20_000 by streamers.routes_per_frame {
+    updates.extend(
+      announce(with_med(first % 3000), hosts(first, first + streamers.routes_per_frame))
+    )
   }
 
   tasks.cancel_when(work, () => {
-    tasks.each_index(crowd.collectors, _ => {
+    tasks.each_index(streamers.collectors, _ => {
       stream(port, updates) catch _ { check(tasks.is_canceled(), "a stream that ended") }
     })
 
@@ -61,15 +64,15 @@ fn try_newer_tables(port: net.Port) {
   }
 }
 
-// A collector has a break a second after a crowd has connected, and is back at once.
-fn try_coming_back_in_a_crowd(port: net.Port) {
+// A collector has a break a second after 100 others have begun to stream, and is back at once.
+fn try_coming_back_among_streamers(port: net.Port) {
   socket = net.connect("127.0.0.1", port)
   var collector = greet(socket)
   _ = ask(edit collector, take_name("rrc00"))
   collector.send(announce_each(0, 1000, with_med))
   _ = totals(edit collector)
 
-  while_streaming(port, Crowd { collectors: 100 }, () => {
+  while_streaming(port, Streamers { collectors: 100 }, () => {
     _ = tasks.sleep(1s)
     Net.close(socket)
     start = Clock.monotonic()
@@ -79,9 +82,9 @@ fn try_coming_back_in_a_crowd(port: net.Port) {
   })
 }
 
-// Whatever a crowd sends, and whenever a client arrives among it, that one is answered promptly.
-fn try_newcomers(port: net.Port, crowd: Crowd) {
-  while_streaming(port, crowd, () => {
+// Whatever the streamers send, and whenever a client arrives among them, it's answered promptly.
+fn try_newcomers(port: net.Port, streamers: Streamers) {
+  while_streaming(port, streamers, () => {
     for number in 0..5 {
       start = Clock.monotonic()
       as_named(port, "{number}", 0, _ => {
@@ -118,7 +121,7 @@ fn try_dead_links(port: net.Port, edit observer: Connection) {
 fn try_last_places(port: net.Port, edit observer: Connection) {
   observer.send(announce_each(0, 4000, with_med))
   _ = totals(edit observer)
-  var others = crowd(port)
+  var others = take_free_places(port)
   others.truncate(others.size - 2)
   _ = tasks.sleep(100ms)
 
@@ -143,7 +146,7 @@ fn try_last_places(port: net.Port, edit observer: Connection) {
     _ = tasks.sleep(300ms)
   }
 
-  check(crowd(port).size == 1, "the places that are left")
+  check(take_free_places(port).size == 1, "the places that are left")
 }
 
 fn has_ended(edit connection: Connection) -> Bool {
@@ -157,16 +160,16 @@ fn main() {
     with_server(
       port,
       "1G",
-      _ => while_streaming(port, Crowd { collectors }, () => try_newer_tables(port)),
+      _ => while_streaming(port, Streamers { collectors }, () => try_newer_tables(port)),
     )
   }
 
-  with_hold(port, "1G", 10, _ => try_coming_back_in_a_crowd(port))
+  with_hold(port, "1G", 10, _ => try_coming_back_among_streamers(port))
   with_server(port, "32M", observer => try_dead_links(port, edit observer))
   with_server(port, "32M", observer => try_last_places(port, edit observer))
   for collectors in [10, 40, 100] {
     for routes_per_frame in [1, 100, 10_000] {
-      with_server(port, "1G", _ => try_newcomers(port, Crowd { collectors, routes_per_frame }))
+      with_server(port, "1G", _ => try_newcomers(port, Streamers { collectors, routes_per_frame }))
     }
   }
 }

@@ -1,11 +1,11 @@
 // Tries the built server at its real size: millions of updates from several collectors at once, the
-// longest list of changes, the largest frames, a full quota and full memory. It has the program's
-// path in PROGRAM and a free port in PORT.
+// longest list of changes, the largest frames and a full quota. It has the program's path in
+// PROGRAM and a free port in PORT.
 import net
 import settings
 import tasks
 import server/listener { Connection }
-import ./client { ask, changes_since, check, greet, totals, update, wait_until_empty, with_server }
+import ./client { ask, changes_since, check, greet, totals, wait_until_empty, with_server }
 import ./requests {
   announce, default_route, get_changes, get_route, host, hosts, max_request_size, plain_set,
   with_communities, withdraw,
@@ -35,10 +35,10 @@ fn counts(edit connection: Connection) -> List<Int> {
 }
 
 // Sends one frame for each route, and waits until they've been applied.
-fn stream(edit connection: Connection, update: fn(Int) -> List<u8>) {
+fn stream(edit connection: Connection, request: fn(Int) -> List<u8>) {
   for first in 0..routes_each by 1000 {
     var batch = List<u8>()
-    for route in first..first + 1000 { batch.extend(update(route)) }
+    for route in first..first + 1000 { batch.extend(request(route)) }
     connection.send(batch)
   }
 
@@ -127,20 +127,6 @@ fn try_default_quota(edit connection: Connection) {
   check(totals(edit connection) == (10_000_000, 1), "a full quota")
 }
 
-// The server has 64 MB, which holds about 600,000 routes.
-fn try_running_out_of_memory(edit connection: Connection) {
-  frames = 200
-  prefixes = List.filled_by(frames, index => hosts(index * 10_000, (index + 1) * 10_000))
-  outcome = update(edit connection, prefixes.flat_map(batch => announce(plain_set, batch)))
-  check(0 < outcome.refused < frames, "the refusals")
-  check(outcome.own_routes == (frames - outcome.refused) * 10_000, "the routes that were taken")
-
-  // Withdrawing the routes makes room again.
-  for batch in prefixes { connection.send(withdraw(batch)) }
-  connection.send(announce(plain_set, prefixes[0]))
-  check(totals(edit connection) == (10_000, 1), "an announcement after a withdrawal")
-}
-
 fn main() {
   port = settings.port("PORT") else panic("PORT isn't set")
   with_server(port, "1G", analyst => {
@@ -151,5 +137,4 @@ fn main() {
   })
 
   with_server(port, "2G", connection => try_default_quota(edit connection))
-  with_server(port, "64M", connection => try_running_out_of_memory(edit connection))
 }
