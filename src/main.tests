@@ -2,6 +2,10 @@
 import crc
 import server/scenarios { checkpoint, close, kill, send_sigterm, start, wait, write_bytes }
 import ./samples { twin }
+import ./steps {
+  changes_since, connect, connect_as, count_of, expect_goodbye, expect_label, expect_listed,
+  expect_no_label, id_of, send, update,
+}
 import ./wire { hex }
 
 with scenarios
@@ -11,11 +15,6 @@ fn with_server(scene: fn()) { with_option("--max-routes", "5", scene) }
 fn with_option(option: Text, value: Text, scene: fn()) {
   scenarios.run(main, settings: ["--listen", "127.0.0.1:8090", option, value], scene)
 }
-
-// Sends bytes on the named connection, which stays open, and returns what arrives within a second.
-fn send(client: Str, bytes: [u8]) -> List<u8> { copy write_bytes(client, bytes, 1s).bytes() }
-
-fn connect(client: Str) { expect send(client, wire.preamble()).is_empty() }
 
 test "a status counts the clients that are connected" {
   with_server(() => {
@@ -28,9 +27,6 @@ test "a status counts the clients that are connected" {
     expect send("a", wire.status()) == wire.status_reply(clients: 1)
   })
 }
-
-// Sends an update, which has no reply.
-fn update(client: Str, bytes: [u8]) { expect send(client, bytes).is_empty() }
 
 test "an analyst sees how many routes share a set" {
   with_server(() => {
@@ -56,10 +52,6 @@ test "an analyst sees how many routes share a set" {
     expect send("analyst", wire.get_set(id)) == wire.not_found()
     expect send("analyst", wire.find_set([1, 3])) == wire.not_found()
   })
-}
-
-fn changes_since(bookmark: [u8]) -> wire.Page {
-  wire.page_in(send("analyst", wire.get_changes(bookmark)))
 }
 
 test "an analyst sees which sets changed, even after reconnecting" {
@@ -120,7 +112,7 @@ test "a collector's routes are withdrawn when its connection ends" {
         update("a", wire.announce([3], [13])[..9])
         close("a")
       }
-      "sends nonsense" => expect send("a", hex("00000001 77")) == wire.goodbye(1)
+      "sends nonsense" => expect_goodbye("a", hex("00000001 77"), 1)
       else => {
         wait(40s)
         _ = send("b", wire.status())
@@ -170,10 +162,7 @@ test "a frame may arrive in pieces, or together with others" {
 }
 
 test "a client without the preamble is turned away" {
-  with_server(() => {
-    reply = write_bytes("a", hex("a5 53 49 02") + wire.status(), 1s)
-    expect reply.bytes() == wire.goodbye(1) and reply.is_closed()
-  })
+  with_server(() => { expect_goodbye("a", hex("a5 53 49 02") + wire.status(), 1) })
 }
 
 test "a bad frame ends the connection, and what follows it isn't run" {
@@ -195,8 +184,7 @@ test "a bad frame ends the connection, and what follows it isn't run" {
       ("ffffffff", 2),
     )
     connect("a")
-    reply = write_bytes("a", hex(frame) + wire.status(), 1s)
-    expect reply.bytes() == wire.goodbye(u8(code)) and reply.is_closed()
+    expect_goodbye("a", hex(frame) + wire.status(), u8(code))
   })
 }
 
@@ -239,25 +227,6 @@ test "a shutdown doesn't wait for an idle client" {
 test "each start draws its own secret" { expect random_secret() != random_secret() }
 
 // ## Named collectors
-
-// Connects and takes the name, which has to come with this many routes.
-fn connect_as(client: Str, name: Str, routes: u64) {
-  expect send(client, wire.preamble() + wire.name(name)) == wire.named(routes)
-}
-
-// Returns 0 for a set that isn't stored.
-fn count_of(communities: [u32]) -> u64 {
-  wire.count_in(send("analyst", wire.find_set(communities)))
-}
-
-fn expect_listed(collectors: [List<u8>]) {
-  expect send("analyst", wire.list_collectors()) == wire.listing(collectors)
-}
-
-fn expect_goodbye(client: Str, request: [u8], code: u8) {
-  reply = write_bytes(client, request, 1s)
-  expect reply.bytes() == wire.goodbye(code) and reply.is_closed()
-}
 
 test "a named collector's routes stay, however its connection ends" {
   with_server(() => {
@@ -560,16 +529,6 @@ const label_b: u32 = 0x101e_55a0
 
 fn announcement(set: [u8], network: u8) -> List<u8> {
   wire.frame(0x01, concat([set, wire.prefixes([network])]))
-}
-
-fn id_of(set: [u8]) -> u64 { wire.id_in(send("analyst", wire.frame(0x05, set))) }
-
-fn expect_label(label: u32, set: [u8], count: u64, sets: u64 = 1) {
-  expect send("analyst", wire.find_label(label)) == wire.labeled(sets, id_of(set), count, set)
-}
-
-fn expect_no_label(label: u32) {
-  expect send("analyst", wire.find_label(label)) == wire.not_found()
 }
 
 test "a label finds its set whenever that's stored, even after a restart" {

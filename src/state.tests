@@ -1,8 +1,9 @@
 import cli
 import net
 import sim
-import server/scenarios { close, wait, write_bytes }
+import server/scenarios { close, wait }
 import ./samples { at, colliding_hasher, network, real_hasher, tagged, twin }
+import ./steps { send }
 import ./talk
 import ./wire
 
@@ -32,8 +33,6 @@ fn serve() -> u8 {
   options = cli.read<Options>("interner") catch _ { return 2 }
   if talk.serve(options.listen, sweep_batch_size: 1) { 0 } else { 1 }
 }
-
-fn send(client: Str, bytes: [u8]) -> List<u8> { copy write_bytes(client, bytes, 1s).bytes() }
 
 // This runs the server on a state that the test provides, so that it can be watched at every step.
 test "counts match the live routes at every step, while collectors come and go"

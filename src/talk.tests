@@ -1,7 +1,8 @@
 // These tests run a server that has no sweeper, so that they can act between its batches.
-import server/scenarios { close, wait, write_bytes }
+import server/scenarios { close }
 import ./samples { real_hasher }
 import ./state { State }
+import ./steps { expect_goodbye, send }
 import ./wire
 
 with scenarios, Shared = State(real_hasher, run: 5, max_routes: 9, hold: 300s)
@@ -11,8 +12,6 @@ fn serve_unswept() -> u8 {
   serve_on(socket, listener.no_background)
   0
 }
-
-fn send(client: Str, bytes: [u8]) -> List<u8> { copy write_bytes(client, bytes, 1s).bytes() }
 
 fn run_batch() { Shared.expire(Clock.monotonic(), 1) }
 
@@ -45,8 +44,7 @@ test "an end of table is answered once its routes have gone, and later requests 
 test "a client that's replaced while it waits gets a goodbye, and its later requests are dropped" {
   with_waiting_client(() => {
     expect send("b", wire.preamble() + wire.name("rrc00")) == wire.named(2)
-    reply = write_bytes("a", [], 1s)
-    expect reply.bytes() == wire.goodbye(4) and reply.is_closed()
+    expect_goodbye("a", [], 4)
 
     // The routes are still due, but the new client can keep one.
     expect send("b", wire.announce([1], [11])).is_empty()
