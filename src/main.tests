@@ -1,20 +1,13 @@
-// These tests run the real main on a simulated network and clock.
-import crc
+// These tests run the real main on a simulated network and clock, as do those in scenes/.
 import server/scenarios { checkpoint, close, kill, send_sigterm, start, wait, write_bytes }
 import ./samples { twin }
 import ./steps {
   changes_since, connect, connect_as, count_of, expect_goodbye, expect_label, expect_listed,
-  expect_no_label, id_of, send, update,
+  expect_no_label, id_of, send, update, with_options, with_server,
 }
 import ./wire { hex }
 
 with scenarios
-
-fn with_server(scene: fn()) { with_option("--max-routes", "5", scene) }
-
-fn with_option(option: Text, value: Text, scene: fn()) {
-  scenarios.run(main, settings: ["--listen", "127.0.0.1:8090", option, value], scene)
-}
 
 test "a status counts the clients that are connected" {
   with_server(() => {
@@ -226,8 +219,6 @@ test "a shutdown doesn't wait for an idle client" {
 
 test "each start draws its own secret" { expect random_secret() != random_secret() }
 
-// ## Named collectors
-
 test "a named collector's routes stay, however its connection ends" {
   with_server(() => {
     connect("analyst")
@@ -274,7 +265,7 @@ test "a connection that was replaced is told so, and nothing that it does counts
       wire.status(),
       wire.name("rrc00"),
       wire.end_table(),
-      wire.find_label(label_a),
+      wire.find_label(0x4faf_cf4a),
       hex("00000001 77"),
       hex("00010001"),
     )
@@ -379,7 +370,7 @@ test "names are listed in byte order after any name, and one with nothing is for
 
 test "a listing has up to 500 collectors, and says whether there are more" {
   // Each step here takes a second, so the default hold would run out.
-  with_option("--hold", "86400", () => {
+  with_options(["--hold", "86400"], () => {
     names = List.filled_by(501, number => "c{number.zero_pad(3)}")
     for name in names {
       expect send(name, wire.preamble() + wire.name(name) + wire.announce([1], [10]))
@@ -399,7 +390,7 @@ test "a listing has up to 500 collectors, and says whether there are more" {
 fn wait_until(start: Int, ms: Int) { wait(Duration.from_ms(start + ms - checkpoint().at)) }
 
 test "each route goes once it has been stale for the hold, whether or not its collector is back" {
-  with_option("--hold", "4", () => {
+  with_options(["--hold", "4"], () => {
     connect("analyst")
     connect_as("first", "rrc00", 0)
     update("first", wire.announce([1], [1]) + wire.announce([2], [2]))
@@ -440,7 +431,7 @@ test "the hold is 300 s by default" { with_server(() => expect_hold(300s)) }
 
 test "the hold is 0 to 86,400 s, and anything else is a bad option" {
   seconds = each(0, 86_400)
-  with_option("--hold", "{seconds}", () => {
+  with_options(["--hold", "{seconds}"], () => {
     expect_hold(Duration.from_seconds(seconds))
 
     kill()
@@ -451,7 +442,7 @@ test "the hold is 0 to 86,400 s, and anything else is a bad option" {
 }
 
 test "a collector comes back with the same table, then with another, and is then replaced" {
-  scenarios.run(main, settings: ["--listen", "127.0.0.1:8090"], () => {
+  with_options([], () => {
     connect("analyst")
     connect_as("1", "rrc00", 0)
     expect send("1", wire.announce([1, 2], [1, 2]) + wire.announce([3], [3]) + wire.status())
@@ -491,7 +482,7 @@ test "a collector comes back with the same table, then with another, and is then
 }
 
 test "stale routes count in the quota, and a refused announcement leaves them stale" {
-  with_option("--max-routes", "2", () => {
+  with_options(["--max-routes", "2"], () => {
     connect("analyst")
     connect_as("first", "rrc00", 0)
     update("first", wire.announce([1], [1, 2]))
@@ -518,8 +509,6 @@ test "an end of table does nothing to an unnamed collector" {
     expect count_of([1]) == 0
   })
 }
-
-// ## Labels
 
 // B is A with a MED of 0.
 const set_a = hex("00 04c0000201 00 00 0001 0000fde8 0002 00000003 00000007 0000")
@@ -583,7 +572,7 @@ test "a label finds a stale route's set, until an end of table has freed it" {
 }
 
 test "a set whose announcement was refused isn't found by its label" {
-  with_option("--max-routes", "1", () => {
+  with_options(["--max-routes", "1"], () => {
     for client in ["a", "analyst"] { connect(client) }
     update("a", announcement(set_a, 1))
     expect send("a", announcement(set_b, 2)) == wire.refused(1, request_number: 2)
@@ -616,161 +605,6 @@ test "a label that several sets have counts them, and gives the one that has bee
     expect_label(label, twins[2], count: 1)
   })
 }
-
-// ## A plain model
-
-// With so few values, steps often meet at the same route or set.
-type Few = u8 where it < 3
-type Name = a | b | named  // Only the last takes a name.
-
-// Each of these differs from another in just its family, its length or its last bit.
-const near_prefixes: List<Text> = [
-  "04 00",
-  "06 00",
-  "04 20 20010db8",
-  "06 20 20010db8",
-  "06 21 20010db8 00",
-  "06 80 20010db8 00000000 00000000 00000000",
-  "06 80 20010db8 00000000 00000000 00000001",
-]
-
-type Near = u8 where it < 7
-
-type Step =
-  | announce(tags: List<Few>, first: Near, more: List<Near>)
-  | withdraw(Near)
-  | reconnect
-  | end_table
-
-type Steps = List<(Name, Step)> where it.size <= 18
-
-// Each route has its own copy of its communities.
-type Model = Map<(Name, u8), List<u32>>
-
-fn spelled(prefixes: [Near]) -> List<u8> { prefixes.flat_map(near => hex(near_prefixes[near])) }
-
-// Takes the step in both the server and the model. `number` is that of the client's next request.
-fn take_step(edit model: Model, edit stale: Set<(Name, u8)>, name: Name, step: Step, number: u64) {
-  match step {
-    :announce(tags, first, more) => {
-      var after = copy model
-      prefixes: List<Near> = [first] + more
-      for near in prefixes {
-        after[(name, near)] = [u32(0), 1, 2].filter(tag => tags.has(u8(tag)))
-      }
-
-      request = wire.frame(0x01, wire.tagged(tags.map(tag => u32(tag))) + spelled(prefixes))
-      if after.count((route, _) => route.0 == name) > 5 {
-        expect send(name.name, request) == wire.refused(1, number)
-      } else {
-        update(name.name, request)
-        model = after
-        for near in prefixes { stale.swap_remove((name, near)) }
-      }
-    }
-    :withdraw(near) => {
-      update(name.name, wire.frame(0x02, spelled([near])))
-      model.swap_remove((name, near))
-      stale.swap_remove((name, near))
-    }
-    :end_table => {
-      count = u64(stale.count(route => route.0 == name))
-      expect send(name.name, wire.end_table()) == wire.table_ended(count)
-      model.retain((route, _) => route.0 != name or not stale.has(route))
-      stale.retain(route => route.0 != name)
-    }
-    :reconnect if name is :named => {
-      stale = Set.of(model.keys().filter(route => route.0 == name))
-      close("named")
-      connect_as("named", "rrc00", u64(stale.size))
-    }
-    :reconnect => {
-      close(name.name)
-      connect(name.name)
-      model.retain((route, _) => route.0 != name)
-    }
-  }
-}
-
-// Asks about each of the model's sets, and returns their counts by id.
-fn expect_same_sets(model: Model) -> Map<u64, u64> {
-  var counts = Map<u64, u64>()
-  for communities in Set.of(model.values()) {
-    count = u64(model.count((_, other) => other == communities))
-    found = send("analyst", wire.find_set(communities.reversed()))
-    expect found == wire.set_reply(wire.id_in(found), count, communities)
-    counts[wire.id_in(found)] = count
-  }
-
-  counts
-}
-
-// Asks for the label of every set that a step can announce, whether or not it's stored.
-fn expect_same_labels(model: Model) {
-  for members in 0..8 {
-    communities = [u32(0), 1, 2].filter(tag => ((members >> tag) & 1) == 1)
-    set = wire.tagged(communities)
-    count = u64(model.count((_, other) => other == communities))
-    label = crc.crc32(0, set)
-    if count > 0 { expect_label(label, set, count) } else { expect_no_label(label) }
-  }
-}
-
-test "the server agrees with a plain model, and so does an analyst who follows the changes" (
-  steps: Steps,
-) {
-  with_server(() => {
-    for client in ["a", "b", "analyst"] { connect(client) }
-    connect_as("named", "rrc00", 0)
-    var model: Model = Map()
-    var stale = Set<(Name, u8)>()
-    var known = Map<u64, u64>()
-    var bookmark = List<u8>()
-    var requests: [u64; 3] = [0, 0, 1]
-    for (name, step) in steps {
-      take_step(edit model, edit stale, name, step, requests[Int(name)] + 1)
-      requests[Int(name)] = if step is :reconnect {
-        u64(Int(name is :named))
-      } else {
-        requests[Int(name)] + 1
-      }
-
-      counts = expect_same_sets(model)
-      expect_same_labels(model)
-
-      page = changes_since(bookmark)
-      expect Map.of_pairs(page.changes).size == page.changes.size
-      expect page.changes.all(((id, count)) => count == (counts.get(id) else 0))
-      for (id, count) in page.changes { known[id] = count }
-      known.retain((_, count) => count > 0)
-      bookmark = page.bookmark
-      expect known == counts and not page.has_more
-
-      named = u64(model.count((route, _) => route.0 is :named))
-      expect_listed([wire.listed("rrc00", true, named, u64(stale.size))])
-
-      for client in Name.all {
-        own = u64(model.count((route, _) => route.0 == client))
-        expect send(client.name, wire.status())
-          == wire.status_reply(own, u64(model.size), u64(counts.size), clients: 4)
-        requests[Int(client)] += 1
-      }
-    }
-  })
-}
-
-test "prefixes that nearly match are different routes" {
-  with_server(() => {
-    connect("a")
-    (first, second) = (u8(each(0..7)), u8(each(0..7)))
-    update("a", wire.frame(0x01, wire.tagged([1]) + spelled([first])))
-    found = send("a", wire.frame(0x06, spelled([second])))
-    expect found
-      == if first == second { wire.set_reply(wire.id_in(found), 1, [1]) } else { wire.not_found() }
-  })
-}
-
-// ## Which connection gets a name
 
 type Four = u8 where it < 4
 

@@ -1,7 +1,15 @@
-// What a client does in a test that runs the server. Each connection is known by a name that the
-// test chooses.
+// The steps of a test that runs the server. Each connection is known by a name that the test
+// chooses.
 import server/scenarios { write_bytes }
+import ./main
 import ./wire
+
+// Runs the real main, with a quota that's easy to reach.
+pub fn with_server(scene: fn()) { with_options(["--max-routes", "5"], scene) }
+
+pub fn with_options(options: [Text], scene: fn()) {
+  scenarios.run(main.main, settings: ["--listen", "127.0.0.1:8090"] + options, scene)
+}
 
 // Sends bytes on the connection, which stays open, and returns what arrives within a second.
 pub fn send(client: Str, bytes: [u8]) -> List<u8> { copy write_bytes(client, bytes, 1s).bytes() }
