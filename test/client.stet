@@ -37,6 +37,11 @@ fn read_frame(edit connection: Connection) -> List<u8> {
   connection.read_exact(length)
 }
 
+pub fn has_ended(edit connection: Connection) -> Bool {
+  _ = connection.read_some(1) catch reason { return reason is :closed }
+  false
+}
+
 pub fn status_of(edit connection: Connection) -> Status {
   :status(status) = ask(edit connection, get_status()) else panic("wrong: the reply to a status")
   status
@@ -124,17 +129,26 @@ pub fn wait_until_empty(edit analyst: Connection) {
 
 // Starts a server, and gives `work` a connection to it.
 pub fn with_server<E>(port: net.Port, memory: Setting, work: fn(edit Connection) fails E) {
-  with_hold(port, memory, 300, work)
+  server = start_server(port, memory, [])
+  visit(port, connection => {
+    work(edit connection)
+    stop_server(server)
+  })
 }
 
-pub fn with_hold<E>(
-  port: net.Port,
-  memory: Setting,
-  seconds: Int,
-  work: fn(edit Connection) fails E,
-) {
-  program = Env.get("PROGRAM") else panic("PROGRAM isn't set")
-  command = exec.any_program(program, ["--listen", "127.0.0.1:{port}", "--hold", "{seconds}"])
+// Runs `work` on a new server, which has no clients yet.
+pub fn with_options<E>(port: net.Port, options: [Text], work: fn() fails E) {
+  server = start_server(port, "1G", options)
+  work()
+  stop_server(server)
+}
+
+pub fn server_command(options: [Text]) -> exec.Command {
+  exec.any_program(Env.get("PROGRAM") else panic("PROGRAM isn't set"), options)
+}
+
+fn start_server(port: net.Port, memory: Setting, options: [Text]) -> exec.Child {
+  command = server_command(["--listen", "127.0.0.1:{port}"] + options)
   start = exec.Start {
     output: :pipe,
     error: :inherit,
@@ -143,9 +157,9 @@ pub fn with_hold<E>(
 
   :started(server) = exec.start(command, start) else panic("the server didn't start")
   if Exec.stream(server, :output)?.next() is none { panic("the server didn't start") }
+  server
+}
 
-  visit(port, connection => {
-    work(edit connection)
-    check(exec.stop(server, :term, 10s) is :exited(0), "the shutdown")
-  })
+fn stop_server(server: exec.Child) {
+  check(exec.stop(server, :term, 10s) is :exited(0), "the shutdown")
 }

@@ -5,8 +5,8 @@ import settings
 import tasks
 import server/listener { Connection }
 import ./client {
-  as_named, ask, check, greet, read_reply, status_of, take_free_places, totals, with_hold,
-  with_server, wrap,
+  as_named, ask, check, greet, has_ended, read_reply, status_of, take_free_places, totals,
+  with_options, with_server, wrap,
 }
 import ./requests {
   announce, announce_each, end_table, get_changes, host, hosts, take_name, with_med,
@@ -149,11 +149,6 @@ fn try_last_places(port: net.Port, edit observer: Connection) {
   check(take_free_places(port).size == 1, "the places that are left")
 }
 
-fn has_ended(edit connection: Connection) -> Bool {
-  _ = connection.read_some(1) catch reason { return reason is :closed }
-  false
-}
-
 fn main() {
   port = settings.port("PORT") else panic("PORT isn't set")
   for collectors in 0..2 {
@@ -164,7 +159,7 @@ fn main() {
     )
   }
 
-  with_hold(port, "1G", 10, _ => try_coming_back_among_streamers(port))
+  with_options(port, ["--hold", "10"], () => try_coming_back_among_streamers(port))
   with_server(port, "32M", observer => try_dead_links(port, edit observer))
   with_server(port, "32M", observer => try_last_places(port, edit observer))
   for collectors in [10, 40, 100] {
