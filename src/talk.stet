@@ -1,11 +1,10 @@
 // Listens, and handles each connection: it reads each frame, decodes it, and sends any reply.
 import net
-import runtime
 import serving
 import tasks
-import server/config
 import server/listener
 import ./door { Arrival, Arrivals, Door }
+import ./memory
 import ./protocol { Problem, Reply }
 import ./routes { Collector }
 import ./state { BatchSize, Shared }
@@ -13,9 +12,8 @@ import ./state { BatchSize, Shared }
 const options: listener.Options = listener.Options {
   shutdown_timeout: 4s,
   files_per_connection: 0,
-  // This lets in one client for each 2M. Each holds up to about 180 KB, but the listener would give
-  // them half of the memory, and the data needs that.
-  memory_per_connection: 1 << 20,
+  // The listener lets in as many clients as would fill half of the limit.
+  memory_per_connection: memory.per_client / 2,
   // A collector's stream is never done, so a client that waited in line behind some could wait
   // until its hold had run out.
   queues_new_callers: false,
@@ -147,16 +145,8 @@ fn reply_to(client: Collector, arrival: Arrival, number: Size, frame: [u8]) -> R
       taken = Shared.take_name(client, arrival, name, Clock.monotonic())
       if taken is some(routes) { :named(u64(routes)) } else { :goodbye(:replaced) }
     }
-    some(request) => Shared.answer(client, number, request, has_memory())
+    some(request) => Shared.answer(client, number, request, has_memory: not memory.is_short())
   }
-}
-
-// Data may take 70% of the memory limit, but this stops at 52%. One more route or set can make the
-// tables grow by nearly a third at once, and the clients can hold another 9%. The runtime begins to
-// stop even such small tasks as theirs at about 82%.
-fn has_memory() -> Bool {
-  limit = runtime.read(:memory_limit) else return true
-  config.has_memory_for_growth(limit / 100 * 18)
 }
 
 // Reads a frame, but doesn't wait for one once the client has been replaced.
