@@ -1,6 +1,6 @@
 // Which collector has each name.
 import sorted { SortedMap }
-import ./door { Arrival }
+import ./arrivals { Arrival }
 import ./routes { Collector }
 import ./sparse
 

@@ -1,9 +1,9 @@
 // The state that all connections share. Each operation runs whole, with no other task in between.
 import idmap { Id }
 import tasks
+import ./arrivals { Arrival }
 import ./attributes { Attributes, Label }
 import ./changes { Page, Position, Version }
-import ./door { Arrival }
 import ./holds { is_due }
 import ./names { Name, Names }
 import ./prefix { Prefix }

@@ -3,8 +3,9 @@ import net
 import serving
 import tasks
 import server/listener
-import ./door { Arrival, Arrivals, Door }
+import ./arrivals { Arrival, Arrivals, Lobby }
 import ./memory
+import ./places { Occupants, Places }
 import ./protocol { Problem, Reply }
 import ./routes { Collector }
 import ./state { BatchSize, Shared }
@@ -22,8 +23,6 @@ const options: listener.Options = listener.Options {
 
 // Replies to requests that arrived together are sent together, up to this many bytes.
 const max_held_back = 8192
-
-unique type Place { arrival: Arrival } cleanup Door.exit(arrival)
 
 // However a connection ends, its client leaves. Its routes are then withdrawn, or become stale.
 unique type Client { number: Int } cleanup leave(number)
@@ -48,11 +47,11 @@ pub fn serve(address: net.Address, sweep_batch_size: BatchSize = 1000) -> Bool {
 }
 
 fn serve_on(socket: net.Conn, background: concurrent fn()) {
-  with Door = Arrivals() {
+  with Arrivals = Lobby(), Places = Occupants() {
     listener.serve_on(
       socket,
       options,
-      () => door.accept(socket),
+      () => arrivals.accept(socket),
       connection => handle_connection(edit connection),
       send_goodbye,
       background,
@@ -65,7 +64,8 @@ fn sweep(batch_size: BatchSize) {
 }
 
 fn handle_connection(edit connection: listener.Connection) {
-  place = Place { arrival: Door.enter(connection.socket) }
+  arrival = Arrivals.remove(connection.socket)
+  _place = places.occupy(arrival)
   if connection.read_exact(protocol.preamble.size) != protocol.preamble {
     return connection.send(goodbye(:malformed))
   }
@@ -73,19 +73,11 @@ fn handle_connection(edit connection: listener.Connection) {
   client = Client { number: Shared.join() }
   tasks.cancel_when(
     () => {
-      answer_requests(edit connection, client.number, place.arrival)
+      answer_requests(edit connection, client.number, arrival)
       connection.flush()
     },
-    () => wait_to_evict(client.number),
+    () => places.wait_to_evict(client.number, options),
   )
-}
-
-// A client that's replaced is sent its goodbye at once, but that waits behind any replies that it
-// has left unread. It may take its time over those only while the server has other places free.
-fn wait_to_evict(client: Collector) {
-  _ = state.replacement_of(client).wait_until(forever, () => not Shared.is_connected(client))
-  door.wait_until_full(options.effective_max_connections())
-  _ = tasks.sleep(20ms)  // This lets a goodbye go out that has nothing to wait for.
 }
 
 fn answer_requests(edit connection: listener.Connection, client: Collector, arrival: Arrival) {
