@@ -4,6 +4,7 @@ import serving
 import tasks
 import server/listener
 import ./arrivals { Arrival, Arrivals, Lobby }
+import ./frames { Writer }
 import ./memory
 import ./places { Occupants, Places }
 import ./protocol { Problem, Reply }
@@ -20,9 +21,6 @@ const options: listener.Options = listener.Options {
   queues_new_callers: false,
   limits: tasks.Limits { cpu: :per_slice(10s), memory: 8 << 20, queues_new_callers: false },
 }
-
-// Replies to requests that arrived together are sent together, up to this many bytes.
-const max_held_back = 8192
 
 // However a connection ends, its client leaves. Its routes are then withdrawn, or become stale.
 unique type Client { number: Int } cleanup leave(number)
@@ -81,7 +79,7 @@ fn handle_connection(edit connection: listener.Connection) {
 }
 
 fn answer_requests(edit connection: listener.Connection, client: Collector, arrival: Arrival) {
-  var number: Size = 0, held_back: Size = 0
+  var number: Size = 0, writer = Writer()
   loop {
     connection.mark_idle()  // A shutdown doesn't wait for a connection that is between requests.
     frame = next_frame(edit connection, client) catch reason {
@@ -100,16 +98,7 @@ fn answer_requests(edit connection: listener.Connection, client: Collector, arri
       if not Shared.is_connected(client) { return connection.send(goodbye(:replaced)) }
     }
 
-    // By itself, `send` would hold back a copy of up to 64 KB for a client that isn't reading.
-    held_back += response.bytes.size
-    if held_back <= max_held_back {
-      connection.send(response.bytes)
-    } else {
-      connection.flush()
-      connection.send_while_reading(response.bytes, max_buffered: 0)
-      held_back = 0
-    }
-
+    writer.send(edit connection, response.bytes)
     if response.is_last { return }
   }
 }
@@ -143,37 +132,14 @@ fn reply_to(client: Collector, arrival: Arrival, number: Size, frame: [u8]) -> R
 
 // Reads a frame, but doesn't wait for one once the client has been replaced.
 fn next_frame(edit connection: listener.Connection, client: Collector) -> List<u8> {
-  input = connection.buffered()
-  if input.be32(0) is some(length) and length <= min(input.size - 4, protocol.max_request_size) {
-    connection.skip(4)
-    return connection.read_exact(length)
+  if frames.arrived_length(connection) is some(length) {
+    return frames.read_arrived(edit connection, length)
   }
 
   // The read would do this too, but could be interrupted halfway through a reply.
   connection.flush()
   if not Shared.is_connected(client) { fail listener.EndReason.closed }
-  tasks.cancel_on_wake(state.replacement_of(client), () => read_frame(edit connection))
-}
-
-fn read_frame(edit connection: listener.Connection) -> List<u8> {
-  length = read_bytes(edit connection, 4).be32(0) else panic("four bytes were read")
-  if length > protocol.max_request_size { fail listener.EndReason.too_long }
-  read_bytes(edit connection, length)
-}
-
-// This takes the bytes as they come. Once memory is half full, the listener cuts off clients that
-// pause while `read_exact` is holding part of a request.
-fn read_bytes(edit connection: listener.Connection, count: Size) -> List<u8> {
-  var bytes = List<u8>()
-  bytes.reserve(count)
-  while bytes.size < count {
-    if connection.buffered_size() == 0 { connection.fill_buffer() }
-    part = connection.buffered().first_items(count - bytes.size)
-    bytes.extend(part)
-    connection.skip(part.size)
-  }
-
-  bytes
+  tasks.cancel_on_wake(state.replacement_of(client), () => frames.read(edit connection))
 }
 
 // The listener calls this whenever a connection ends, unless handle_connection returned normally.
