@@ -4,6 +4,7 @@ import tasks
 import server/listener
 import ./arrivals { Arrival }
 import ./routes { Collector }
+import ./signals
 import ./state { Shared }
 
 pub shared port Places = Occupants { add, remove, count }
@@ -35,7 +36,7 @@ pub fn occupy(arrival: Arrival) -> Place {
 // A client that's replaced is sent its goodbye at once, but that waits behind any replies that it
 // has left unread. It may take its time over those only while the server has other places free.
 pub fn wait_to_evict(client: Collector, options: listener.Options) {
-  _ = state.replacement_of(client).wait_until(forever, () => not Shared.is_connected(client))
+  _ = signals.replacement_of(client).wait_until(forever, () => not Shared.is_connected(client))
   places = options.effective_max_connections()
   _ = place_taken.wait_until(forever, () => Places.count() >= places)
   _ = tasks.sleep(20ms)  // This lets a goodbye go out that has nothing to wait for.

@@ -1,6 +1,5 @@
 // The state that all connections share. Each operation runs whole, with no other task in between.
 import idmap { Id }
-import tasks
 import ./arrivals { Arrival }
 import ./attributes { Attributes, Label }
 import ./changes { Page, Position, Version }
@@ -13,6 +12,7 @@ import ./protocol {
 import ./routes { Collector, RouteTable }
 import ./schedule { Schedule }
 import ./sets { Hasher, SetId }
+import ./signals
 
 pub shared port Shared = State {
   join,
@@ -26,14 +26,6 @@ pub shared port Shared = State {
   expire,
   has_stale,
 }
-
-const departure = tasks.Notify.new()
-const new_turn = tasks.Notify.new()
-const none_stale = tasks.Notify.new()
-const replacements = tasks.Notify.new()
-
-// This is woken when a later connection takes the client's name.
-pub fn replacement_of(client: Collector) -> tasks.Notify { replacements.derive(client) }
 
 // A batch of no routes would never finish a withdrawal.
 pub type BatchSize = Size where it > 0
@@ -171,8 +163,8 @@ fn State.take_name(
     @table.hand_over(earlier, client)
     if @schedule.remove(earlier) is some(turn) { @schedule.add(client, turn) }
     start_hold(edit @table, edit @schedule, client, now + @hold)
-    replacement_of(earlier).wake_all()
-    none_stale.wake_all()  // The earlier client may be waiting, and now has no routes.
+    signals.replacement_of(earlier).wake_all()
+    signals.none_stale.wake_all()  // The earlier client may be waiting, and now has no routes.
   } else {
     @table.add_named(client)
   }
@@ -218,7 +210,7 @@ fn State.leave(edit self, client: Collector, now: MonotonicTime) {
 
   if @names.name_of(client) is none {
     @departed.push_back(client)
-    departure.wake_all()
+    signals.departure.wake_all()
   } else if @table.size_of(client) > 0 {
     start_hold(edit @table, edit @schedule, client, now + @hold)
   } else {
@@ -253,7 +245,7 @@ fn start_hold(
 
   table.make_stale(collector, until)
   schedule.add(collector, until)
-  new_turn.wake_all()
+  signals.new_turn.wake_all()
 }
 
 // A named collector has no connection and no routes.
@@ -302,14 +294,6 @@ fn State.sweep(edit self, batch_size: BatchSize) {
   if not @table.withdraw_some(client, batch_size) { @departed.push_back(client) }
 }
 
-// Withdraws the routes of clients that have left, until it's canceled. One may have had millions,
-// so this goes in batches, and the other clients are served in between.
-pub fn sweep_departed(batch_size: BatchSize) {
-  while departure.wait_until(forever, () => Shared.has_departed()) and tasks.yield_now() {
-    Shared.sweep(batch_size)
-  }
-}
-
 fn State.next_turn(self) -> MonotonicTime? {
   // The sweeper never sleeps past a route's time.
   claim every who: Collector {
@@ -354,7 +338,7 @@ fn State.expire(edit self, now: MonotonicTime, batch_size: BatchSize) {
     @schedule.add(collector, next)
   }
 
-  if @table.stale_of(collector) == 0 { none_stale.wake_all() }
+  if @table.stale_of(collector) == 0 { signals.none_stale.wake_all() }
   if @table.size_of(collector) == 0 and not @clients.has(collector) {
     forget(edit @table, edit @schedule, edit @names, collector)
   }
@@ -365,31 +349,11 @@ fn State.end_table(edit self, collector: Collector) -> Size {
   if not @has_stale(collector) { return 0 }
   @table.make_due(collector)
   @schedule.add(collector, MonotonicTime.distant_past())
-  new_turn.wake_all()
+  signals.new_turn.wake_all()
   @table.stale_of(collector)
 }
 
 fn State.has_stale(self, collector: Collector) -> Bool { @table.stale_of(collector) > 0 }
-
-// Waits until the client's stale routes have gone, or been taken over. Returns false if it's
-// canceled.
-pub fn wait_for_stale(client: Collector) -> Bool {
-  none_stale.wait_until(forever, () => not Shared.has_stale(client))
-}
-
-// Withdraws stale routes as they come due, until it's canceled. This goes in batches too.
-pub fn sweep_due(batch_size: BatchSize) {
-  while tasks.yield_now() {
-    turn = Shared.next_turn()
-    now = Clock.monotonic()
-    wait = if turn is some(time) { time - now } else { forever }
-    if wait > 0s {
-      _ = new_turn.wait_until(wait, () => Shared.next_turn() != turn)
-    } else {
-      Shared.expire(now, batch_size)
-    }
-  }
-}
 
 // Returns none for an update that was applied. `number` counts the client's requests from 1.
 fn State.answer(

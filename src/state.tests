@@ -1,6 +1,7 @@
 import cli
 import net
 import sim
+import tasks
 import server/scenarios { close, wait }
 import ./samples { at, colliding_hasher, network, real_hasher, tagged, twin }
 import ./steps { send }

@@ -9,7 +9,9 @@ import ./memory
 import ./places { Occupants, Places }
 import ./protocol { Problem, Reply }
 import ./routes { Collector }
+import ./signals
 import ./state { BatchSize, Shared }
+import ./sweepers
 
 const options: listener.Options = listener.Options {
   shutdown_timeout: 4s,
@@ -40,7 +42,7 @@ pub fn serve(address: net.Address, sweep_batch_size: BatchSize = 1000) -> Bool {
 
   port = net.LocalPort.of_conn(socket) else panic("it's listening on a port")
   Console.line("listening on {address.line_with_port(port)}")
-  serve_on(socket, () => sweep(sweep_batch_size))
+  serve_on(socket, () => sweepers.run(sweep_batch_size))
   true
 }
 
@@ -55,10 +57,6 @@ fn serve_on(socket: net.Conn, background: concurrent fn()) {
       background,
     )
   }
-}
-
-fn sweep(batch_size: BatchSize) {
-  tasks.all(() => state.sweep_departed(batch_size), () => state.sweep_due(batch_size))
 }
 
 fn handle_connection(edit connection: listener.Connection) {
@@ -94,7 +92,7 @@ fn answer_requests(edit connection: listener.Connection, client: Collector, arri
     // requests.
     if response.awaits_stale {
       connection.flush()
-      if not state.wait_for_stale(client) { fail listener.EndReason.aborted }
+      if not sweepers.wait_for_stale(client) { fail listener.EndReason.aborted }
       if not Shared.is_connected(client) { return connection.send(goodbye(:replaced)) }
     }
 
@@ -139,7 +137,7 @@ fn next_frame(edit connection: listener.Connection, client: Collector) -> List<u
   // The read would do this too, but could be interrupted halfway through a reply.
   connection.flush()
   if not Shared.is_connected(client) { fail listener.EndReason.closed }
-  tasks.cancel_on_wake(state.replacement_of(client), () => frames.read(edit connection))
+  tasks.cancel_on_wake(signals.replacement_of(client), () => frames.read(edit connection))
 }
 
 // The listener calls this whenever a connection ends, unless handle_connection returned normally.
