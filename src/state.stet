@@ -1,4 +1,6 @@
 // The state that all connections share. Each operation runs whole, with no other task in between.
+part state/clients, state/batches
+
 import idmap { Id }
 import ./arrivals { Arrival }
 import ./attributes { Attributes, Label }
@@ -103,257 +105,6 @@ pub fn State.new(hasher: Hasher, run: u64, max_routes: Size, hold: Duration) -> 
 
   State { table: RouteTable(hasher), run, max_routes, hold }
 }
-
-// Returns a number that no other client has had. Any client may act as a collector.
-fn State.join(edit self) -> Collector {
-  claim result > old @last_client and @clients.has(result)
-  claim identical(@table, old @table) and @departed.items() == (old @departed).items()
-
-  @last_client += 1
-  @clients.add(@last_client)
-  @last_client
-}
-
-fn State.is_connected(self, client: Collector) -> Bool { @clients.has(client) }
-
-// This has to be the client's first request. It takes over the routes of the last client to have
-// the name, and returns how many there are. If that one was opened later, this one has been
-// replaced already, and gets none.
-fn State.take_name(
-  edit self,
-  client: Collector,
-  arrival: Arrival,
-  name: Name,
-  now: MonotonicTime,
-) -> Size? {
-  claim (result is none) == ((old @names).arrival_of(name) is some(last) and last > arrival)
-  claim if result is some(routes) {
-    @names.name_of(client) == name
-      and @names.arrival_of(name) == arrival
-      and @clients.has(client)
-      and routes == @table.size_of(client)
-  } else {
-    not @clients.has(client) and identical(self, State { ..old self, clients: @clients })
-  }
-
-  claim @table.has_sets_of(old @table)
-
-  // Whoever lost the name can no longer act, and that's a break. Nobody else is touched.
-  claim every who: Collector {
-    if result is not none and (old @names).name_of(who) == name {
-      not @clients.has(who) and @table.size_of(who) == 0 and @has_held(client, old self, who, now)
-    } else if who != client {
-      @clients.has(who) == (old @clients).has(who)
-        and @names.name_of(who) == (old @names).name_of(who)
-        and @table.has_routes_of(who, old @table, who)
-    }
-  }
-
-  claim (result else 0) == 0 or any who: Collector { (old @names).name_of(who) == name }
-
-  if not @clients.has(client) or @table.has(client) { panic("this is the client's first request") }
-
-  if @names.arrival_of(name) is some(last) and last > arrival {
-    @clients.swap_remove(client)
-    return none
-  }
-
-  if @names.give(name, client, arrival) is some(earlier) {
-    @clients.swap_remove(earlier)
-    @table.hand_over(earlier, client)
-    if @schedule.remove(earlier) is some(turn) { @schedule.add(client, turn) }
-    start_hold(edit @table, edit @schedule, client, now + @hold)
-    signals.replacement_of(earlier).wake_all()
-    signals.none_stale.wake_all()  // The earlier client may be waiting, and now has no routes.
-  } else {
-    @table.add_named(client)
-  }
-
-  @table.size_of(client)
-}
-
-// The collector has every route that `who` had, and all are stale. Those that were fresh are due
-// when the hold is over, and the rest keep their times.
-spec fn State.has_held(
-  self,
-  collector: Collector,
-  earlier: State,
-  who: Collector,
-  now: MonotonicTime,
-) -> Bool {
-  every prefix: Prefix {
-    @table.route(collector, prefix) == earlier.table.route(who, prefix)
-      and (@table.route(collector, prefix) is none
-        or @table.due(collector, prefix) == (earlier.table.due(who, prefix) else (now + @hold)))
-  }
-}
-
-fn State.leave(edit self, client: Collector, now: MonotonicTime) {
-  claim every who: Collector {
-    @clients.has(who) == ((old @clients).has(who) and who != client)
-  }
-
-  spec was_connected = (old @clients).has(client)
-  spec was_named = (old @names).name_of(client) is not none
-  claim @departed.items()
-    == (old @departed).items() + if was_connected and not was_named { [client] } else { [] }
-  claim if was_connected and was_named {
-    @has_held(client, old self, client, now)
-      and @table.has_sets_of(old @table)
-      and every who: Collector { who == client or @table.has_routes_of(who, old @table, who) }
-  } else {
-    identical(@table, old @table)
-  }
-
-  // It may have been replaced, and a cleanup can run twice.
-  if not @clients.swap_remove(client) { return }
-
-  if @names.name_of(client) is none {
-    @departed.push_back(client)
-    signals.departure.wake_all()
-  } else if @table.size_of(client) > 0 {
-    start_hold(edit @table, edit @schedule, client, now + @hold)
-  } else {
-    forget(edit @table, edit @schedule, edit @names, client)
-  }
-}
-
-// A named collector has had a break.
-fn start_hold(
-  edit table: RouteTable,
-  edit schedule: Schedule,
-  collector: Collector,
-  until: MonotonicTime,
-) {
-  proved require table.is_named(collector)
-  claim table.differs_in_dues(old table, collector)
-  claim every prefix: Prefix {
-    table.due(collector, prefix)
-      == if table.route(collector, prefix) is none {
-        none
-      } else {
-        some((old table).due(collector, prefix) else until)
-      }
-  }
-
-  claim schedule.comes_by(collector, until)
-  claim every who: Collector {
-    every time: MonotonicTime {
-      if (old schedule).comes_by(who, time) { schedule.comes_by(who, time) }
-    }
-  }
-
-  table.make_stale(collector, until)
-  schedule.add(collector, until)
-  signals.new_turn.wake_all()
-}
-
-// A named collector has no connection and no routes.
-fn forget(
-  edit table: RouteTable,
-  edit schedule: Schedule,
-  edit names: Names,
-  collector: Collector,
-) {
-  proved require table.size_of(collector) == 0
-
-  table.forget(collector)
-  schedule.remove(collector)
-  names.forget(collector)
-}
-
-fn State.has_departed(self) -> Bool { not @departed.is_empty() }
-
-fn State.sweep(edit self, batch_size: BatchSize) {
-  // The first client in line loses a whole batch of routes, or all that it has left. It leaves the
-  // line only when it has none, and otherwise goes to the back.
-  claim if (old @departed).first() is some(client) {
-    @table.size_of(client) == max((old @table).size_of(client) - batch_size, 0)
-      and @departed.items()
-        == (old @departed).items()[1..] + if @table.size_of(client) > 0 { [client] } else { [] }
-  }
-
-  // So each batch leaves less to do.
-  claim if (old @departed).first() is some(client) {
-    @table.size_of(client) < (old @table).size_of(client) or @departed.size < old @departed.size
-  }
-
-  // A client that's connected keeps every route.
-  claim every who in @clients {
-    every prefix: Prefix { @table.route(who, prefix) == (old @table).route(who, prefix) }
-  }
-
-  // So does a named one that's away, and none of them becomes stale or due.
-  claim every who: Collector {
-    if @clients.has(who) or (old @table).is_named(who) {
-      @table.has_routes_of(who, old @table, who)
-    }
-  }
-
-  client = @departed.pop_front() else return
-  if not @table.withdraw_some(client, batch_size) { @departed.push_back(client) }
-}
-
-fn State.next_turn(self) -> MonotonicTime? {
-  // The sweeper never sleeps past a route's time.
-  claim every who: Collector {
-    every prefix: Prefix {
-      if @table.due(who, prefix) is some(time) {
-        result is some(turn) and turn <= max(time, @schedule.clock)
-      }
-    }
-  }
-
-  @schedule.next_turn()
-}
-
-spec fn State.has_due(self, now: MonotonicTime) -> Bool {
-  any who: Collector {
-    any prefix: Prefix { is_due(@table.due(who, prefix), now) }
-  }
-}
-
-// Withdraws a batch of the due routes of the collector whose turn it is.
-fn State.expire(edit self, now: MonotonicTime, batch_size: BatchSize) {
-  claim @table.lost_only_due(old @table, now)
-
-  // A batch that finds nothing due changes no set.
-  claim (old self).has_due(now) or @table.has_sets_of(old @table)
-
-  // Otherwise some collector has its turn, and loses a whole batch or leaves the line. The rest
-  // keep their places, so each batch leaves less to do.
-  claim if (old self).has_due(now) and (old @schedule).clock <= now {
-    any who: Collector {
-      (old @schedule).comes_by(who, now)
-        and (@table.size_of(who) == (old @table).size_of(who) - batch_size
-          or not @schedule.comes_by(who, now))
-        and every other: Collector {
-          other == who or @schedule.turn_of(other) == (old @schedule).turn_of(other)
-        }
-    }
-  }
-
-  collector = @schedule.pop_due(now) else return
-  if @table.withdraw_due(collector, now, batch_size) is some(next) {
-    @schedule.add(collector, next)
-  }
-
-  if @table.stale_of(collector) == 0 { signals.none_stale.wake_all() }
-  if @table.size_of(collector) == 0 and not @clients.has(collector) {
-    forget(edit @table, edit @schedule, edit @names, collector)
-  }
-}
-
-// Makes the collector's stale routes due, and returns how many there are.
-fn State.end_table(edit self, collector: Collector) -> Size {
-  if not @has_stale(collector) { return 0 }
-  @table.make_due(collector)
-  @schedule.add(collector, MonotonicTime.distant_past())
-  signals.new_turn.wake_all()
-  @table.stale_of(collector)
-}
-
-fn State.has_stale(self, collector: Collector) -> Bool { @table.stale_of(collector) > 0 }
 
 // Returns none for an update that was applied. `number` counts the client's requests from 1.
 fn State.answer(
