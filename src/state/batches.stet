@@ -18,12 +18,7 @@ fn State.sweep(edit self, batch_size: BatchSize) {
     @table.size_of(client) < (old @table).size_of(client) or @departed.size < old @departed.size
   }
 
-  // A client that's connected keeps every route.
-  claim every who in @clients {
-    every prefix: Prefix { @table.route(who, prefix) == (old @table).route(who, prefix) }
-  }
-
-  // So does a named one that's away, and none of them becomes stale or due.
+  // A collector that's connected or named keeps every route, and none of them becomes stale or due.
   claim every who: Collector {
     if @clients.has(who) or (old @table).is_named(who) {
       @table.has_routes_of(who, old @table, who)

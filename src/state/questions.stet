@@ -84,8 +84,10 @@ fn State.describe_label(self, label: Label) -> Reply {
   claim @tells_of_label(result, label)
 
   labeled = @table.sets.find_label(label) else return :not_found
-  :set(id, count, attributes) = @describe(labeled.oldest) else never
-  :labeled(u64(labeled.sets), id, count, attributes)
+  id = labeled.oldest
+  proof @table.count_is_true(id)
+  attributes = @table.sets.attributes_of(id) else never
+  :labeled(u64(labeled.sets), @number_of(id), u64(@table.sets.count_of(id)), attributes)
 }
 
 // A table gives out the same ids in every run, so clients see them mixed with the run's number.
