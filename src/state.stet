@@ -1,5 +1,6 @@
 // The state that all connections share. Each operation runs whole, with no other task in between.
-part state/clients, state/batches, state/requests, state/secret, state/questions, state/bookmarks
+// This file has the data and its rules, and the parts in state/ have the operations.
+part state/clients, state/batches, state/requests, state/questions, state/bookmarks, state/secret
 
 import idmap { Id }
 import ./arrivals { Arrival }
@@ -18,10 +19,11 @@ import ./signals
 
 pub shared port Shared = State {
   join,
-  take_name,
   leave,
   is_connected,
+  answer_first,
   answer,
+  goodbye_for,
   has_departed,
   sweep,
   next_turn,

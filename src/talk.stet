@@ -2,7 +2,7 @@
 import net
 import serving
 import tasks
-import server/listener
+import server/listener { Connection }
 import ./arrivals { Arrival, Arrivals, Lobby }
 import ./frames { Writer }
 import ./memory
@@ -23,11 +23,6 @@ const options: listener.Options = listener.Options {
   queues_new_callers: false,
   limits: tasks.Limits { cpu: :per_slice(10s), memory: 8 << 20, queues_new_callers: false },
 }
-
-// However a connection ends, its client leaves. Its routes are then withdrawn, or become stale.
-unique type Client { number: Int } cleanup leave(number)
-
-fn leave(client: Collector) { Shared.leave(client, Clock.monotonic()) }
 
 // Serves until a shutdown. Returns false if it couldn't listen.
 pub fn serve(address: net.Address, sweep_batch_size: BatchSize = 1000) -> Bool {
@@ -59,7 +54,14 @@ fn serve_on(socket: net.Conn, background: concurrent fn()) {
   }
 }
 
-fn handle_connection(edit connection: listener.Connection) {
+// ## One connection
+
+// However a connection ends, its client leaves. Its routes are then withdrawn, or become stale.
+unique type Client { number: Int } cleanup leave(number)
+
+fn leave(client: Collector) { Shared.leave(client, Clock.monotonic()) }
+
+fn handle_connection(edit connection: Connection) {
   arrival = Arrivals.remove(connection.socket)
   _place = places.occupy(arrival)
   if connection.read_exact(protocol.preamble.size) != protocol.preamble {
@@ -70,74 +72,88 @@ fn handle_connection(edit connection: listener.Connection) {
   tasks.cancel_when(
     () => {
       answer_requests(edit connection, client.number, arrival)
+      connection.send(Shared.goodbye_for(client.number).encode())
       connection.flush()
     },
     () => places.wait_to_evict(client.number, options),
   )
 }
 
-fn answer_requests(edit connection: listener.Connection, client: Collector, arrival: Arrival) {
+// What to do about a request. A reply's bytes are all that's kept of it while its client is slow to
+// read.
+type Response = nothing | reply(List<u8>) | reply_once_swept(List<u8>) | goodbye
+
+// Returns once the client has been replaced, or has sent something malformed.
+fn answer_requests(edit connection: Connection, client: Collector, arrival: Arrival) {
   var number: Size = 0, writer = Writer()
   loop {
-    connection.mark_idle()  // A shutdown doesn't wait for a connection that is between requests.
-    frame = next_frame(edit connection, client) catch reason {
-      if reason is :aborted or Shared.is_connected(client) { fail reason }
-      return connection.send(goodbye(:replaced))
-    }
-
+    frame = next_frame(edit connection, client) else return
     number += 1
-    response = respond(client, arrival, number, frame) else continue
-
-    // The reply to an end of table waits until the stale routes have gone, and so do later
-    // requests.
-    if response.awaits_stale {
-      connection.flush()
-      if not sweepers.wait_for_stale(client) { fail listener.EndReason.aborted }
-      if not Shared.is_connected(client) { return connection.send(goodbye(:replaced)) }
+    match respond(client, arrival, number, frame) {
+      :nothing => {}
+      :reply(bytes) => writer.send(edit connection, bytes)
+      :reply_once_swept(bytes) => {
+        if not wait_until_swept(edit connection, client) { return }
+        writer.send(edit connection, bytes)
+      }
+      :goodbye => return
     }
-
-    writer.send(edit connection, response.bytes)
-    if response.is_last { return }
   }
 }
 
-// A reply's bytes are all that's kept of a request while its client is slow to read.
-data Response { bytes: List<u8>, awaits_stale: Bool, is_last: Bool }
-
-// Decoding and encoding can take many times a frame's size. When memory is nearly full the runtime
-// stops a task that asks for so much, but it never stops an `atomic` block.
-fn respond(client: Collector, arrival: Arrival, number: Size, take frame: List<u8>) -> Response? {
-  atomic Shared {
-    reply_to(client, arrival, number, frame).map(reply => Response {
-      bytes: reply.encode(),
-      awaits_stale: reply is :table_ended(stale) and stale > 0,
-      is_last: reply is :goodbye(_),
-    })
+// Returns none if the client has been replaced, and no whole frame has come.
+fn next_frame(edit connection: Connection, client: Collector) -> List<u8>? {
+  connection.mark_idle()  // A shutdown doesn't wait for a connection that is between requests.
+  read_unless_replaced(edit connection, client) catch reason {
+    // A takeover interrupts the read. But nothing can be sent on a connection that was aborted.
+    if reason is :aborted or Shared.is_connected(client) { fail reason }
+    none
   }
 }
 
-fn reply_to(client: Collector, arrival: Arrival, number: Size, frame: [u8]) -> Reply? {
-  match protocol.decode_request(frame) {
-    // After a bad frame, the rest of the stream can't be trusted.
-    none => :goodbye(if Shared.is_connected(client) { :malformed } else { :replaced })
-    some(:name(name)) if number == 1 => {
-      taken = Shared.take_name(client, arrival, name, Clock.monotonic())
-      if taken is some(routes) { :named(u64(routes)) } else { :goodbye(:replaced) }
-    }
-    some(request) => Shared.answer(client, number, request, has_memory: not memory.is_short())
-  }
-}
-
-// Reads a frame, but doesn't wait for one once the client has been replaced.
-fn next_frame(edit connection: listener.Connection, client: Collector) -> List<u8> {
+fn read_unless_replaced(edit connection: Connection, client: Collector) -> List<u8>? {
   if frames.arrived_length(connection) is some(length) {
     return frames.read_arrived(edit connection, length)
   }
 
   // The read would do this too, but could be interrupted halfway through a reply.
   connection.flush()
-  if not Shared.is_connected(client) { fail listener.EndReason.closed }
+  if not Shared.is_connected(client) { return none }
   tasks.cancel_on_wake(signals.replacement_of(client), () => frames.read(edit connection))
+}
+
+// Decoding and encoding can take many times a frame's size. When memory is nearly full the runtime
+// stops a task that asks for so much, but it never stops an `atomic` block.
+fn respond(client: Collector, arrival: Arrival, number: Size, take frame: List<u8>) -> Response {
+  atomic Shared {
+    // After a bad frame, the rest of the stream can't be trusted.
+    request = protocol.decode_request(frame) else return :goodbye
+    has_memory = not memory.is_short()
+    reply = if number == 1 {
+      Shared.answer_first(client, arrival, request, has_memory, Clock.monotonic())
+    } else {
+      Shared.answer(client, number, request, has_memory)
+    }
+
+    response_with(reply)
+  }
+}
+
+fn response_with(answer: Reply?) -> Response {
+  reply = answer else return :nothing
+  match reply {
+    :goodbye(_) => :goodbye
+    :table_ended(stale) if stale > 0 => :reply_once_swept(reply.encode())
+    else => :reply(reply.encode())
+  }
+}
+
+// The reply to an end of table waits until the stale routes have gone, and so do later requests.
+// Returns false if the client is replaced first.
+fn wait_until_swept(edit connection: Connection, client: Collector) -> Bool {
+  connection.flush()
+  if not sweepers.wait_for_stale(client) { fail listener.EndReason.aborted }
+  Shared.is_connected(client)
 }
 
 // The listener calls this whenever a connection ends, unless handle_connection returned normally.

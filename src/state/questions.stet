@@ -1,9 +1,9 @@
 // Builds the replies to the requests that change nothing.
 part of state
 
-// Answers a request that changes nothing, and returns none for any other.
-fn State.reply_to(self, client: Collector, request: Request) -> Reply? {
-  claim (result is none) == (request is :announce(_, _) | :withdraw(_) | :end_table)
+// Returns none for a request that isn't a question.
+fn State.answer_question(self, client: Collector, request: Request) -> Reply? {
+  claim (result is none) == (request is :announce(_, _) | :withdraw(_) | :name(_) | :end_table)
 
   match request {
     :status => :status(@status(client))
@@ -13,8 +13,7 @@ fn State.reply_to(self, client: Collector, request: Request) -> Reply? {
     :find_label(label) => @describe_label(label)
     :get_changes(bookmark) => @changes_since(bookmark)
     :list_collectors(after) => :collectors(@listing(after))
-    :name(_) => :goodbye(:malformed)  // One that comes first goes to take_name.
-    :announce(_, _) | :withdraw(_) | :end_table => none
+    :announce(_, _) | :withdraw(_) | :name(_) | :end_table => none
   }
 }
 

@@ -1,6 +1,26 @@
 // Applies or refuses each request.
 part of state
 
+// Only a client's first request can take a name.
+fn State.answer_first(
+  edit self,
+  client: Collector,
+  arrival: Arrival,
+  request: Request,
+  has_memory: Bool,
+  now: MonotonicTime,
+) -> Reply? {
+  :name(name) = request else return @answer(client, 1, request, has_memory)
+  routes = @take_name(client, arrival, name, now) else return @goodbye_for(client)
+  :named(u64(routes))
+}
+
+// A client that can't go on has been replaced, or has sent something malformed. If both are so,
+// it's told that it was replaced.
+fn State.goodbye_for(self, client: Collector) -> Reply {
+  :goodbye(if @clients.has(client) { :malformed } else { :replaced })
+}
+
 // Returns none for an update that was applied. `number` counts the client's requests from 1.
 fn State.answer(
   edit self,
@@ -88,6 +108,9 @@ fn State.answer(
       }
   }
 
+  // It's too late to take a name.
+  claim if is_connected and request is :name(_) { result == Reply.goodbye(:malformed) }
+
   // An analyst is told the true count, however it names the set.
   claim if is_connected and request is :find_set(attributes) {
     result is some(reply) and @tells_of(reply, attributes)
@@ -109,11 +132,11 @@ fn State.answer(
     result is some(reply) and @tells_changes(reply, bookmark)
   }
 
-  claim if is_connected and (old self).reply_to(client, request) is some(reply) {
+  claim if is_connected and (old self).answer_question(client, request) is some(reply) {
     identical(result, some(reply))
   }
 
-  if not @clients.has(client) { return :goodbye(:replaced) }
+  if not @clients.has(client) { return @goodbye_for(client) }
 
   match request {
     :announce(attributes, prefixes) => {
@@ -129,7 +152,8 @@ fn State.answer(
       none
     }
     :end_table => :table_ended(u64(@end_table(client)))
-    else => @reply_to(client, request)
+    :name(_) => @goodbye_for(client)
+    else => @answer_question(client, request)
   }
 }
 

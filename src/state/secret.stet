@@ -23,7 +23,7 @@ pub fn keeps_secret(
     sets.finds_the_same(a.table.sets, b.table.sets, attributes)
   }
 
-  prove identical(a.reply_to(client, request), b.reply_to(client, request))
+  prove identical(a.answer_question(client, request), b.answer_question(client, request))
   proof if request is :announce(attributes, prefixes) {
     routes.adds_the_same(a.table, b.table, client, prefixes)
     a.table.found_if_used(attributes)
