@@ -125,17 +125,17 @@ fn read_unless_replaced(edit connection: Connection, client: Collector) -> List<
 // Decoding and encoding can take many times a frame's size. When memory is nearly full the runtime
 // stops a task that asks for so much, but it never stops an `atomic` block.
 fn respond(client: Collector, arrival: Arrival, number: Size, take frame: List<u8>) -> Response {
-  atomic Shared {
-    // After a bad frame, the rest of the stream can't be trusted.
-    request = protocol.decode_request(frame) else return :goodbye
-    has_memory = not memory.is_short()
-    reply = if number == 1 {
-      Shared.answer_first(client, arrival, request, has_memory, Clock.monotonic())
-    } else {
-      Shared.answer(client, number, request, has_memory)
-    }
+  atomic Shared { response_with(answer_frame(client, arrival, number, frame)) }
+}
 
-    response_with(reply)
+fn answer_frame(client: Collector, arrival: Arrival, number: Size, frame: [u8]) -> Reply? {
+  // After a bad frame, the rest of the stream can't be trusted.
+  request = protocol.decode_request(frame) else return Shared.goodbye_for(client)
+  has_memory = not memory.is_short()
+  if number == 1 {
+    Shared.answer_first(client, arrival, request, has_memory, Clock.monotonic())
+  } else {
+    Shared.answer(client, number, request, has_memory)
   }
 }
 
