@@ -10,9 +10,15 @@ pub type Collector = Int
 
 type Routes = Map<Prefix, SetId>
 
-// One collector's routes. `peak` is the most that there have been since the Map was last shrunk.
-// Only a named collector has `holds`.
-type Feed { routes: Routes = Map(), peak: Size = 0, holds: Holds? = none }
+// One collector's routes. Only `link` and `unlink` add or remove any, and they keep the other
+// fields in step.
+type Feed {
+  routes: Routes = Map(),
+  // How many routes the collector may have while memory is short. Any more are refused then. It's
+  // the most that it has had since `routes` last shrank, so that many take no more memory.
+  capacity_when_full: Size = 0,
+  holds: Holds? = none,  // only for a named collector
+}
 
 spec fn users(routes: Routes, id: SetId) -> Int { routes.values().count(used => used == id) }
 
@@ -91,9 +97,10 @@ pub spec fn RouteTable.is_named(self, collector: Collector) -> Bool {
   @collectors.get(collector) is some(feed) and feed.holds is not none
 }
 
-// How many routes the collector can have without taking any more memory.
+// How many routes the collector can have without taking any more memory, and so may have while
+// that's short.
 pub fn RouteTable.capacity_of(self, collector: Collector) -> Size {
-  @collectors.get(collector)?.peak else 0
+  @collectors.get(collector)?.capacity_when_full else 0
 }
 
 pub fn RouteTable.set_of(self, collector: Collector, prefix: Prefix) -> SetId? {
@@ -255,10 +262,8 @@ pub fn RouteTable.announce(
   edit feed = @collectors.get_or_insert(collector, Feed {})
   proof adds_what_is_missing(old self, collector, feed.routes, prefixes)
   others = @total - feed.routes.size
-  changed = link(edit feed.routes, edit @sets, id, prefixes)
+  changed = feed.link(edit @sets, id, prefixes)
   @total = Size.of(others + feed.routes.size) else panic("every route is in memory")
-  feed.peak = max(feed.peak, feed.routes.size)
-  if edit feed.holds is some(holds) { refresh(edit holds, feed.routes, prefixes) }
   @sets.release(id)
   record_changes(edit @log, @sets, changed)
   proof used_sets_are_stored(self)
@@ -307,11 +312,8 @@ pub fn RouteTable.withdraw(edit self, collector: Collector, prefixes: [Prefix]) 
 
   edit feed = @collectors.get(collector) else return
   others = @total - feed.routes.size
-  changed = unlink(edit feed.routes, edit feed.holds, edit @sets, prefixes)
+  changed = feed.unlink(edit @sets, prefixes)
   @total = others + feed.routes.size
-  peak = feed.peak
-  sparse.shrink(edit feed.routes, edit feed.peak)
-  if feed.peak < peak and edit feed.holds is some(holds) { holds.shrink_to_fit() }
   record_changes(edit @log, @sets, changed)
   proof used_sets_are_stored(self)
 }
@@ -540,30 +542,38 @@ spec fn extends(routes: Routes, earlier: Routes) -> Bool {
   }
 }
 
-// Returns the sets that gained or lost a route.
-fn link(edit routes: Routes, edit sets: SetTable, id: SetId, prefixes: [Prefix]) -> Set<SetId> {
+// Gives each prefix a fresh route to the set. Returns the sets that gained or lost a route.
+fn Feed.link(edit self, edit sets: SetTable, id: SetId, prefixes: [Prefix]) -> Set<SetId> {
   proved require every other: SetId {
-    sets.count_of(other) >= users(routes, other) + Int(other == id)
+    sets.count_of(other) >= users(@routes, other) + Int(other == id)
   }
 
-  claim leaves_the_rest(routes, sets, old routes, old sets)
+  proved require has_slots(@routes, @holds)
+  claim has_slots(@routes, @holds) and (@holds is none) == (old @holds is none)
+  claim every prefix: Prefix {
+    due_in(@routes, @holds, prefix)
+      == if prefixes.has(prefix) { none } else { due_in(old @routes, old @holds, prefix) }
+  }
+
+  claim @capacity_when_full == max(old @capacity_when_full, @routes.size)
+  claim leaves_the_rest(@routes, sets, old @routes, old sets)
   claim every other: SetId {
     result.has(other) or sets.count_of(other) == (old sets).count_of(other)
   }
 
   claim every prefix: Prefix {
-    routes.get(prefix) == if prefixes.has(prefix) { some(id) } else { (old routes).get(prefix) }
+    @routes.get(prefix) == if prefixes.has(prefix) { some(id) } else { (old @routes).get(prefix) }
   }
 
-  claim routes.size == (old routes).size + missing_from(old routes, prefixes)
-  claim extends(routes, old routes)
-  claim if every prefix in prefixes { (old routes).get(prefix) == id } { result.is_empty() }
+  claim @routes.size == (old @routes).size + missing_from(old @routes, prefixes)
+  claim extends(@routes, old @routes)
+  claim if every prefix in prefixes { (old @routes).get(prefix) == id } { result.is_empty() }
 
   var changed = Set<SetId>()
   for at, prefix in prefixes {
-    invariant routes.size == (old routes).size + missing_from(old routes, prefixes[..at])
+    invariant @routes.size == (old @routes).size + missing_from(old @routes, prefixes[..at])
 
-    replaced = routes.put(prefix, id)
+    replaced = @routes.put(prefix, id)
     if replaced == id { continue }
     sets.retain(id)
     changed.add(id)
@@ -573,10 +583,12 @@ fn link(edit routes: Routes, edit sets: SetTable, id: SetId, prefixes: [Prefix])
     }
   }
 
+  @capacity_when_full = max(@capacity_when_full, @routes.size)
+  if edit @holds is some(holds) { refresh(edit holds, @routes, prefixes) }
   changed
 }
 
-// Call this once the prefixes have been linked.
+// Gives each new route a slot, and makes these fresh.
 fn refresh(edit holds: Holds, routes: Routes, prefixes: [Prefix]) {
   proved require holds.dues.size <= routes.size and every prefix in prefixes { routes.has(prefix) }
   claim has_slots(routes, holds)
@@ -596,55 +608,60 @@ spec fn are_distinct(prefixes: [Prefix]) -> Bool {
   }
 }
 
-// Returns the sets that lost a route.
-fn unlink(
-  edit routes: Routes,
-  edit holds: Holds?,
-  edit sets: SetTable,
-  prefixes: [Prefix],
-) -> Set<SetId> {
-  proved require every id: SetId { sets.count_of(id) >= users(routes, id) }
-  proved require has_slots(routes, holds)
-  claim has_slots(routes, holds) and (holds is none) == (old holds is none)
+// Removes the route to each prefix that has one. Returns the sets that lost a route.
+fn Feed.unlink(edit self, edit sets: SetTable, prefixes: [Prefix]) -> Set<SetId> {
+  proved require every id: SetId { sets.count_of(id) >= users(@routes, id) }
+  proved require has_slots(@routes, @holds)
+  claim has_slots(@routes, @holds) and (@holds is none) == (old @holds is none)
   claim every prefix: Prefix {
-    if routes.has(prefix) {
-      due_in(routes, holds, prefix) == due_in(old routes, old holds, prefix)
+    if @routes.has(prefix) {
+      due_in(@routes, @holds, prefix) == due_in(old @routes, old @holds, prefix)
     }
   }
 
-  claim routes.size <= (old routes).size
+  claim @routes.size <= (old @routes).size
   claim if prefixes.is_empty() { result.is_empty() }
-  claim leaves_the_rest(routes, sets, old routes, old sets)
+  claim leaves_the_rest(@routes, sets, old @routes, old sets)
   claim every other: SetId {
     result.has(other) or sets.count_of(other) == (old sets).count_of(other)
   }
 
   claim every prefix: Prefix {
-    routes.get(prefix) == if prefixes.has(prefix) { none } else { (old routes).get(prefix) }
+    @routes.get(prefix) == if prefixes.has(prefix) { none } else { (old @routes).get(prefix) }
   }
 
-  claim if are_distinct(prefixes) and every prefix in prefixes { (old routes).has(prefix) } {
-    routes.size == (old routes).size - prefixes.size
+  claim if are_distinct(prefixes) and every prefix in prefixes { (old @routes).has(prefix) } {
+    @routes.size == (old @routes).size - prefixes.size
   }
 
   var changed = Set<SetId>()
   for prefix in prefixes {
-    invariant has_slots(routes, holds) and (holds is none) == (old holds is none)
+    invariant has_slots(@routes, @holds) and (@holds is none) == (old @holds is none)
     invariant every other: Prefix {
-      if routes.has(other) {
-        due_in(routes, holds, other) == due_in(old routes, old holds, other)
+      if @routes.has(other) {
+        due_in(@routes, @holds, other) == due_in(old @routes, old @holds, other)
       }
     }
 
-    if edit holds is some(held) and routes.position(prefix) is some(at) { held.swap_remove(at) }
+    if edit @holds is some(held) and @routes.position(prefix) is some(at) { held.swap_remove(at) }
 
     // The route is gone before its reference is given up, so it never names a freed set.
-    id = routes.swap_remove(prefix) else continue
+    id = @routes.swap_remove(prefix) else continue
     sets.release(id)
     changed.add(id)
   }
 
+  @shrink_if_sparse()
   changed
+}
+
+// This is done once for a whole withdrawal, and not for each route, since it sets
+// the capacity that the collector is left with.
+fn Feed.shrink_if_sparse(edit self) {
+  if not sparse.is_worth_shrinking(@routes.size, @capacity_when_full) { return }
+  @routes.shrink_to_fit()
+  @capacity_when_full = @routes.size
+  if edit @holds is some(holds) { holds.shrink_to_fit() }
 }
 
 fn record_changes(edit log: ChangeLog, sets: SetTable, changed: Set<SetId>) {

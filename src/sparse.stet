@@ -3,11 +3,13 @@
 // SortedMap is repacked.
 import sorted { SortedMap }
 
-// Call this after a removal. `peak` is the most entries that the Map has had since it last shrank.
 // Shrinking copies the entries, so it waits until there are few enough for a full server to copy.
+pub fn is_worth_shrinking(size: Size, peak: Size) -> Bool { size < peak / 8 }
+
+// Call this after a removal. `peak` is the most entries that the Map has had since it last shrank.
 pub fn shrink<K: Key, V>(edit map: Map<K, V>, edit peak: Size) {
   peak = max(peak, map.size)
-  if map.size >= peak / 8 { return }
+  if not is_worth_shrinking(map.size, peak) { return }
   map.shrink_to_fit()
   peak = map.size
 }
