@@ -2,7 +2,7 @@
 // as the table, plus the sets that were freed most recently.
 import sorted { SortedMap }
 import ./sets { SetId }
-import ./sparse
+import ./sparse { ShrinkingMap }
 
 // Each change has the next version, starting from 1.
 pub type Version = Size
@@ -20,11 +20,10 @@ pub type ChangeLog {
   pub readonly max_freed: Size,
   newest: Version = 0,
   entries: SortedMap<Version, Change> = SortedMap.new(),
-  removed: Size = 0,                    // from `entries`, since it was last repacked
-  stored: Map<SetId, Version> = Map(),  // where each stored set is in `entries`
-  peak_stored: Size = 0,
+  removed: Size = 0,  // from `entries`, since it was last repacked
+  stored: ShrinkingMap<SetId, Version> = ShrinkingMap(),  // where each stored set is in `entries`
   freed: Deque<Version> = Deque(),  // where the freed ones are, oldest first
-  forgotten: Version = 0,           // the newest of those that `freed` had no room for
+  forgotten: Version = 0,  // the newest of those that `freed` had no room for
   history: ProofOnly<SpecMap<SetId, Latest>> = proof_only(SpecMap<SetId, Latest>()),
 }
   claim @entries.is_valid() and @forgotten <= @newest
@@ -89,8 +88,7 @@ pub fn ChangeLog.record(edit self, change: Change) {
   _ = @entries.put(@newest, change)
   if change.count > 0 { return }
 
-  @stored.swap_remove(change.id)
-  sparse.shrink(edit @stored, edit @peak_stored)
+  @stored.remove(change.id)
   @freed.push_back(@newest)
   if @freed.size > @max_freed { @forget_oldest() }
 }

@@ -3,7 +3,7 @@
 import sorted { SortedMap }
 import ./attributes { Label }
 import ./sets { SetId }
-import ./sparse
+import ./sparse { ShrinkingMap }
 
 // Each set that's stored has the next serial. Ids don't show that order, since they reuse slots.
 pub type Serial = Size
@@ -12,8 +12,7 @@ pub type Serial = Size
 pub data Labeled { sets: Size, oldest: SetId }
 
 pub type LabelIndex {
-  by_label: Map<Label, Labeled> = Map(),
-  peak: Size = 0,
+  by_label: ShrinkingMap<Label, Labeled> = ShrinkingMap(),
   younger: SortedMap<(Label, Serial), SetId> = SortedMap.new(),  // all but each label's oldest
   removed: Size = 0,  // from `younger`, since it was last repacked
   pub readonly last_serial: Serial = 0,
@@ -34,7 +33,7 @@ pub type LabelIndex {
       and @member(labeled.oldest) is some(oldest)
       and oldest.serial < entry.key.1
   }
-  claim every label, labeled in @by_label {
+  claim every label, labeled in @by_label.map {
     @member(labeled.oldest) is some(oldest)
       and oldest.label == label
       and labeled.sets == 1 + @younger.entries().count(entry => entry.key.0 == label)
@@ -101,11 +100,10 @@ pub fn LabelIndex.remove(edit self, id: SetId, label: Label, serial: Serial) {
   }
 
   @members = proof_only(@members.without(id))
-  edit labeled = @by_label[label]
+  edit labeled = @by_label.get(label) else never
   labeled.sets -= 1
   if labeled.sets == 0 {
-    @by_label.swap_remove(label)
-    sparse.shrink(edit @by_label, edit @peak)
+    @by_label.remove(label)
     return
   }
 

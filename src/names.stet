@@ -2,7 +2,7 @@
 import sorted { SortedMap }
 import ./arrivals { Arrival }
 import ./routes { Collector }
-import ./sparse
+import ./sparse { ShrinkingMap }
 
 pub type Name = List<u8> where 1 <= it.size <= 64
 
@@ -12,12 +12,11 @@ data Holder { collector: Collector, arrival: Arrival }
 pub type Names {
   by_name: SortedMap<List<u8>, Holder> = SortedMap.new(),
   removed: Size = 0,  // from `by_name`, since it was last repacked
-  by_collector: Map<Collector, Name> = Map(),
-  peak: Size = 0,
+  by_collector: ShrinkingMap<Collector, Name> = ShrinkingMap(),
 }
   claim @by_name.is_valid()
   // No two collectors have the same name.
-  claim every who, name in @by_collector { @by_name.get(name)?.collector == who }
+  claim every who, name in @by_collector.map { @by_name.get(name)?.collector == who }
   claim every entry in @by_name.entries() { @by_collector.get(entry.value.collector) == entry.key }
 
 pub fn Names.new() -> Names {
@@ -60,8 +59,8 @@ pub fn Names.give(edit self, name: Name, collector: Collector, arrival: Arrival)
   }
 
   earlier = @by_name.put(name, Holder { collector, arrival })?.collector
-  if earlier is some(other) { @by_collector.swap_remove(other) }
-  @by_collector[collector] = name
+  if earlier is some(other) { @by_collector.remove(other) }
+  @by_collector.put(collector, name)
   earlier
 }
 
@@ -74,8 +73,7 @@ pub fn Names.forget(edit self, collector: Collector) {
     @arrival_of(name) is none or @arrival_of(name) == (old self).arrival_of(name)
   }
 
-  name = @by_collector.swap_remove(collector) else return
-  sparse.shrink(edit @by_collector, edit @peak)
+  name = @by_collector.remove(collector) else return
   _ = @by_name.remove(name)
   sparse.repack(edit @by_name, edit @removed)
 }

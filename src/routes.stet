@@ -4,7 +4,7 @@ import ./changes { Change, ChangeLog }
 import ./holds { Holds, is_due }
 import ./prefix { Prefix }
 import ./sets { Hasher, SetId, SetTable }
-import ./sparse
+import ./sparse { ShrinkingMap }
 
 pub type Collector = Int
 
@@ -25,17 +25,16 @@ spec fn users(routes: Routes, id: SetId) -> Int { routes.values().count(used => 
 pub type RouteTable {
   pub readonly sets: SetTable,
   pub readonly log: ChangeLog,
-  collectors: Map<Collector, Feed> = Map(),
-  peak_collectors: Size = 0,
+  collectors: ShrinkingMap<Collector, Feed> = ShrinkingMap(),
   total: Size = 0,  // There can be too many collectors to add up their routes for each status.
 }
-  claim @total == @collectors.values().sum(feed => feed.routes.size)
+  claim @total == @collectors.map.values().sum(feed => feed.routes.size)
   // A set's count is the number of live routes that use it. That's 0 if it isn't stored.
   claim every id: SetId {
-    @sets.count_of(id) == @collectors.values().sum(feed => users(feed.routes, id))
+    @sets.count_of(id) == @collectors.map.values().sum(feed => users(feed.routes, id))
   }
   claim every who: Collector { @size_of(who) <= @capacity_of(who) }
-  claim every _, feed in @collectors { has_slots(feed.routes, feed.holds) }
+  claim every _, feed in @collectors.map { has_slots(feed.routes, feed.holds) }
   // Every change to a count is logged, and no update makes a reader of the log miss one.
   claim every id: SetId { @log.count_of(id) == @sets.count_of(id) }
   claim every method { @log.continues(old @log) }
@@ -44,7 +43,7 @@ pub type RouteTable {
 pub spec fn RouteTable.looks_like(self, other: RouteTable) -> Bool {
   @sets.looks_like(other.sets)
     and identical(@log, other.log)
-    and identical(@collectors, other.collectors)
+    and identical(@collectors.map, other.collectors.map)
     and @total == other.total
 }
 
@@ -91,7 +90,7 @@ pub fn RouteTable.stale_of(self, collector: Collector) -> Size {
 }
 
 // Whether the collector has announced a route or taken a name, and hasn't been forgotten since.
-pub fn RouteTable.has(self, collector: Collector) -> Bool { @collectors.has(collector) }
+pub fn RouteTable.has(self, collector: Collector) -> Bool { @collectors.map.has(collector) }
 
 pub spec fn RouteTable.is_named(self, collector: Collector) -> Bool {
   @collectors.get(collector) is some(feed) and feed.holds is not none
@@ -186,7 +185,7 @@ spec fn has_slots(routes: Routes, holds: Holds?) -> Bool {
 
 // How many live routes have these attributes. This looks at the routes, and not at any count.
 pub spec fn RouteTable.sharing(self, attributes: Attributes) -> Int {
-  @collectors.values().sum(feed => sharing_in(feed.routes, @sets, attributes))
+  @collectors.map.values().sum(feed => sharing_in(feed.routes, @sets, attributes))
 }
 
 spec fn sharing_in(routes: Routes, sets: SetTable, attributes: Attributes) -> Int {
@@ -201,7 +200,7 @@ pub proof fn RouteTable.count_is_true(self, id: SetId) {
 
   attributes = @sets.attributes_of(id) else return
   prove every other: SetId { (@sets.attributes_of(other) == attributes) == (other == id) }
-  prove every feed in @collectors.values() {
+  prove every feed in @collectors.map.values() {
     sharing_in(feed.routes, @sets, attributes) == users(feed.routes, id)
   }
 }
@@ -355,8 +354,7 @@ pub fn RouteTable.forget(edit self, collector: Collector) {
   claim not @has(collector) and @has_sets_of(old self)
   claim every who: Collector { who == collector or @has_routes_of(who, old self, who) }
 
-  @collectors.swap_remove(collector)
-  sparse.shrink(edit @collectors, edit @peak_collectors)
+  @collectors.remove(collector)
 }
 
 // Adds a collector whose routes can become stale.
@@ -365,7 +363,7 @@ pub fn RouteTable.add_named(edit self, collector: Collector) {
   claim @is_named(collector) and @size_of(collector) == 0 and @has_sets_of(old self)
   claim every who: Collector { who == collector or @has_routes_of(who, old self, who) }
 
-  @collectors[collector] = Feed { holds: Holds() }
+  @collectors.put(collector, Feed { holds: Holds() })
 }
 
 // Gives a new collector all that another one has.
@@ -376,8 +374,8 @@ pub fn RouteTable.hand_over(edit self, from: Collector, to: Collector) {
     who == from or who == to or @has_routes_of(who, old self, who)
   }
 
-  feed = @collectors.swap_remove(from) else never
-  @collectors[to] = feed
+  feed = @collectors.remove(from) else never
+  @collectors.put(to, feed)
 }
 
 // Makes a named collector's fresh routes stale. They're due at `until`.

@@ -32,12 +32,12 @@ test "a set stays while its collector's withdrawal is under way" {
   expect not table.withdraw_some(1, 2)
   expect table.sets.count_of(id) == 1
   expect table.withdraw_some(1, 2)
-  expect table.sets.size() == 0 and table.collectors.is_empty()
+  expect table.sets.size() == 0 and table.collectors.map.is_empty()
 }
 
 // When each of these routes is due, or none if it's fresh.
 fn RouteTable.dues(self, collector: Collector, numbers: [u8]) -> List<MonotonicTime?> {
-  feed = @collectors[collector]
+  feed = @collectors.map[collector]
   holds = feed.holds else panic("the collector is named")
   numbers.map(number => holds.dues[feed.routes.position(network(number)) else panic("it's live")])
 }
@@ -150,7 +150,7 @@ test "an analyst who reads to the end of the changes knows every count" (
 
 fn RouteTable.counts(self) -> Map<SetId, Int> {
   var counts = Map<SetId, Int>()
-  for _, feed in @collectors {
+  for _, feed in @collectors.map {
     for _, id in feed.routes { counts.increment(id) }
   }
 

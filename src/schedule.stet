@@ -1,18 +1,17 @@
 // When each collector that has stale routes is next swept.
 import sorted { SortedMap }
 import ./routes { Collector }
-import ./sparse
+import ./sparse { ShrinkingMap }
 
 pub type Schedule {
-  turns: Map<Collector, MonotonicTime> = Map(),
-  peak: Size = 0,
+  turns: ShrinkingMap<Collector, MonotonicTime> = ShrinkingMap(),
   in_order: SortedMap<(MonotonicTime, Collector), ()> = SortedMap.new(),
   removed: Size = 0,  // from `in_order`, since it was last repacked
   // The latest time that `pop_due` was given.
   pub readonly clock: MonotonicTime = MonotonicTime.distant_past(),
 }
   claim @in_order.is_valid()
-  claim every who, time in @turns { @in_order.has((time, who)) }
+  claim every who, time in @turns.map { @in_order.has((time, who)) }
   claim every entry in @in_order.entries() { @turns.get(entry.key.1) == entry.key.0 }
 
 pub fn Schedule.new() -> Schedule {
@@ -46,7 +45,7 @@ pub fn Schedule.add(edit self, collector: Collector, time: MonotonicTime) {
 
   wanted = max(time, @clock)
   turn = min(wanted, @remove(collector) else wanted)
-  @turns[collector] = turn
+  @turns.put(collector, turn)
   _ = @in_order.put((turn, collector), ())
 }
 
@@ -57,8 +56,7 @@ pub fn Schedule.remove(edit self, collector: Collector) -> ignorable MonotonicTi
     @turn_of(who) == if who == collector { none } else { (old self).turn_of(who) }
   }
 
-  turn = try @turns.swap_remove(collector)
-  sparse.shrink(edit @turns, edit @peak)
+  turn = try @turns.remove(collector)
   _ = @in_order.remove((turn, collector))
   sparse.repack(edit @in_order, edit @removed)
   turn

@@ -3,7 +3,7 @@ import idmap { Id, IdMap }
 import siphash
 import ./attributes { Attributes, Label }
 import ./labels { LabelIndex, Labeled, Member, Serial }
-import ./sparse
+import ./sparse { ShrinkingMap }
 
 // An IdMap never shrinks, so each set is in a Box, whose memory is freed along with the set.
 pub type SetId = Id<Box<StoredSet>>
@@ -23,8 +23,7 @@ fn Hasher.hash(self, attributes: Attributes) -> u64 {
 pub type SetTable {
   hasher: Hasher,
   stored: IdMap<Box<StoredSet>> = IdMap.new(),
-  buckets: Map<u64, List<SetId>> = Map(),  // the sets that have each hash
-  peak_buckets: Size = 0,
+  buckets: ShrinkingMap<u64, List<SetId>> = ShrinkingMap(),  // the sets that have each hash
   labels: LabelIndex = LabelIndex(),
 }
   // A set is only stored while something refers to it.
@@ -43,11 +42,11 @@ pub type SetTable {
   claim every id: SetId {
     if @stored.get(id) is some(set) {
       set.hash == @hasher.hash(set.attributes)
-        and @buckets.has(set.hash)
-        and @buckets[set.hash].has(id)
+        and @buckets.map.has(set.hash)
+        and @buckets.map[set.hash].has(id)
     }
   }
-  claim every hash, bucket in @buckets {
+  claim every hash, bucket in @buckets.map {
     every id in bucket { @stored.get(id) is some(set) and set.hash == hash }
   }
   claim every method { @hasher == old @hasher }
@@ -202,10 +201,9 @@ pub fn SetTable.release(edit self, id: SetId) {
 
   @labels.remove(id, set.label, set.serial)
   hash = set.hash
-  edit bucket = @buckets[hash]
+  edit bucket = @buckets.get(hash) else never
   bucket.retain(other => other != id)
-  if bucket.is_empty() { @buckets.swap_remove(hash) }
-  sparse.shrink(edit @buckets, edit @peak_buckets)
+  if bucket.is_empty() { @buckets.remove(hash) }
   free(edit @stored, id)
 }
 

@@ -43,7 +43,7 @@ test "a set is freed with its last reference, and its id isn't used again" {
   expect table.attributes_of(id) == tagged([1])
 
   table.release(id)
-  expect table.size() == 0 and table.buckets.is_empty()
+  expect table.size() == 0 and table.buckets.map.is_empty()
   expect table.acquire(tagged([1])) != id
   expect table.attributes_of(id) is none
 }
@@ -57,7 +57,7 @@ test "a set's hash is the SipHash of its bytes, under the whole secret" {
 fn largest_bucket(hasher: Hasher, sets: [Attributes]) -> Int {
   var table = SetTable(hasher)
   for attributes in sets { _ = table.acquire(attributes) }
-  table.buckets.values().map(bucket => bucket.size).max() else 0
+  table.buckets.map.values().map(bucket => bucket.size).max() else 0
 }
 
 // The hash is cut to eight bits here, so that collisions can be found at all.

@@ -1,18 +1,42 @@
-// A Map keeps the memory of entries that were removed, which could leave the server full with
-// nothing in it. So each Map that grows with the stored data is shrunk here, and each
-// SortedMap is repacked.
+// Maps that give memory back. An ordinary one keeps the memory of entries that were removed, which
+// could leave the server full with nothing in it. So use these for anything that grows with the
+// stored data. Other modules can look through one's `map`, but only its methods can remove an
+// entry.
 import sorted { SortedMap }
+
+pub type ShrinkingMap<K: Key, V> {
+  pub readonly map: Map<K, V> = Map(),
+  peak: Size = 0,  // the most entries that a removal has left in it, since it last shrank
+}
+
+pub fn ShrinkingMap.new<K: Key, V>() -> ShrinkingMap<K, V> { ShrinkingMap {} }
+
+pub fn ShrinkingMap.get<K: Key, V>(self, key: K) -> edit V? { @map.get(key) }
+
+pub fn ShrinkingMap.get_or_insert<K: Key + Copy, V>(edit self, key: K, take value: V) -> edit V {
+  from key
+
+  @map.get_or_insert(key, value)
+}
+
+pub fn ShrinkingMap.put<K: Key, V>(edit self, take key: K, take value: V) -> ignorable V? {
+  @map.put(key, value)
+}
+
+// The last entry moves into the gap.
+pub fn ShrinkingMap.remove<K: Key, V>(edit self, key: K) -> ignorable V? {
+  removed = @map.swap_remove(key)
+  @peak = max(@peak, @map.size)
+  if is_worth_shrinking(@map.size, @peak) {
+    @map.shrink_to_fit()
+    @peak = @map.size
+  }
+
+  removed
+}
 
 // Shrinking copies the entries, so it waits until there are few enough for a full server to copy.
 pub fn is_worth_shrinking(size: Size, peak: Size) -> Bool { size < peak / 8 }
-
-// Call this after a removal. `peak` is the most entries that the Map has had since it last shrank.
-pub fn shrink<K: Key, V>(edit map: Map<K, V>, edit peak: Size) {
-  peak = max(peak, map.size)
-  if not is_worth_shrinking(map.size, peak) { return }
-  map.shrink_to_fit()
-  peak = map.size
-}
 
 // Call this after a removal. A SortedMap keeps each of its blocks until that's almost empty, so it
 // can take a hundred times the room of its entries. This copies them into full blocks once half as
