@@ -1,8 +1,7 @@
 // Remembers which sets changed, in order. Only a set's latest change is kept, so the log is as long
 // as the table, plus the sets that were freed most recently.
-import sorted { SortedMap }
 import ./sets { SetId }
-import ./sparse { ShrinkingMap }
+import ./sparse { PackedMap, ShrinkingMap }
 
 // Each change has the next version, starting from 1.
 pub type Version = Size
@@ -19,23 +18,22 @@ pub data Page { changes: List<Change>, next: Position, has_more: Bool }
 pub type ChangeLog {
   pub readonly max_freed: Size,
   newest: Version = 0,
-  entries: SortedMap<Version, Change> = SortedMap.new(),
-  removed: Size = 0,  // from `entries`, since it was last repacked
+  entries: PackedMap<Version, Change> = PackedMap(),
   stored: ShrinkingMap<SetId, Version> = ShrinkingMap(),  // where each stored set is in `entries`
   freed: Deque<Version> = Deque(),  // where the freed ones are, oldest first
   forgotten: Version = 0,  // the newest of those that `freed` had no room for
   history: ProofOnly<SpecMap<SetId, Latest>> = proof_only(SpecMap<SetId, Latest>()),
 }
-  claim @entries.is_valid() and @forgotten <= @newest
+  claim @forgotten <= @newest
   // Each set's latest change is in the log, unless it freed the set and has been forgotten.
   claim every id: SetId {
     @version_of(id) <= @newest
-      and (@entries.get(@version_of(id)) == Change { id, count: @count_of(id) }
+      and (@entries.map.get(@version_of(id)) == Change { id, count: @count_of(id) }
         or (@count_of(id) == 0 and @version_of(id) <= @forgotten))
   }
   // No count in the log is out of date.
   claim every version: Version {
-    if @entries.get(version) is some(change) {
+    if @entries.map.get(version) is some(change) {
       0 < version <= @version_of(change.id)
         and change.count == if version == @version_of(change.id) { @count_of(change.id) } else { 0 }
     }
@@ -46,7 +44,7 @@ pub type ChangeLog {
   // `freed` lists changes that freed a set, in order.
   claim every i in 0..@freed.size { @forgotten < @freed[i] <= @newest }
   claim every i in 0..@freed.size {
-    @entries.get(@freed[i]) is some(change) and change.count == 0
+    @entries.map.get(@freed[i]) is some(change) and change.count == 0
   }
   claim every j in 0..@freed.size {
     every i in 0..j { @freed[i] < @freed[j] }
@@ -80,12 +78,9 @@ pub fn ChangeLog.record(edit self, change: Change) {
   @newest += 1
   @history =
     proof_only(@history.with_entry(change.id, Latest { version: @newest, count: change.count }))
-  if @stored.put(change.id, @newest) is some(earlier) {
-    _ = @entries.remove(earlier)
-    sparse.repack(edit @entries, edit @removed)
-  }
+  if @stored.put(change.id, @newest) is some(earlier) { @entries.remove(earlier) }
 
-  _ = @entries.put(@newest, change)
+  @entries.put(@newest, change)
   if change.count > 0 { return }
 
   @stored.remove(change.id)
@@ -103,8 +98,7 @@ fn ChangeLog.forget_oldest(edit self) {
   oldest = @freed.pop_front() else never
   prove oldest == (old @freed)[0]
   prove every i in 0..@freed.size { @freed[i] == (old @freed)[i + 1] }
-  _ = @entries.remove(oldest)
-  sparse.repack(edit @entries, edit @removed)
+  @entries.remove(oldest)
   @forgotten = oldest
 }
 
@@ -128,13 +122,13 @@ pub fn ChangeLog.read(self, from: Position, limit: Size) -> Page? {
   if not @forgotten <= max(from.seen, from.began) <= @newest { return none }
 
   var changes = List<Change>(), next = from
-  for entry in @entries.iter().greater_than(from.seen) {
+  for entry in @entries.map.iter().greater_than(from.seen) {
     // The position only moves forward, and the page stays within its limit.
     invariant next.began == from.began
       and from.seen <= next.seen <= @newest
       and changes.size <= limit
     invariant every entry in _rest.entries() {
-      next.seen < entry.key and @entries.get(entry.key) == entry.value
+      next.seen < entry.key and @entries.map.get(entry.key) == entry.value
     }
 
     invariant every j in 0.._rest.entries().size {
@@ -221,6 +215,6 @@ pub proof fn refuses_only_far_behind(log: ChangeLog, position: Position) {
   require log.refuses(position), max(position.seen, position.began) <= log.newest
   claim max(position.seen, position.began) < log.forgotten and log.freed.size >= log.max_freed
   claim every version in log.freed {
-    log.forgotten < version and log.entries.get(version) is some(change) and change.count == 0
+    log.forgotten < version and log.entries.map.get(version) is some(change) and change.count == 0
   }
 }

@@ -30,7 +30,7 @@ test "a reader is refused only once a set that it may know has been forgotten" {
   expect log.page(position).changes == [change(1, 0)]
   log.record(change(2, 0))
   expect log.read(position, 9) is none
-  expect log.entries.size == 1 and log.stored.map.is_empty()
+  expect log.entries.map.size == 1 and log.stored.map.is_empty()
 }
 
 test "a new reader can page through sets that are older than what's been forgotten" {

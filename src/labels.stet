@@ -1,9 +1,8 @@
 // Which stored sets have each label. Anyone can craft any number of sets that share one, so nothing
 // here walks through them.
-import sorted { SortedMap }
 import ./attributes { Label }
 import ./sets { SetId }
-import ./sparse { ShrinkingMap }
+import ./sparse { PackedMap, ShrinkingMap }
 
 // Each set that's stored has the next serial. Ids don't show that order, since they reuse slots.
 pub type Serial = Size
@@ -13,21 +12,19 @@ pub data Labeled { sets: Size, oldest: SetId }
 
 pub type LabelIndex {
   by_label: ShrinkingMap<Label, Labeled> = ShrinkingMap(),
-  younger: SortedMap<(Label, Serial), SetId> = SortedMap.new(),  // all but each label's oldest
-  removed: Size = 0,  // from `younger`, since it was last repacked
+  younger: PackedMap<(Label, Serial), SetId> = PackedMap(),  // all but each label's oldest
   pub readonly last_serial: Serial = 0,
   members: ProofOnly<SpecMap<SetId, Member>> = proof_only(SpecMap<SetId, Member>()),
 }
-  claim @younger.is_valid()
   // Each set is its label's oldest, or else comes after that one and is in `younger`.
   claim every id: SetId {
     if @member(id) is some(member) {
       member.serial <= @last_serial
         and @by_label.get(member.label) is some(labeled)
-        and (labeled.oldest == id or @younger.get((member.label, member.serial)) == id)
+        and (labeled.oldest == id or @younger.map.get((member.label, member.serial)) == id)
     }
   }
-  claim every entry in @younger.entries() {
+  claim every entry in @younger.map.entries() {
     @member(entry.value) == Member { label: entry.key.0, serial: entry.key.1 }
       and @by_label.get(entry.key.0) is some(labeled)
       and @member(labeled.oldest) is some(oldest)
@@ -36,7 +33,7 @@ pub type LabelIndex {
   claim every label, labeled in @by_label.map {
     @member(labeled.oldest) is some(oldest)
       and oldest.label == label
-      and labeled.sets == 1 + @younger.entries().count(entry => entry.key.0 == label)
+      and labeled.sets == 1 + @younger.map.entries().count(entry => entry.key.0 == label)
   }
 
 pub data Member { label: Label, serial: Serial }
@@ -83,7 +80,7 @@ pub fn LabelIndex.add(edit self, id: SetId, label: Label) -> Serial {
   @last_serial += 1
   @members = proof_only(@members.with_entry(id, Member { label, serial: @last_serial }))
   edit labeled = @by_label.get_or_insert(label, Labeled { sets: 0, oldest: id })
-  if labeled.sets > 0 { _ = @younger.put((label, @last_serial), id) }
+  if labeled.sets > 0 { @younger.put((label, @last_serial), id) }
   labeled.sets += 1
   @last_serial
 }
@@ -108,12 +105,10 @@ pub fn LabelIndex.remove(edit self, id: SetId, label: Label, serial: Serial) {
   }
 
   if labeled.oldest == id {
-    next = copy (@younger.iter().at_least((label, 0)).first() else never)
+    next = copy (@younger.map.iter().at_least((label, 0)).first() else never)
     labeled.oldest = next.value
-    _ = @younger.remove(next.key)
+    @younger.remove(next.key)
   } else {
-    _ = @younger.remove((label, serial))
+    @younger.remove((label, serial))
   }
-
-  sparse.repack(edit @younger, edit @removed)
 }

@@ -1,8 +1,7 @@
 // Which collector has each name.
-import sorted { SortedMap }
 import ./arrivals { Arrival }
 import ./routes { Collector }
-import ./sparse { ShrinkingMap }
+import ./sparse { PackedMap, ShrinkingMap }
 
 pub type Name = List<u8> where 1 <= it.size <= 64
 
@@ -10,14 +9,14 @@ pub type Name = List<u8> where 1 <= it.size <= 64
 data Holder { collector: Collector, arrival: Arrival }
 
 pub type Names {
-  by_name: SortedMap<List<u8>, Holder> = SortedMap.new(),
-  removed: Size = 0,  // from `by_name`, since it was last repacked
+  by_name: PackedMap<List<u8>, Holder> = PackedMap(),
   by_collector: ShrinkingMap<Collector, Name> = ShrinkingMap(),
 }
-  claim @by_name.is_valid()
   // No two collectors have the same name.
-  claim every who, name in @by_collector.map { @by_name.get(name)?.collector == who }
-  claim every entry in @by_name.entries() { @by_collector.get(entry.value.collector) == entry.key }
+  claim every who, name in @by_collector.map { @by_name.map.get(name)?.collector == who }
+  claim every entry in @by_name.map.entries() {
+    @by_collector.get(entry.value.collector) == entry.key
+  }
 
 pub fn Names.new() -> Names {
   claim every who: Collector { result.name_of(who) is none }
@@ -34,7 +33,7 @@ pub fn Names.arrival_of(self, name: Name) -> Arrival? {
     if @name_of(who) == name { result is not none }
   }
 
-  holder = try @by_name.get(name)
+  holder = try @by_name.map.get(name)
   prove @name_of(holder.collector) == name
   holder.arrival
 }
@@ -74,14 +73,13 @@ pub fn Names.forget(edit self, collector: Collector) {
   }
 
   name = @by_collector.remove(collector) else return
-  _ = @by_name.remove(name)
-  sparse.repack(edit @by_name, edit @removed)
+  @by_name.remove(name)
 }
 
 // Returns up to `limit` names in byte order, starting after the given one, with their collectors.
 pub fn Names.list(self, after: Name?, limit: Size) -> List<(Name, Collector)> {
   var found = List<(Name, Collector)>()
-  for entry in @by_name.iter().greater_than(after else []) {
+  for entry in @by_name.map.iter().greater_than(after else []) {
     invariant every entry in _rest.entries() { @name_of(entry.value.collector) == entry.key }
 
     if found.size == limit { break }

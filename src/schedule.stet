@@ -1,18 +1,15 @@
 // When each collector that has stale routes is next swept.
-import sorted { SortedMap }
 import ./routes { Collector }
-import ./sparse { ShrinkingMap }
+import ./sparse { PackedMap, ShrinkingMap }
 
 pub type Schedule {
   turns: ShrinkingMap<Collector, MonotonicTime> = ShrinkingMap(),
-  in_order: SortedMap<(MonotonicTime, Collector), ()> = SortedMap.new(),
-  removed: Size = 0,  // from `in_order`, since it was last repacked
+  in_order: PackedMap<(MonotonicTime, Collector), ()> = PackedMap(),
   // The latest time that `pop_due` was given.
   pub readonly clock: MonotonicTime = MonotonicTime.distant_past(),
 }
-  claim @in_order.is_valid()
-  claim every who, time in @turns.map { @in_order.has((time, who)) }
-  claim every entry in @in_order.entries() { @turns.get(entry.key.1) == entry.key.0 }
+  claim every who, time in @turns.map { @in_order.map.has((time, who)) }
+  claim every entry in @in_order.map.entries() { @turns.get(entry.key.1) == entry.key.0 }
 
 pub fn Schedule.new() -> Schedule {
   claim every who: Collector { result.turn_of(who) is none }
@@ -32,7 +29,7 @@ pub fn Schedule.next_turn(self) -> MonotonicTime? {
     if @turn_of(who) is some(turn) { result is some(first) and first <= turn }
   }
 
-  (try @in_order.first()).key.0
+  (try @in_order.map.first()).key.0
 }
 
 // Gives the collector a turn at this time, unless it has an earlier one. If the time has passed, it
@@ -46,7 +43,7 @@ pub fn Schedule.add(edit self, collector: Collector, time: MonotonicTime) {
   wanted = max(time, @clock)
   turn = min(wanted, @remove(collector) else wanted)
   @turns.put(collector, turn)
-  _ = @in_order.put((turn, collector), ())
+  @in_order.put((turn, collector), ())
 }
 
 // Returns the turn that the collector had.
@@ -57,8 +54,7 @@ pub fn Schedule.remove(edit self, collector: Collector) -> ignorable MonotonicTi
   }
 
   turn = try @turns.remove(collector)
-  _ = @in_order.remove((turn, collector))
-  sparse.repack(edit @in_order, edit @removed)
+  @in_order.remove((turn, collector))
   turn
 }
 
@@ -75,7 +71,7 @@ pub fn Schedule.pop_due(edit self, now: MonotonicTime) -> Collector? {
   }
 
   @clock = max(@clock, now)
-  (turn, collector) = (try @in_order.first()).key
+  (turn, collector) = (try @in_order.map.first()).key
   if turn > @clock { return none }
   @remove(collector)
   collector

@@ -38,15 +38,35 @@ pub fn ShrinkingMap.remove<K: Key, V>(edit self, key: K) -> ignorable V? {
 // Shrinking copies the entries, so it waits until there are few enough for a full server to copy.
 pub fn is_worth_shrinking(size: Size, peak: Size) -> Bool { size < peak / 8 }
 
-// Call this after a removal. A SortedMap keeps each of its blocks until that's almost empty, so it
-// can take a hundred times the room of its entries. This copies them into full blocks once half as
-// many have been removed as are left, which costs each removal two copies at most.
-pub fn repack<K: Key + Ordered + Copy, V: Copy>(edit map: SortedMap<K, V>, edit removed: Size) {
+// A SortedMap keeps each of its blocks until that's almost empty, so it can take a hundred times
+// the room of its entries. This one copies them into full blocks once half as many have been
+// removed as are left, which costs each removal two copies at most.
+pub type PackedMap<K: Key + Ordered, V> {
+  pub readonly map: SortedMap<K, V> = SortedMap.new(),
+  removed: Size = 0,  // since it was last repacked
+}
+  claim @map.is_valid()
+
+pub fn PackedMap.new<K: Key + Ordered, V>() -> PackedMap<K, V> { PackedMap {} }
+
+pub fn PackedMap.put<K: Key + Ordered, V>(edit self, take key: K, take value: V) -> ignorable V? {
+  @map.put(key, value)
+}
+
+pub fn PackedMap.remove<K: Key + Ordered + Copy, V: Copy>(edit self, key: K) {
+  _ = @map.remove(key)
+  @removed += 1
+  if @removed < @map.size / 2 + min_removed { return }
+  repack(edit @map)
+  @removed = 0
+}
+
+// The room of fewer entries than this isn't worth the copying.
+const min_removed = 2000
+
+fn repack<K: Key + Ordered + Copy, V: Copy>(edit map: SortedMap<K, V>) {
   proved require map.is_valid()
   claim map.is_valid() and identical(map.entries(), (old map).entries())
-
-  removed += 1
-  if removed < map.size / 2 + min_removed { return }
 
   var packed = SortedMap<K, V>.new()
   for entry in map.iter() {
@@ -64,7 +84,6 @@ pub fn repack<K: Key + Ordered + Copy, V: Copy>(edit map: SortedMap<K, V>, edit 
   }
 
   map = packed
-  removed = 0
 }
 
 // Putting a map's entries in order adds each one at the end.
@@ -81,6 +100,3 @@ proof fn all_are_below<K: Key + Ordered, V>(entries: [sorted.Entry<K, V>], key: 
 
   if entries.size > 0 { all_are_below(entries[1..], key) }
 }
-
-// The room of fewer entries than this isn't worth the copying.
-const min_removed = 2000
