@@ -28,12 +28,12 @@ pub type ChangeLog {
   // Each set's latest change is in the log, unless it freed the set and has been forgotten.
   claim every id: SetId {
     @version_of(id) <= @newest
-      and (@entries.map.get(@version_of(id)) == Change { id, count: @count_of(id) }
+      and (@entries.get(@version_of(id)) == Change { id, count: @count_of(id) }
         or (@count_of(id) == 0 and @version_of(id) <= @forgotten))
   }
   // No count in the log is out of date.
   claim every version: Version {
-    if @entries.map.get(version) is some(change) {
+    if @entries.get(version) is some(change) {
       0 < version <= @version_of(change.id)
         and change.count == if version == @version_of(change.id) { @count_of(change.id) } else { 0 }
     }
@@ -44,7 +44,7 @@ pub type ChangeLog {
   // `freed` lists changes that freed a set, in order.
   claim every i in 0..@freed.size { @forgotten < @freed[i] <= @newest }
   claim every i in 0..@freed.size {
-    @entries.map.get(@freed[i]) is some(change) and change.count == 0
+    @entries.get(@freed[i]) is some(change) and change.count == 0
   }
   claim every j in 0..@freed.size {
     every i in 0..j { @freed[i] < @freed[j] }
@@ -128,7 +128,7 @@ pub fn ChangeLog.read(self, from: Position, limit: Size) -> Page? {
       and from.seen <= next.seen <= @newest
       and changes.size <= limit
     invariant every entry in _rest.entries() {
-      next.seen < entry.key and @entries.map.get(entry.key) == entry.value
+      next.seen < entry.key and @entries.get(entry.key) == entry.value
     }
 
     invariant every j in 0.._rest.entries().size {
@@ -215,6 +215,6 @@ pub proof fn refuses_only_far_behind(log: ChangeLog, position: Position) {
   require log.refuses(position), max(position.seen, position.began) <= log.newest
   claim max(position.seen, position.began) < log.forgotten and log.freed.size >= log.max_freed
   claim every version in log.freed {
-    log.forgotten < version and log.entries.map.get(version) is some(change) and change.count == 0
+    log.forgotten < version and log.entries.get(version) is some(change) and change.count == 0
   }
 }

@@ -21,7 +21,7 @@ pub type LabelIndex {
     if @member(id) is some(member) {
       member.serial <= @last_serial
         and @by_label.get(member.label) is some(labeled)
-        and (labeled.oldest == id or @younger.map.get((member.label, member.serial)) == id)
+        and (labeled.oldest == id or @younger.get((member.label, member.serial)) == id)
     }
   }
   claim every entry in @younger.map.entries() {

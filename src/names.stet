@@ -13,7 +13,7 @@ pub type Names {
   by_collector: ShrinkingMap<Collector, Name> = ShrinkingMap(),
 }
   // No two collectors have the same name.
-  claim every who, name in @by_collector.map { @by_name.map.get(name)?.collector == who }
+  claim every who, name in @by_collector.map { @by_name.get(name)?.collector == who }
   claim every entry in @by_name.map.entries() {
     @by_collector.get(entry.value.collector) == entry.key
   }
@@ -33,7 +33,7 @@ pub fn Names.arrival_of(self, name: Name) -> Arrival? {
     if @name_of(who) == name { result is not none }
   }
 
-  holder = try @by_name.map.get(name)
+  holder = try @by_name.get(name)
   prove @name_of(holder.collector) == name
   holder.arrival
 }

@@ -49,6 +49,8 @@ pub type PackedMap<K: Key + Ordered, V> {
 
 pub fn PackedMap.new<K: Key + Ordered, V>() -> PackedMap<K, V> { PackedMap {} }
 
+pub fn PackedMap.get<K: Key + Ordered, V>(self, key: K) -> read V? { @map.get(key) }
+
 pub fn PackedMap.put<K: Key + Ordered, V>(edit self, take key: K, take value: V) -> ignorable V? {
   @map.put(key, value)
 }
