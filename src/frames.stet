@@ -3,15 +3,17 @@
 import server/listener { Connection }
 import ./protocol
 
+pub type Length = Size where it <= protocol.max_request_size
+
 // Returns the next frame's length, if all of the frame has arrived and it isn't too long.
-pub fn arrived_length(connection: Connection) -> Size? {
+pub fn arrived_length(connection: Connection) -> Length? {
   input = connection.buffered()
   length = try input.be32(0)
-  if length <= min(input.size - 4, protocol.max_request_size) { length } else { none }
+  if length <= min(input.size - 4, protocol.max_request_size) { Length(length) } else { none }
 }
 
 // Reads such a frame in one step, and returns it without its length.
-pub fn read_arrived(edit connection: Connection, length: Size) -> List<u8> {
+pub fn read_arrived(edit connection: Connection, length: Length) -> List<u8> {
   connection.skip(4)
   connection.read_exact(length)
 }
@@ -48,8 +50,10 @@ pub fn Writer.new() -> Writer { Writer {} }
 // By itself, the connection's `send` would hold back a copy of up to 64 KB for a client that isn't
 // reading.
 pub fn Writer.send(edit self, edit connection: Connection, reply: [u8]) {
-  @held_back += reply.size
-  if @held_back <= max_held_back { return connection.send(reply) }
+  if reply.size <= max_held_back - @held_back {
+    @held_back += reply.size
+    return connection.send(reply)
+  }
 
   connection.flush()
   connection.send_while_reading(reply, max_buffered: 0)

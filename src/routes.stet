@@ -618,6 +618,13 @@ fn Feed.unlink(edit self, edit sets: SetTable, prefixes: [Prefix]) -> Set<SetId>
   }
 
   claim @routes.size <= (old @routes).size
+  claim @capacity_when_full
+    == if @routes.size < old @capacity_when_full / 8 {
+      @routes.size
+    } else {
+      old @capacity_when_full
+    }
+
   claim if prefixes.is_empty() { result.is_empty() }
   claim leaves_the_rest(@routes, sets, old @routes, old sets)
   claim every other: SetId {
@@ -633,7 +640,14 @@ fn Feed.unlink(edit self, edit sets: SetTable, prefixes: [Prefix]) -> Set<SetId>
   }
 
   var changed = Set<SetId>()
-  for prefix in prefixes {
+  for done, prefix in prefixes {
+    invariant leaves_the_rest(@routes, sets, old @routes, old sets)
+    invariant every other: Prefix {
+      @routes.get(other)
+        == if prefixes[..done].has(other) { none } else { (old @routes).get(other) }
+    }
+
+    invariant (old @routes).size - done <= @routes.size <= (old @routes).size
     invariant has_slots(@routes, @holds) and (@holds is none) == (old @holds is none)
     invariant every other: Prefix {
       if @routes.has(other) {
@@ -653,8 +667,8 @@ fn Feed.unlink(edit self, edit sets: SetTable, prefixes: [Prefix]) -> Set<SetId>
   changed
 }
 
-// This is done once for a whole withdrawal, and not for each route, since it sets
-// the capacity that the collector is left with.
+// This is done once for a whole withdrawal, and not for each route, since it sets the capacity that
+// the collector is left with.
 fn Feed.shrink_if_sparse(edit self) {
   if not sparse.is_worth_shrinking(@routes.size, @capacity_when_full) { return }
   @routes.shrink_to_fit()

@@ -57,7 +57,7 @@ fn try_one_label(edit connection: Connection) {
   for freed in 1000..=set_count / 2 by 1000 {
     routes = List.filled_by(1000, at => freed - 1000 + at)
     prefixes = routes.flat_map(route => host(route) + host(set_count - 1 - route))
-    reply = ask(edit connection, withdraw(prefixes) + request)
+    reply = ask(edit connection, concat([withdraw(prefixes), request]))
     left = set_count - 2 * freed
     check(
       if left > 0 { gives(reply, left, twin(freed)) } else { reply is :not_found },
