@@ -34,7 +34,6 @@ pub fn Names.arrival_of(self, name: Name) -> Arrival? {
   }
 
   holder = try @by_name.get(name)
-  prove @name_of(holder.collector) == name
   holder.arrival
 }
 

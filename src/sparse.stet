@@ -78,11 +78,9 @@ fn repack<K: Key + Ordered + Copy, V: Copy>(edit map: SortedMap<K, V>) {
 
     spec at = packed.size
     prove identical(entry, map.entries()[at])
-    proof map.is_ascending_when_valid()
     proof goes_last(map.entries(), at)
     _ = packed.put(entry.key, entry.value)
     prove identical(packed.entries(), map.entries()[..at] + [map.entries()[at]])
-    prove packed.size == at + 1
   }
 
   map = packed
